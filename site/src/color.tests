@@ -1,0 +1,59 @@
+import ./hex { hex }
+
+fn css(text: Str) -> Color { colors.parse(text) else panic("not a color") }
+
+test "a translucent color is blended with what's under it" {
+  expect hex(over(css("#ffffff80"), css("black"))) == "#808080"
+  expect hex(over(css("#ff000033"), css("#0000ff"))) == "#3300cc"
+  expect hex(over(css("#123456"), css("#ffffff10"))) == "#123456"
+  expect hex(over(css("#ff000080"), css("#0000ff80"))) == "#aa0055c0"
+  expect over(transparent, transparent) == transparent
+}
+
+test "mixing goes part of the way, and a transparent color adds no gray" {
+  expect hex(mix(css("black"), css("white"), 250)) == "#404040"
+  expect hex(mix(css("#ff0000"), transparent, 500)) == "#ff000080"
+}
+
+test "fading keeps a share of the opacity that's left" {
+  expect hex(fade(css("white"), 400)) == "#ffffff66"
+  expect hex(fade(css("#ffffff66"), 500)) == "#ffffff33"
+}
+
+test "lightening runs from black to white" {
+  expect hex(lighten(css("black"), 500)) == "#636363"  // This is oklab(0.5 0 0).
+  expect hex(lighten(css("#3366cc80"), 1000)) == "#ffffff80"
+  expect hex(lighten(css("#3366cc"), -1000)) == "#000000"
+}
+
+test "lightening moves the lightness by that much, and keeps the hue" (
+  red: u8,
+  green: u8,
+  blue: u8,
+) {
+  color = colors.rgb(red, green, blue)
+  shift = each(-150, -20, 20, 150)
+  (l1, a1, b1) = color.to_oklab()
+  (l2, a2, b2) = lighten(color, shift).to_oklab()
+  wanted = min(l1 + F64(shift) / 1000.0, 1.0)
+
+  // Near black, one step of a channel is too coarse to measure against.
+  if wanted < 0.25 { return }
+  expect l2.is_near(wanted, 0.004)
+  if a1.hypot(b1) > 0.05 { expect (a1 * b2 - a2 * b1).abs() / a1.hypot(b1) < 0.006 }
+}
+
+test "contrast has WCAG's published values, and is never rounded up" {
+  expect contrast(css("black"), css("white")) == 2100
+  expect contrast(css("#767676"), css("white")) == 454
+  expect contrast(css("white"), css("#777777")) == 447  // It's 4.478.
+  expect contrast(css("blue"), css("white")) == 859
+  expect contrast(css("teal"), css("teal")) == 100
+}
+
+test "a difference counts lightness, hue and opacity" {
+  expect difference(css("black"), css("white")) == 1000
+  expect difference(css("#808080"), css("#828282")) == 7
+  expect difference(css("#cc4444"), css("#448844")) > 200
+  expect difference(css("#ffffff"), css("#ffffff80")) == 498
+}
