@@ -1,0 +1,72 @@
+import colors { Color }
+
+const button_row = Scope { home: "button", parts: ["button", "accent", "red"] }
+
+fn tidied(text: Str) -> Text { write(parse(text, button_row), button_row) }
+
+fn complaint(text: Str) -> Text {
+  _ = parse(text, button_row) catch mistake { return mistake.message }
+  "none"
+}
+
+test "colors can be typed in any of CSS's ways" {
+  expect tidied("#ABC") == "#aabbcc"
+  expect tidied(" Tomato ") == "#ff6347"
+  expect tidied("rgb(0 128 255 / 50%)") == "#0080ff80"
+  expect tidied("fade(hsl(120, 100%, 50%), 10)") == "fade(#00ff00, 10%)"
+}
+
+test "a state's name means the same row, and a part's name means its resting state" {
+  expect parse("hover", button_row) == :cell(Address { part: "button", state: :hover })
+  expect parse("accent", button_row) == :cell(Address { part: "accent", state: :rest })
+  expect parse("red", button_row) == :cell(Address { part: "red", state: :rest })
+  expect tidied("mix(button.rest,accent.pressed)") == "mix(rest, accent.pressed, 50%)"
+}
+
+test "a formula is worked out from the inside" {
+  known = Map.of([0], _ => (Address { part: "accent", state: :rest }, colors.rgb(200, 100, 0)))
+  formula = parse("over(fade(mix(accent, black, 25%), 50%), white)", button_row)
+
+  // Red is 150 after the mix, and (150 × 128 + 255 × 127) / 255 rounds to 202.
+  expect formula.color(known) == colors.parse("#caa57f")
+  expect parse("darken(rest, 2.5%)", button_row).color(known) is none
+}
+
+test "each mistake is explained" {
+  expect complaint("#12345") == "#12345 needs 3, 4, 6 or 8 hex digits."
+  expect complaint("acent") == "There's no part named “acent”."
+  expect complaint("accent.focus") == "“focus” isn't rest, hover, pressed, selected or disabled."
+  expect complaint("lighten(rest)") == "A “,” is missing, as in lighten(rest, 6%)."
+  expect complaint("fade(rest, 5") == "A “)” is missing, as in fade(white, 40%)."
+  expect complaint("fade(rest, 101%)") == "An amount has to be from 0% to 100%."
+  expect complaint("darken(rest, -1)") == "An amount has to be from 0% to 100%."
+  expect complaint("rest hover") == "“hover” is left over at the end."
+  expect complaint("mix(rest,") == "A color or a cell is missing, such as #3366cc or accent."
+  expect complaint("spin(rest)").starts_with("spin(…) isn't a CSS color")
+  expect complaint("fade(".repeat(5000)).starts_with("Functions can go 12 deep.")
+}
+
+type Step = lighten(Shift) | fade(Share) | mix(u32, Share) | over(State) | under(State)
+
+fn built(steps: [Step]) -> Formula {
+  var formula = Formula.cell(Address { part: "red", state: :rest })
+  for step in steps[..min(steps.size, max_formula_depth)] {
+    formula = match step {
+      :lighten(shift) => :lighten(formula, shift)
+      :fade(share) => :fade(formula, share)
+      :mix(rgba, share) =>
+        :mix(:typed(colors.parse("#{rgba.hex(8)}") else panic("hex")), formula, share)
+      :over(state) => :over(formula, :cell(Address { part: "button", state }))
+      :under(state) => :over(:cell(Address { part: "tan", state }), formula)
+    }
+  }
+
+  formula
+}
+
+test "what's written reads back the same, in a row or in a file" (steps: List<Step>) {
+  scope = each(button_row, Scope {})
+  expect parse(write(built(steps), scope), scope) == built(steps)
+}
+
+test "any text is either read or explained" (text: Text) { expect not complaint(text).is_empty() }
