@@ -13,6 +13,10 @@ pub type Formula =
 
 // The formula's color, or none if it reads a cell whose color isn't known.
 pub fn Formula.color(self, known: Map<Address, Color>) -> Color? {
+  claim (result is not none) == every input: Address {
+    if @reads(input) { known.has(input) }
+  }
+
   match self {
     :typed(typed) => typed
     :cell(address) => try known.get(address)
@@ -23,8 +27,35 @@ pub fn Formula.color(self, known: Map<Address, Color>) -> Color? {
   }
 }
 
+// Learning more colors never changes one that a formula already had.
+pub proof fn color_stays(formula: Formula, known: Map<Address, Color>, more: Map<Address, Color>) {
+  require every address, found in known { more.get(address) == found }
+
+  claim if formula.color(known) is some(found) { formula.color(more) == found }
+
+  match formula {
+    :typed(_) | :cell(_) => {}
+    :lighten(base, _) | :fade(base, _) => color_stays(base, known, more)
+    :mix(first, second, _) | :over(first, second) => {
+      color_stays(first, known, more)
+      color_stays(second, known, more)
+    }
+  }
+}
+
+pub spec fn Formula.reads(self, input: Address) -> Bool {
+  match self {
+    :typed(_) => false
+    :cell(address) => address == input
+    :lighten(base, _) | :fade(base, _) => base.reads(input)
+    :mix(first, second, _) | :over(first, second) => first.reads(input) or second.reads(input)
+  }
+}
+
 // The cells that the formula reads, in the order that they're written.
 pub fn Formula.inputs(self) -> List<Address> {
+  claim every input: Address { result.has(input) == @reads(input) }
+
   match self {
     :typed(_) => []
     :cell(address) => [address]
