@@ -1,0 +1,148 @@
+// A theme as its artist wrote it: parts, their cells, and the targets that they're held to.
+import ./address { Address, Name, State }
+import ./color { Ratio }
+import ./formula { Formula }
+import ./solve { Formulas }
+
+// What a part is for, which decides the contrast that it needs.
+pub table Role | label: Str {
+  palette      | "Palette color"
+  surface      | "Surface"
+  text         | "Text"
+  large_text   | "Large text"
+  graphic      | "Icon or edge"
+}
+
+// What a cell sits on. With no state, it's that part's cell in the same column.
+pub data Surface { part: Name, state: State? = none }
+
+// A cell with no formula or no surface has its part's resting one.
+pub data Cell { formula: Formula? = none, surface: Surface? = none, is_locked: Bool = false }
+
+pub data Part {
+  group: Text,
+  role: Role,
+  rest: Cell = Cell {},
+  hover: Cell = Cell {},
+  pressed: Cell = Cell {},
+  selected: Cell = Cell {},
+  disabled: Cell = Cell {},
+}
+
+pub fn Part.cell(self, state: State) -> edit Cell {
+  match state {
+    :rest => @rest
+    :hover => @hover
+    :pressed => @pressed
+    :selected => @selected
+    :disabled => @disabled
+  }
+}
+
+// This is in the units of `color.difference`.
+pub type Difference = Int where 0 <= it <= 200
+
+// The first three are WCAG's level AA. WCAG asks nothing of a disabled part, but it should still be
+// possible to make one out.
+pub data Targets {
+  text: Ratio = 450,
+  large_text: Ratio = 300,
+  graphic: Ratio = 300,
+  disabled: Ratio = 200,
+  difference: Difference = 20,
+}
+
+pub data Theme { name: Text, parts: Map<Name, Part>, targets: Targets = Targets {} }
+
+// Every cell, row by row.
+pub fn Theme.addresses(self) -> List<Address> {
+  claim every address: Address { result.has(address) == @parts.has(address.part) }
+
+  var addresses = List<Address>()
+  for part, _ in @parts {
+    invariant every address: Address {
+      addresses.has(address) == (@parts.has(address.part) and not _rest.has(address.part))
+    }
+
+    addresses.extend(row_of(part))
+  }
+
+  addresses
+}
+
+pub fn row_of(part: Name) -> List<Address> {
+  claim every address: Address { result.has(address) == (address.part == part) }
+
+  [
+    Address { part, state: :rest },
+    Address { part, state: :hover },
+    Address { part, state: :pressed },
+    Address { part, state: :selected },
+    Address { part, state: :disabled },
+  ]
+}
+
+pub fn Theme.cell(self, address: Address) -> read Cell? {
+  (try @parts.get(address.part)).cell(address.state)
+}
+
+pub fn Theme.is_locked(self, address: Address) -> Bool { @cell(address)?.is_locked else false }
+
+// The formula that gives a cell its color. A blank cell follows Rest, and a blank Rest is clear.
+pub fn Theme.formula(self, address: Address) -> Formula {
+  if @cell(address)?.formula is some(written) { return written }
+  if address.state == :rest { return :typed(color.transparent) }
+  :cell(Address { part: address.part, state: :rest })
+}
+
+pub fn Theme.formulas(self) -> Formulas {
+  claim every address: Address {
+    result.get(address) == if @parts.has(address.part) { some(@formula(address)) } else { none }
+  }
+
+  Map.of(@addresses(), address => (address, @formula(address)))
+}
+
+// The cell that's directly under this one.
+pub fn Theme.surface(self, address: Address) -> Address? {
+  part = try @parts.get(address.part)
+  surface = part.cell(address.state).surface else try part.rest.surface
+  Address { part: surface.part, state: surface.state else address.state }
+}
+
+// Whether a cell has a look of its own. A blank one does if something under it changes in that
+// state, as a label does when its button is pressed. Any other is just Rest again, and so isn't
+// shown, counted or exported.
+pub fn Theme.is_used(self, address: Address) -> Bool {
+  var layer = copy address
+
+  // Surfaces may go round in a loop, but a stack with no loop has each part once at most.
+  for _ in 0..@parts.size {
+    part = @parts.get(layer.part) else return false
+    if layer.state == :rest or part.cell(layer.state) != Cell {} { return true }
+    under = part.rest.surface else return false
+    if under.state is not none { return false }
+    layer.part = under.part
+  }
+
+  false
+}
+
+pub fn Theme.used_cells(self) -> List<Address> { @addresses().filter(address => @is_used(address)) }
+
+// The contrast that a cell needs against what's under it, if it needs any.
+pub fn Theme.target(self, address: Address) -> Ratio? {
+  usual = match (try @parts.get(address.part)).role {
+    :palette | :surface => return none
+    :text => @targets.text
+    :large_text => @targets.large_text
+    :graphic => @targets.graphic
+  }
+
+  if address.state == :disabled { min(usual, @targets.disabled) } else { usual }
+}
+
+// Does nothing if there's no such part, as when another tab has just removed it.
+pub fn Theme.change_cell(edit self, address: Address, change: fn(edit Cell)) {
+  if edit @parts.get(address.part) is some(part) { change(edit part.cell(address.state)) }
+}
