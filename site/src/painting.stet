@@ -66,6 +66,11 @@ proof fn layer_blends(top: Color, surface: Address?, blended: Map<Address, Color
   claim layer(top, surface).color(blended) == blend(top, surface, blended)
 }
 
+// The blend of all that's under a cell.
+pub fn Painting.background(self, address: Address) -> Color? {
+  try @blended.get(try @theme.surface(address))
+}
+
 // Text, an icon or an edge, and what it has to be seen against.
 pub data Pair { ink: Color, background: Color, ratio: Ratio, target: Ratio }
 
@@ -89,7 +94,7 @@ pub fn Painting.pair(self, address: Address) -> Pair? {
   }
 
   target = try @theme.target(address)
-  behind = try @blended.get(try @theme.surface(address))
+  behind = try @background(address)
   if not color.is_opaque(behind) { return none }
   ink = try @blended.get(address)
   Pair { ink, background: behind, ratio: color.contrast(ink, behind), target }

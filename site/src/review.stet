@@ -1,0 +1,137 @@
+// Everything that's wrong with a painted theme.
+import ./address { Address, Name }
+import ./painting { Painting }
+import ./solve { Formulas, is_loop, is_named_if_in_loop }
+import ./theme { Theme }
+import ./color
+
+// Each cell derives from the next, or sits on it, and the last comes back to the first.
+pub data Loop { cells: List<Address>, is_of_surfaces: Bool }
+
+pub Loop is Shown {
+  fn text(self) -> Text { (@cells + [@cells[0]]).map(cell => "{cell}").join(" → ") }
+}
+
+// Two states of one part that are too hard to tell apart.
+pub data Twins { first: Address, second: Address, difference: Int }
+
+// A cell that derives from, or sits on, a part that isn't in the theme.
+pub data Gap { cell: Address, missing: Name }
+
+// Every cell in use that has a target is passing, failing or unmeasured.
+pub data Review {
+  passing: List<Address>,
+  failing: List<Address>,
+  unmeasured: List<Address>,
+  twins: List<Twins>,
+  loops: List<Loop>,
+  gaps: List<Gap>,
+}
+
+pub fn Review.new(painting: Painting) -> Review {
+  spec used = painting.theme.used_cells()
+  claim every cell in used { result.passing.has(cell) == painting.passes(cell) }
+  claim every cell in used { result.failing.has(cell) == painting.is_failing(cell) }
+
+  cells = painting.theme.used_cells()
+  Review {
+    passing: cells.filter(cell => painting.passes(cell)),
+    failing: cells.filter(cell => painting.is_failing(cell)),
+    unmeasured: cells.filter(cell => is_unmeasured(painting, cell)),
+    twins: find_twins(painting),
+    loops: formula_loops(painting.theme, cells)
+        .map(found => Loop { cells: found, is_of_surfaces: false })
+      + surface_loops(painting.theme, cells)
+        .map(found => Loop { cells: found, is_of_surfaces: true }),
+    gaps: cells.flat_map(cell => find_gaps(painting.theme, cell)),
+  }
+}
+
+pub fn Review.pair_count(self) -> Int { @passing.size + @failing.size + @unmeasured.size }
+
+pub fn Review.problem_count(self) -> Int {
+  @failing.size + @unmeasured.size + @twins.size + @loops.size + @gaps.size
+}
+
+pub fn Review.loops_through(self, cell: Address) -> List<Loop> {
+  @loops.filter(found => found.cells.has(cell))
+}
+
+// The states that look like this cell.
+pub fn Review.twins_of(self, cell: Address) -> List<Address> {
+  @twins.filter(twins => twins.second == cell).map(twins => twins.first)
+    + @twins.filter(twins => twins.first == cell).map(twins => twins.second)
+}
+
+fn is_unmeasured(painting: Painting, cell: Address) -> Bool {
+  painting.theme.target(cell) is not none and painting.pair(cell) is none
+}
+
+fn formula_loops(theme: Theme, cells: [Address]) -> List<List<Address>> {
+  claim every found in result { is_loop(theme.formulas(), found) }
+  claim every cell in cells { is_named_if_in_loop(theme.formulas(), cell, result) }
+
+  solve.loops_among(theme.formulas(), cells)
+}
+
+fn surface_loops(theme: Theme, cells: [Address]) -> List<List<Address>> {
+  claim every found in result { is_loop(stacking(theme), found) }
+  claim every cell in cells { is_named_if_in_loop(stacking(theme), cell, result) }
+
+  solve.loops_among(stacking(theme), cells)
+}
+
+// Formulas in which each cell reads just the one that it sits on.
+fn stacking(theme: Theme) -> Formulas {
+  var formulas: Formulas = Map()
+  for cell in theme.addresses() {
+    formulas[cell] = match theme.surface(cell) {
+      some(under) => :cell(under)
+      none => :typed(color.transparent)
+    }
+  }
+
+  formulas
+}
+
+// Only the cell that names the missing part is reported, and not those that follow it.
+fn find_gaps(theme: Theme, cell: Address) -> List<Gap> {
+  var needed = Set.of(theme.formula(cell).inputs().map(input => input.part))
+  if theme.cell(cell)?.surface is some(surface) { needed.add(surface.part) }
+
+  var gaps = List<Gap>()
+  for part in needed {
+    if not theme.parts.has(part) { gaps.push(Gap { cell, missing: part }) }
+  }
+
+  gaps
+}
+
+// A blank cell is meant to look like Rest, so only the states that have a formula are compared.
+fn find_twins(painting: Painting) -> List<Twins> {
+  var twins = List<Twins>()
+  for name, part in painting.theme.parts {
+    written = theme.row_of(name)
+      .filter(cell => cell.state == :rest or part.cell(cell.state).formula is not none)
+    for position, second in written {
+      for first in written[..position] {
+        difference = seen_difference(painting, first, second) else continue
+        if difference < painting.theme.targets.difference {
+          twins.push(Twins { first, second, difference })
+        }
+      }
+    }
+  }
+
+  twins
+}
+
+// Two states can be told apart by their own colors, or by what's behind them.
+fn seen_difference(painting: Painting, first: Address, second: Address) -> Int? {
+  in_front = color.difference(try painting.blended.get(first), try painting.blended.get(second))
+  if painting.background(first) is some(a) and painting.background(second) is some(b) {
+    return max(in_front, color.difference(a, b))
+  }
+
+  in_front
+}
