@@ -146,3 +146,7 @@ pub fn Theme.target(self, address: Address) -> Ratio? {
 pub fn Theme.change_cell(edit self, address: Address, change: fn(edit Cell)) {
   if edit @parts.get(address.part) is some(part) { change(edit part.cell(address.state)) }
 }
+
+pub fn Theme.set_formula(edit self, address: Address, take formula: Formula?) {
+  if edit @parts.get(address.part) is some(part) { part.cell(address.state).formula = formula }
+}

@@ -1,0 +1,110 @@
+// The check that stands between the search for repairs and the artist. The search may propose
+// anything, but only a proposal that does no harm can become a Repair.
+import ./address { Address }
+import ./color { Shift }
+import ./formula { Formula }
+import ./painting { Painting }
+import ./theme { Theme }
+
+// A cell's new formula, and the change of lightness that it makes.
+pub data Change { cell: Address, formula: Formula, shift: Shift }
+
+pub type Obstacle = locked(Address) | breaks(Address) | still_fails(Address)
+
+pub type Repair {
+  pub readonly before: Painting,
+  pub readonly after: Painting,
+  pub readonly changes: List<Change>,
+  pub readonly goal: Address,
+}
+  claim @after.passes(@goal)
+  // A pair that passed still does, and not because its target or its surface was changed.
+  claim every cell: Address {
+    if @before.passes(cell) { @after.passes(cell) }
+  }
+  claim has_same_rules(@before.theme, @after.theme)
+  // A locked cell keeps its formula and its color, both by itself and once it's blended.
+  claim every cell: Address {
+    if @before.theme.is_locked(cell) {
+      @after.theme.formula(cell) == @before.theme.formula(cell)
+        and @after.own.get(cell) == @before.own.get(cell)
+        and @after.blended.get(cell) == @before.blended.get(cell)
+    }
+  }
+
+spec fn has_same_rules(a: Theme, b: Theme) -> Bool {
+  every cell: Address {
+    a.target(cell) == b.target(cell)
+      and a.surface(cell) == b.surface(cell)
+      and a.is_locked(cell) == b.is_locked(cell)
+  }
+}
+
+// Makes the changes in a copy of the theme, and fails with the first harm that they'd do.
+pub fn Repair.new(before: Painting, take changes: List<Change>, goal: Address) -> Repair {
+  claim if succeeds { identical(result.before, before) and result.goal == goal }
+
+  after = Painting(changed(before.theme, changes))
+  if not after.passes(goal) { fail Obstacle.still_fails(goal) }
+
+  cells = before.theme.addresses()
+  if cells.first_where(cell => is_lock_broken(before, after, cell)) is some(cell) {
+    fail Obstacle.locked(cell)
+  }
+
+  if cells.first_where(cell => before.passes(cell) and not after.passes(cell)) is some(cell) {
+    fail Obstacle.breaks(cell)
+  }
+
+  Repair { before, after, changes, goal }
+}
+
+pub fn changed(take theme: Theme, changes: [Change]) -> Theme {
+  claim has_same_rules(old theme, result)
+
+  for change in changes {
+    invariant has_same_rules(old theme, theme)
+
+    theme.set_formula(change.cell, change.formula)
+  }
+
+  theme
+}
+
+fn is_lock_broken(before: Painting, after: Painting, cell: Address) -> Bool {
+  before.theme.is_locked(cell)
+    and (before.theme.formula(cell) != after.theme.formula(cell)
+      or is_recolored(before, after, cell))
+}
+
+fn is_recolored(before: Painting, after: Painting, cell: Address) -> Bool {
+  before.own.get(cell) != after.own.get(cell) or before.blended.get(cell) != after.blended.get(cell)
+}
+
+// The cells in use whose color or contrast the repair changes.
+pub fn Repair.affected(self) -> List<Address> {
+  claim every cell in @after.theme.used_cells() {
+    result.has(cell)
+      == (@before.own.get(cell) != @after.own.get(cell)
+        or @before.blended.get(cell) != @after.blended.get(cell)
+        or @before.pair(cell) != @after.pair(cell))
+  }
+
+  @after.theme.used_cells()
+    .filter(cell => is_recolored(@before, @after, cell) or @before.pair(cell) != @after.pair(cell))
+}
+
+// The pairs in use that failed, and now pass.
+pub fn Repair.mended(self) -> List<Address> {
+  @before.theme.used_cells().filter(cell => @before.is_failing(cell) and @after.passes(cell))
+}
+
+// Returns false if the theme has changed since the repair was checked, as it may no longer be safe.
+pub fn Repair.apply(self, edit theme: Theme) -> Bool {
+  claim result == (old theme == @before.theme)
+  claim identical(theme, if result { @after.theme } else { old theme })
+
+  if theme != @before.theme { return false }
+  theme = @after.theme
+  true
+}

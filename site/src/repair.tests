@@ -1,0 +1,48 @@
+import colors
+import ./helpers { at, names, paint }
+
+// The button's label fails, and the link passes only while the brand color stays light.
+const shared = """
+  page   | surface |        | black
+  brand  | palette |        | #888888
+  button | surface | page   | brand
+  label  | text    | button | white
+  link   | text    | page   | brand
+  """
+
+fn set_brand(painting: Painting, gray: u8) -> Repair {
+  change = Change { cell: at("brand"), formula: :typed(colors.rgb(gray, gray, gray)), shift: 0 }
+  Repair(painting, [change], at("label"))
+}
+
+test "a repair has to mend its pair, and break no other" {
+  // Only #757575 and #767676 reach 4.5 against both black and white.
+  expect set_brand(paint(shared), 0x77) fails :still_fails(_)
+  expect set_brand(paint(shared), 0x74) fails :breaks(Address { part: "link", state: :rest })
+
+  repair = set_brand(paint(shared), 0x76)
+  expect names(repair.affected()) == "brand button label link"
+  expect names(repair.mended()) == "label"
+}
+
+test "a lock holds on the source, and on what derives from it" {
+  expect set_brand(paint(shared.replace("#888888", "!#888888")), 0x76) fails :locked(_)
+  expect set_brand(paint(shared.replace("brand\nlabel", "!brand\nlabel")), 0x76) fails :locked(
+    Address { part: "button", state: :rest }
+  )
+}
+
+test "a lock on a translucent cell holds what shows through it" {
+  expect set_brand(paint("{shared}\ngloss | surface | button | !#ffffff33"), 0x76) fails :locked(
+    Address { part: "gloss", state: :rest }
+  )
+}
+
+test "a repair isn't applied to a theme that has changed since" {
+  repair = set_brand(paint(shared), 0x76)
+  var theme = paint(shared).theme
+  theme.targets.text = 455
+  expect not repair.apply(edit theme)
+  theme.targets.text = 450
+  expect repair.apply(edit theme) and Painting(theme).passes(at("label"))
+}
