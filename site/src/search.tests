@@ -1,0 +1,67 @@
+import ./helpers { at, paint }
+import ./notation { Scope }
+import ./review { Review }
+
+fn described(change: Change) -> Text {
+  "{change.cell} = {notation.write(change.formula, Scope { home: change.cell.part })}"
+}
+
+fn offers(text: Str, goal: Str) -> List<Text> {
+  advise(paint(text), at(goal)).suggestions.map(found => described(found.repair.changes[0]))
+}
+
+const grays = """
+  gray  | palette |      | #888888
+  page  | surface |      | white
+  hint  | text    | page | gray
+  """
+
+test "the repair is made where the color was typed, and goes no further than it has to" {
+  // #767676 is the lightest gray that reaches 4.5 on white.
+  expect offers(grays, "hint") == ["gray = #767676", "hint = darken(gray.rest, 6%)"]
+}
+
+test "a locked source is explained, and the cell itself can still move" {
+  locked = grays.replace("#888888", "!#888888")
+  expect offers(locked, "hint") == ["hint = darken(gray.rest, 6%)"]
+  expect advise(paint(locked), at("hint")).refusals.map(refusal => refusal.obstacle)
+    == [:locked(at("gray"))]
+}
+
+test "a source that another pair needs as it is gets left alone" {
+  shared = "{grays}\nnight | surface | | #111111\nstar | text | night | gray"
+  expect offers(shared, "hint") == ["hint = darken(gray.rest, 6%)"]
+  expect advise(paint(shared), at("hint")).refusals.map(refusal => refusal.obstacle)
+    == [:breaks(at("star"))]
+}
+
+test "a source can be behind glass, or inside a formula" {
+  behind_glass = """
+    wall  | surface |       | #f0f0f0
+    glass | surface | wall  | mix(#ffffff80, #ffffff80)
+    ink   | text    | glass | !#767676
+    """
+
+  // The ink needs 254 behind it, and 128 + 252 × 127 / 255 is the first to round to that.
+  expect offers(behind_glass, "ink") == ["wall = #fcfcfc"]
+  expect offers(grays.replace("#888888", "mix(white, #111111)"), "hint")[..2]
+    == ["gray = mix(#dbdbdb, #111111, 50%)", "hint = darken(gray.rest, 6%)"]
+}
+
+test "an amount that's there already is changed, and isn't wrapped again" {
+  text = grays.replace("#888888", "!#888888").replace("| gray", "| darken(gray, 2%)")
+  expect offers(text, "hint") == ["hint = darken(gray.rest, 6%)"]
+}
+
+test "there's no advice for a pair that passes, or that's too far off" {
+  expect offers(grays.replace("#888888", "black"), "hint").is_empty()
+  expect offers(grays.replace("#888888", "#eeeeee"), "hint").is_empty()
+}
+
+test "repairing everything mends each pair that can be, and leaves the rest" {
+  painting = paint("{grays}\nnote | text | page | #808080\nghost | text | page | #eeeeee")
+  repair = repair_all(painting) else panic("no repair")
+  expect repair.changes.map(change => described(change)) == ["gray = #767676", "note = #767676"]
+  expect Review(repair.after).failing == [at("ghost")]
+  expect repair_all(repair.after) is none
+}
