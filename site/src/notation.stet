@@ -13,7 +13,7 @@ pub data Mistake { message: Text }
 
 // Where a formula is typed. In the row `home`, a state's name means that row's cell, and the name
 // of one of the `parts` means that part even if CSS has a color of the same name.
-pub data Scope { home: Name? = none, parts: List<Name> = [] }
+pub data Scope { home: Name? = none, parts: [Name] = [] }
 
 const word_letters = ascii_set_where(c => c is 'a'..='z' | '0'..='9' | '-' | '.' | '#')
 const number_letters = ascii_set("0123456789.-+")
@@ -119,6 +119,8 @@ fn parse_percent(edit input: Scanner) -> Share {
 // Writes a formula so that `parse` reads it back in the same scope, as briefly as that allows.
 pub fn write(formula: Formula, scope: Scope) -> Text {
   match formula {
+    :typed(typed) if typed == color.transparent and not scope.parts.has("transparent") =>
+      "transparent"
     :typed(typed) => hex(typed)
     :cell(address) if scope.home == address.part => address.state.name
     :cell(address) if scope.parts.has(address.part) => "{address}"

@@ -13,6 +13,18 @@ pub table Role | label: Str {
   graphic      | "Icon or edge"
 }
 
+// The grid lists the parts under these headings, in this order.
+pub table Group | label: Str {
+  buttons       | "Buttons"
+  lists         | "Lists"
+  controls      | "Controls"
+  sidebar       | "Sidebar"
+  menus         | "Menus"
+  window        | "Window"
+  other         | "Other"
+  palette       | "Palette"
+}
+
 // What a cell sits on. With no state, it's that part's cell in the same column.
 pub data Surface { part: Name, state: State? = none }
 
@@ -20,7 +32,7 @@ pub data Surface { part: Name, state: State? = none }
 pub data Cell { formula: Formula? = none, surface: Surface? = none, is_locked: Bool = false }
 
 pub data Part {
-  group: Text,
+  group: Group,
   role: Role,
   rest: Cell = Cell {},
   hover: Cell = Cell {},

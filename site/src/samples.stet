@@ -1,0 +1,44 @@
+// The themes that the page offers to start from. The two samples differ only in their palettes, and
+// each has a few faults left in it to find.
+import ./sketch { sketch }
+import ./theme { Theme }
+
+const parts: Str = embed "samples/parts.txt"
+
+const dusk_palette = """
+  Palette
+  accent    | palette | | #6a5cf0
+  base      | palette | | #1b1a2b
+  ink       | palette | | #eeecfb
+  muted     | palette | | #8f8cad
+  on-accent | palette | | !white
+  wallpaper | palette | | !#4b3a80
+  danger    | palette | | !#dc4560
+  success   | palette | | #1f9d74
+  warning   | palette | | #f5b84b
+  """
+
+const linen_palette = """
+  Palette
+  accent    | palette | | #17766f
+  base      | palette | | #fdfaf3
+  ink       | palette | | #2a2620
+  muted     | palette | | #6e6659
+  on-accent | palette | | !white
+  wallpaper | palette | | !#e0b98d
+  danger    | palette | | #c2402f
+  success   | palette | | #56a85c
+  warning   | palette | | #b97909
+  """
+
+const first_parts = """
+  Palette
+  accent      | palette |        | #2a5bd7
+  Window
+  window      | surface |        | white
+  body-text   | text    | window | #222222
+  """
+
+pub const dusk: Theme = sketch("Dusk", "{parts}\n{dusk_palette}")
+pub const linen: Theme = sketch("Linen", "{parts}\n{linen_palette}")
+pub const plain: Theme = sketch("Untitled", first_parts)

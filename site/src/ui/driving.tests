@@ -1,0 +1,20 @@
+// Steps and readings that the page tests share.
+import test_tabs { BrowserTab, css, open_tab }
+import ../helpers { at }
+
+pub fn open_page() -> BrowserTab {
+  tab = open_tab("/")
+  tab.resize(1440, 900)
+  tab
+}
+
+// Finds something in a cell of the grid, such as "button.hover".
+pub fn in_cell(name: Str, selector: Str = "") -> Text {
+  cell = at(name)
+  css("#cell-{cell.part}_{cell.state.name} {selector}")
+}
+
+// A cell's hex code, followed by its contrast if it has one.
+pub fn swatch(tab: BrowserTab, name: Str) -> Text {
+  tab.texts(in_cell(name, ":is(.hex, .score, .colorless)")).join(" ")
+}

@@ -1,0 +1,77 @@
+// The grid of parts and states.
+import icons { Icon }
+import extra/data_table
+import extra/data_table/grid
+import ../address { Address, Name, State }
+import ./sheet
+import ./studio
+import ./swatch { Swatch }
+
+pub view StateGrid() {
+  <section class="state-grid" aria-label="Grid">
+    <div class="tools">
+      <data_table.Search table={sheet.table} label="Find a part or a formula"/>
+    </div>
+    <grid.Grid
+      table={sheet.table}
+      cursor={sheet.cursor}
+      label="Parts and states"
+      empty="This theme has no parts yet."
+      class="cells pin-first"
+    >
+      view cell(row, field) {
+        if State.from_name(field) is some(state) {
+          <StateCell
+            cell={Address { part: row.name, state }}
+            formula={sheet.table.cell_text(row, field)}
+          />
+        } else {
+          <PartName name={row.name}/>
+        }
+      }
+    </grid.Grid>
+  </section>
+}
+
+view PartName(name: Name) {
+  part = studio.theme.parts.get(name) else return
+
+  <div class="part">
+    <b>{name}</b>
+    <small>
+      if part.rest.surface is some(under) { "on {under.part}" } else { {part.role.label} }
+    </small>
+  </div>
+}
+
+view StateCell(cell: Address, formula: Str) {
+  live twins = studio.review.twins_of(cell)
+
+  <div class="cell" id="cell-{cell.part}_{cell.state.name}">
+    if studio.theme.is_used(cell) {
+      <Swatch painting={studio.painting} cell={cell}/>
+      <small class="caption">
+        if studio.theme.is_locked(cell) {
+          <span role="img" aria-label="Locked"><Icon name={icons.lock}/></span>
+        }
+        if not studio.review.loops_through(cell).is_empty() {
+          <span class="mark danger">"↻ loop"</span>
+        }
+        if not @twins.is_empty() {
+          <span class="mark warning">"≈ {@twins.map(twin => twin.state.name).join(", ")}"</span>
+        }
+        <span class="formula">
+          if formula.is_empty() {
+            <i>
+              if cell.state == :rest { "clear" } else { "as rest" }
+            </i>
+          } else {
+            {formula}
+          }
+        </span>
+      </small>
+    } else {
+      <span class="unused"><span class="sr-only">"Same as Rest"</span></span>
+    }
+  </div>
+}

@@ -1,0 +1,41 @@
+import test_tabs { css }
+import ./driving { in_cell, open_page, swatch }
+
+with test_tabs
+
+// These figures were worked out apart from the page, from the sample's formulas.
+test "a swatch shows the blended color, and text shows its contrast on that" {
+  tab = open_page()
+  expect swatch(tab, "window") == "#1f1d32"
+  expect swatch(tab, "button.hover") == "#403e52"
+  expect swatch(tab, "button-text.hover") == "#eeecfb 8.88"
+  expect swatch(tab, "button-text.disabled") == "#777587 3.31"
+  expect swatch(tab, "delete-text") == "#ffffff 4.14 fails"
+  expect tab.attribute(in_cell("button-text.disabled", ".paint"), "style")
+    == "color: rgb(119, 117, 135);"
+  expect tab.attribute(in_cell("button-text.disabled", ".backdrop"), "style")
+    == "background-color: rgb(39, 37, 58);"
+}
+
+test "under each swatch is its formula, and a mark if it's locked or looks like another" {
+  tab = open_page()
+  expect tab.texts(in_cell("primary.pressed", ".formula")) == ["darken(rest, 6%)"]
+  expect tab.texts(in_cell("primary-text.hover", ".formula")) == ["as rest"]
+  expect tab.texts(in_cell("primary.selected")) == ["Same as Rest"]
+  expect tab.texts(css(".cell .mark")) == ["≈ pressed", "≈ hover"]
+  expect tab.texts(in_cell("row.hover", ".mark")) == ["≈ pressed"]
+  expect tab.count(in_cell("danger", "[aria-label=Locked]")) == 1
+  expect tab.count(in_cell("accent", "[aria-label=Locked]")) == 0
+}
+
+test "the parts are listed in their groups" {
+  expect open_page().texts(css(".table-group button"))[..2] == ["Buttons 6", "Lists 3"]
+}
+
+test "the search finds parts by their names, their groups and their formulas" {
+  tab = open_page()
+  tab.type("Find a part or a formula", "danger")
+  expect tab.texts(css(".part b")) == ["delete", "close", "danger"]
+  tab.type("Find a part or a formula", "list")
+  expect tab.texts(css(".part b")) == ["row", "row-text", "row-detail"]
+}
