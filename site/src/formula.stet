@@ -2,6 +2,7 @@
 import colors { Color }
 import ./address { Address, Name }
 import ./color { Share, Shift }
+import ./notation { Scope }
 
 pub type Formula =
   | typed(Color)
@@ -10,6 +11,14 @@ pub type Formula =
   | fade(Formula, Share)
   | mix(Formula, Formula, Share)
   | over(Formula, Formula)
+
+// In a file, a formula is its text, with every cell's name in full.
+pub Formula is Shown, FromText {
+  fn text(self) -> Text { notation.write(self, Scope {}) }
+  fn read(text: Str) -> Formula? {
+    notation.parse(text, Scope {}) catch _ { return none }
+  }
+}
 
 // The formula's color, or none if it reads a cell whose color isn't known.
 pub fn Formula.color(self, known: Map<Address, Color>) -> Color? {

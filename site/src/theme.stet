@@ -1,4 +1,5 @@
 // A theme as its artist wrote it: parts, their cells, and the targets that they're held to.
+import json { Json }
 import ./address { Address, Name, State }
 import ./color { Ratio }
 import ./formula { Formula }
@@ -65,6 +66,8 @@ pub data Targets {
 }
 
 pub data Theme { name: Text, parts: Map<Name, Part>, targets: Targets = Targets {} }
+
+pub Theme is Json
 
 // Every cell, row by row.
 pub fn Theme.addresses(self) -> List<Address> {

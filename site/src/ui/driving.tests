@@ -18,3 +18,10 @@ pub fn in_cell(name: Str, selector: Str = "") -> Text {
 pub fn swatch(tab: BrowserTab, name: Str) -> Text {
   tab.texts(in_cell(name, ":is(.hex, .score, .colorless)")).join(" ")
 }
+
+// Types into a cell of the grid itself.
+pub fn enter(tab: BrowserTab, name: Str, formula: Str) {
+  tab.double_click(in_cell(name))
+  tab.type(css(".cells input"), formula)
+  tab.press("enter")
+}

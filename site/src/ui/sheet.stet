@@ -1,8 +1,10 @@
 // The grid's rows and its cursor.
 import fields
 import extra/data_table { FilterOption }
-import extra/data_table/grid
+import extra/data_table/grid { Edit }
+import widgets/toasts
 import ../address { Address, Name, State }
+import ../edits
 import ../theme { Group }
 import ./studio
 
@@ -30,16 +32,46 @@ live columns = [
   + [data_table.column("group", "Group", options: @groups, hidden: true)]
 
 pub live table = data_table.table(@rows, row => row.name, @columns, is_paged: false)
-pub live cursor = grid.cursor(@table, can_edit: (_, _) => false, group_by: "group")
+
+pub live cursor = grid.cursor(
+  @table,
+  can_edit: (_, field) => State.from_name(field) is not none,
+  group_by: "group",
+  on.edit: write_edits(value),
+)
 
 fn row_for(name: Name, group: Group) -> Row {
   Row {
     name,
     group,
-    rest: studio.formula_text(Address { part: name, state: :rest }),
-    hover: studio.formula_text(Address { part: name, state: :hover }),
-    pressed: studio.formula_text(Address { part: name, state: :pressed }),
-    selected: studio.formula_text(Address { part: name, state: :selected }),
-    disabled: studio.formula_text(Address { part: name, state: :disabled }),
+    rest: edits.formula_text(studio.theme, Address { part: name, state: :rest }),
+    hover: edits.formula_text(studio.theme, Address { part: name, state: :hover }),
+    pressed: edits.formula_text(studio.theme, Address { part: name, state: :pressed }),
+    selected: edits.formula_text(studio.theme, Address { part: name, state: :selected }),
+    disabled: edits.formula_text(studio.theme, Address { part: name, state: :disabled }),
   }
+}
+
+// A paste is one step, and goes in whole or not at all.
+fn write_edits(changes: [Edit<Row>]) {
+  var theme = copy studio.theme
+  for change in changes {
+    for state in change.fields.filter_map(field => State.from_name(field)) {
+      cell = Address { part: change.after.name, state }
+      formula = edits.read_formula(
+        theme,
+        cell,
+        @table.cell_text(change.after, state.name),
+      ) catch mistake {
+        return toasts.show(
+          "Nothing was changed, because of {cell}. {mistake.message}",
+          kind: :error,
+        )
+      }
+
+      theme.set_formula(cell, formula)
+    }
+  }
+
+  studio.commit(theme)
 }

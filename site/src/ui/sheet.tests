@@ -1,0 +1,46 @@
+import test_tabs { css, role }
+import ./driving { enter, in_cell, open_page, swatch }
+
+with test_tabs
+
+test "a typed color flows into every cell that derives from it, or sits on it" {
+  tab = open_page()
+  enter(tab, "primary", "navy")
+  expect swatch(tab, "primary") == "#000080"
+  expect swatch(tab, "primary-text") == "#ffffff 16.00"
+  expect swatch(tab, "primary.disabled") == "#0e0d5d"
+}
+
+test "a blank cell comes into use with a formula, and Delete clears it again" {
+  tab = open_page()
+  enter(tab, "primary.selected", "mix(rest, black, 50%)")
+  expect swatch(tab, "primary.selected") == "#352e78"
+  expect swatch(tab, "primary-text.selected") == "#ffffff 11.58"
+  tab.click(in_cell("primary.selected"))
+  tab.press("delete")
+  expect tab.texts(in_cell("primary-text.selected")) == ["Same as Rest"]
+}
+
+test "pasted formulas apply to their new row, and a bad one stops the whole paste" {
+  tab = open_page()
+  tab.click(in_cell("delete.hover"))
+  tab.paste(css(".cells [role=grid]"), "black\tnonsense")
+  expect tab.is_visible(
+    "Nothing was changed, because of delete.pressed. There's no part named “nonsense”."
+  )
+  expect tab.is_disabled("Undo")
+
+  tab.paste(css(".cells [role=grid]"), "black\tmix(rest, hover)")
+  expect swatch(tab, "delete.pressed") == "#6e2330"
+  tab.click("Undo")
+  expect swatch(tab, "delete.hover") == "#ce3755" and tab.is_disabled("Undo")
+}
+
+test "a loop is marked, and takes the color from what depends on it" {
+  tab = open_page()
+  enter(tab, "primary", "darken(hover, 5%)")
+  expect tab.texts(in_cell("primary", ".mark")) == ["↻ loop"]
+  expect tab.texts(in_cell("primary.hover", ".mark")) == ["↻ loop"]
+  expect tab.count(in_cell("primary.pressed", ".mark")) == 0
+  expect swatch(tab, "primary.pressed") == "No color" and swatch(tab, "primary-text") == "No color"
+}
