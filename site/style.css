@@ -10,3 +10,8 @@
 
 .app { display: flex; flex-direction: column; height: 100dvh; }
 .app > main { flex: 1; min-height: 0; }
+
+input.formula-field { font-family: var(--mono); font-size: 0.9rem; }
+.completions { max-width: 22rem; white-space: normal; }
+.completions [role="option"] { display: flex; align-items: center; gap: 0.5rem; }
+.completions code { padding: 0; background: none; }

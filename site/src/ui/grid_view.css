@@ -20,3 +20,18 @@
 .mark.warning { background: var(--warning-soft); }
 .mark.danger { background: var(--destructive-soft); }
 .unused { display: block; height: 2.1rem; border: 1px dashed var(--border); border-radius: 6px; }
+
+/* A formula is wider than its cell, so its editor lies over the cells beside it. */
+.state-grid :global(td:has(.formula-field)) { position: relative; height: 3.6rem; overflow: visible; }
+.state-grid :global(td .formula-field) {
+  position: absolute;
+  z-index: 3;
+  inset: 0.35rem auto auto 0;
+  width: 19rem;
+  max-width: none;
+  height: 2.6rem;
+  padding-inline: 0.6rem;
+  background: var(--popover);
+  box-shadow: 0 0 0 2px var(--ring), 0 6px 20px rgb(0 0 0 / 35%);
+}
+.state-grid :global(td:nth-last-child(-n + 2) .formula-field) { inset-inline: auto 0; }

@@ -3,6 +3,7 @@ import icons { Icon }
 import extra/data_table
 import extra/data_table/grid
 import ../address { Address, Name, State }
+import ./formula_field { FormulaField }
 import ./sheet
 import ./studio
 import ./swatch { Swatch }
@@ -27,6 +28,18 @@ pub view StateGrid() {
           />
         } else {
           <PartName name={row.name}/>
+        }
+      }
+      view editor(editing) {
+        if State.from_name(editing.column.field) is some(state) {
+          <FormulaField
+            id={sheet.cursor.editor_id}
+            aria-label="Formula in the grid"
+            cell={Address { part: editing.record.name, state }}
+            text={editing.text}
+            on.input={sheet.cursor.set_text(value)}
+            on.leave={_ = sheet.cursor.keep()}
+          />
         }
       }
     </grid.Grid>
