@@ -2,6 +2,7 @@ import widgets/shortcuts { Command }
 import widgets/toasts
 import widgets/tooltips
 import ./ui/grid_view { StateGrid }
+import ./ui/inspector { Inspector }
 import ./ui/studio
 import ./ui/top_bar { TopBar }
 
@@ -27,7 +28,10 @@ view Page() {
         "The theme that was saved in this browser couldn't be read, so here's a sample instead."
       </p>
     }
-    <main><StateGrid/></main>
+    <main>
+      <StateGrid/>
+      <aside aria-label="Inspector"><Inspector/></aside>
+    </main>
     <toasts.ToastList/>
     <tooltips.Tooltips/>
   </div>

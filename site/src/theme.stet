@@ -118,6 +118,11 @@ pub fn Theme.formulas(self) -> Formulas {
   Map.of(@addresses(), address => (address, @formula(address)))
 }
 
+// The cells in use whose formulas read this one.
+pub fn Theme.readers(self, address: Address) -> List<Address> {
+  @used_cells().filter(cell => @formula(cell).inputs().has(address))
+}
+
 // The cell that's directly under this one.
 pub fn Theme.surface(self, address: Address) -> Address? {
   part = try @parts.get(address.part)
@@ -141,6 +146,11 @@ pub fn Theme.is_used(self, address: Address) -> Bool {
   }
 
   false
+}
+
+// The cell to point to for this one's look, which is Rest if it has none of its own.
+pub fn Theme.shown_as(self, address: Address) -> Address {
+  if @is_used(address) { address } else { Address { ..address, state: :rest } }
 }
 
 pub fn Theme.used_cells(self) -> List<Address> { @addresses().filter(address => @is_used(address)) }

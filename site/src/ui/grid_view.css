@@ -1,7 +1,7 @@
 .state-grid { display: flex; flex-direction: column; height: 100%; min-height: 0; }
 .tools { display: flex; align-items: center; gap: 0.5rem; padding: 0.5rem 0.75rem; }
 
-.state-grid :global(.cells) { flex: 1; min-height: 0; }
+.state-grid :global(.cells) { flex: 1; min-height: 0; margin: 0; padding: 0; }
 .state-grid :global(.cells table) { min-width: 48rem; }
 .state-grid :global(.cells :is(th, td)) { padding-inline: 5px; }
 .state-grid :global(.cells :is(th, td):first-child) { padding-inline-start: 0.9rem; }

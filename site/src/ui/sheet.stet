@@ -1,6 +1,7 @@
 // The grid's rows and its cursor.
 import fields
 import extra/data_table { FilterOption }
+import extra/data_table/cells
 import extra/data_table/grid { Edit }
 import widgets/toasts
 import ../address { Address, Name, State }
@@ -39,6 +40,35 @@ pub live cursor = grid.cursor(
   group_by: "group",
   on.edit: write_edits(value),
 )
+
+// The cell under the cursor. A part's name stands for its resting cell.
+pub live selected = if @cursor.cell is some(cell) { address_at(cell) } else { none }
+
+fn address_at(cell: cells.Cell) -> Address? {
+  row = try @table.row_at(try (try @cursor.lines.get(cell.line)).position())
+  Address { part: row.record.name, state: State.all[max(cell.column - 1, 0)] }
+}
+
+// Moves the cursor to a cell, even if a search or a folded group is hiding it.
+pub action select(cell: Address) {
+  restart if running
+
+  if line_of(cell.part) is none {
+    @table.show(data_table.Query {})
+    for group in copy @cursor.groups { @cursor.set_folded(group, false) }
+
+    // The grid sends its cursor back to the top when the search changes.
+    await next_draw()
+  }
+
+  if line_of(cell.part) is some(line) {
+    @cursor.go_to(cells.Cell { line, column: Int(cell.state) + 1 })
+  }
+}
+
+fn line_of(part: Name) -> Size? {
+  @cursor.lines.find_where(line => line is :row(position) and @table.id_at(position) == part)
+}
 
 fn row_for(name: Name, group: Group) -> Row {
   Row {

@@ -1,6 +1,36 @@
 // How the page puts numbers and findings into words.
+import ../address { Address }
 import ../color { Ratio }
+import ../painting { Painting }
+import ../review { Loop }
 
 pub fn ratio(hundredths: Ratio) -> Text { "{hundredths / 100}.{(hundredths % 100).zero_pad(2)}" }
+
+pub fn loop_title(found: Loop) -> Str {
+  if found.is_of_surfaces { "Circular surfaces" } else { "Circular reference" }
+}
+
+// Why a cell has no color, or no contrast although it has a target.
+pub fn why_unmeasured(painting: Painting, cell: Address) -> Text? {
+  theme = painting.theme
+  if theme.formula(cell).inputs().first_where(input => not painting.own.has(input)) is some(input) {
+    return "It derives from {input}, which {lack(painting, input)}."
+  }
+
+  if theme.surface(cell) is some(under) and not painting.blended.has(under) {
+    return "It sits on {under}, which {lack(painting, under)}."
+  }
+
+  if theme.target(cell) is none or painting.pair(cell) is not none { return none }
+  if theme.surface(cell) is none {
+    return "Say what it sits on, and its contrast can be checked."
+  }
+
+  "Every layer under it is translucent, so its real background isn't known."
+}
+
+fn lack(painting: Painting, cell: Address) -> Str {
+  if painting.theme.parts.has(cell.part) { "has no color" } else { "isn't in the theme" }
+}
 
 expect ratio(405) == "4.05" and ratio(2100) == "21.00"

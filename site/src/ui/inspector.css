@@ -1,0 +1,17 @@
+.inspector { display: grid; grid-template-columns: minmax(0, 1fr); gap: 0.8rem; padding: 0.9rem 1rem 1.5rem; }
+header { display: flex; align-items: center; justify-content: space-between; gap: 0.5rem; }
+h2 { margin: 0; font-size: 1.15rem; overflow-wrap: anywhere; }
+h2 span { font-weight: 400; }
+h3 { margin: 0 0 0.3rem; color: var(--muted-foreground); font-size: 0.72rem; letter-spacing: 0.06em; text-transform: uppercase; }
+section { padding-top: 0.8rem; border-top: 1px solid var(--border); }
+
+.large :global(.swatch) { height: 3.4rem; font-size: 1.25rem; }
+.large :global(.score) { display: none; }
+.large :global(.paint) { justify-content: center; }
+
+.layers { margin: 0; padding: 0; list-style: none; }
+.layers li { display: grid; grid-template-columns: 1fr auto 8rem; align-items: center; justify-items: start; gap: 0.4rem; margin: 0; }
+.opacity, .blend { color: var(--muted-foreground); font: 0.82rem var(--mono); }
+.blend { display: flex; align-items: center; gap: 0.4rem; }
+.layers, .relatives { margin-inline-start: -0.4rem; }
+.relatives { display: flex; flex-wrap: wrap; }

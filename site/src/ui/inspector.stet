@@ -1,0 +1,59 @@
+// All about the cell that's under the grid's cursor.
+import ../address { Address }
+import ../hex { hex }
+import ./cell_link { CellLink }
+import ./sheet
+import ./studio
+import ./swatch { Dot, Swatch }
+import ./verdict { Verdict }
+
+pub view Inspector() {
+  if sheet.selected is some(cell) {
+    <CellDetails key="{cell}" cell={cell}/>
+  } else {
+    <p class="empty">"Pick a cell in the grid, to see how its color comes about."</p>
+  }
+}
+
+view CellDetails(cell: Address) {
+  <div class="inspector">
+    <header>
+      <h2>"{cell.part} " <span class="muted">{cell.state.label}</span></h2>
+    </header>
+    <div class="large"><Swatch painting={studio.painting} cell={cell}/></div>
+    <Verdict cell={cell}/>
+    <Layers cell={cell}/>
+    <Relatives title="Derives from" cells={studio.theme.formula(cell).inputs()}/>
+    <Relatives title="Used by" cells={studio.theme.readers(cell)}/>
+  </div>
+}
+
+// Each layer's own color and opacity, and what shows once it's laid on those below.
+view Layers(cell: Address) {
+  <section>
+    <h3>"Layers, from the top"</h3>
+    <ol class="layers">
+      for layer in studio.painting.stack(cell) key "{layer}" {
+        <li>
+          <CellLink cell={studio.theme.shown_as(layer)}/>
+          if studio.painting.own.get(layer) is some(own) {
+            <span class="opacity">"{(Int(own.alpha()) * 100 + 127) / 255}%"</span>
+          }
+          if studio.painting.blended.get(layer) is some(blended) {
+            <span class="blend">"→ " <Dot fill={blended}/> {hex(blended)}</span>
+          }
+        </li>
+      }
+    </ol>
+  </section>
+}
+
+view Relatives(title: Str, cells: [Address]) {
+  if cells.is_empty() { return }
+  <section>
+    <h3>{title}</h3>
+    <div class="relatives" role="group" aria-label={title}>
+      for cell in Set.of(cells) key "{cell}" { <CellLink cell={cell}/> }
+    </div>
+  </section>
+}
