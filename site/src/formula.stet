@@ -73,8 +73,19 @@ pub fn Formula.inputs(self) -> List<Address> {
   }
 }
 
-// How many functions deep the formula goes.
-pub fn Formula.depth(self) -> Int {
+// A formula that already lightens has its amount changed, so that such changes don't pile up in it.
+pub fn Formula.lightened(take self, shift: Shift) -> Formula {
+  if self is :lighten(base, earlier) and Shift.of(earlier + shift) is some(total) {
+    return :lighten(base, total)
+  }
+
+  :lighten(self, shift)
+}
+
+// Whether the formula could be put inside one more function, and still be read back from a file.
+pub fn Formula.has_room_to_grow(self) -> Bool { @depth() < notation.max_formula_depth }
+
+fn Formula.depth(self) -> Int {
   match self {
     :typed(_) | :cell(_) => 0
     :lighten(base, _) | :fade(base, _) => base.depth() + 1

@@ -5,7 +5,6 @@ import ./address { Address }
 import ./color { Shift }
 import ./dials
 import ./formula { Formula }
-import ./notation { max_formula_depth }
 import ./painting { Painting }
 import ./repair { Change, Obstacle, Repair }
 import ./theme { Theme }
@@ -109,9 +108,7 @@ fn levers(theme: Theme, goal: Address, cells: [Address]) -> List<Lever> {
   levers
 }
 
-fn can_wrap(formula: Formula) -> Bool {
-  0 < formula.inputs().size and formula.depth() < max_formula_depth
-}
+fn can_wrap(formula: Formula) -> Bool { 0 < formula.inputs().size and formula.has_room_to_grow() }
 
 // Goes out in coarse steps until the pair passes, and then finds the first fine step that does.
 fn nearest_change(excerpt: Theme, goal: Address, lever: Lever, direction: Int) -> Change? {
@@ -136,15 +133,6 @@ fn Lever.pull(self, theme: Theme, shift: Shift) -> Change {
       formula = dials.turned(theme.formula(cell), position, :typed(color.lighten(typed, shift)))
       Change { cell, formula, shift }
     }
-    :derived(cell) => Change { cell, formula: lightened(theme.formula(cell), shift), shift }
+    :derived(cell) => Change { cell, formula: theme.formula(cell).lightened(shift), shift }
   }
-}
-
-// A formula that already lightens has its amount changed, so that repairs don't pile up in it.
-fn lightened(take formula: Formula, shift: Shift) -> Formula {
-  if formula is :lighten(base, earlier) and Shift.of(earlier + shift) is some(total) {
-    return :lighten(base, total)
-  }
-
-  :lighten(formula, shift)
 }

@@ -175,3 +175,15 @@ pub fn Theme.change_cell(edit self, address: Address, change: fn(edit Cell)) {
 pub fn Theme.set_formula(edit self, address: Address, take formula: Formula?) {
   if edit @parts.get(address.part) is some(part) { part.cell(address.state).formula = formula }
 }
+
+pub fn Theme.palette(self) -> List<Address> {
+  @addresses().filter(cell => cell.state == :rest and @parts[cell.part].role == :palette)
+}
+
+// The parts that this one could be put on. Its current one is listed even if it's no longer such.
+pub fn Theme.surfaces_for(self, name: Str, current: Name?) -> List<Name> {
+  var names =
+    @parts.keys().filter(other => other != name and @parts[other].role is :surface | :palette)
+  if current is some(part) and not names.has(part) { names.push(part) }
+  names.sorted()
+}

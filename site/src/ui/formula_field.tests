@@ -9,7 +9,7 @@ test "a name is finished from the list, and a second Enter keeps the formula" {
   tab = open_page()
   tab.double_click(in_cell("button"))
   tab.type(field, "suc")
-  expect tab.texts(role(:option)) == ["success"]
+  expect tab.texts(css(".completions [role=option]")) == ["success"]
   tab.press("enter")
   expect tab.value(field) == "success"
   tab.press("enter")

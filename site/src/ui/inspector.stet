@@ -1,11 +1,14 @@
 // All about the cell that's under the grid's cursor.
+import icons { Icon }
 import ../address { Address }
 import ../hex { hex }
 import ./cell_link { CellLink }
+import ./recipe { Recipe }
 import ./sheet
 import ./studio
+import ./surface_picker { SurfacePicker }
 import ./swatch { Dot, Swatch }
-import ./verdict { Verdict }
+import ./verdict { Likeness, Verdict }
 
 pub view Inspector() {
   if sheet.selected is some(cell) {
@@ -19,13 +22,32 @@ view CellDetails(cell: Address) {
   <div class="inspector">
     <header>
       <h2>"{cell.part} " <span class="muted">{cell.state.label}</span></h2>
+      <Lock cell={cell}/>
     </header>
     <div class="large"><Swatch painting={studio.painting} cell={cell}/></div>
     <Verdict cell={cell}/>
+    <section><Recipe cell={cell}/></section>
+    // This comes and goes as a slider is dragged, so it's below, where it can't move the slider.
+    <Likeness cell={cell}/>
+    <section><SurfacePicker cell={cell}/></section>
     <Layers cell={cell}/>
     <Relatives title="Derives from" cells={studio.theme.formula(cell).inputs()}/>
     <Relatives title="Used by" cells={studio.theme.readers(cell)}/>
   </div>
+}
+
+view Lock(cell: Address) {
+  live is_locked = studio.theme.is_locked(cell)
+
+  <button
+    class="small"
+    aria-pressed={@is_locked}
+    data-tip="A repair never changes a locked color"
+    on.click={studio.change_cell(cell, it => it.is_locked = not it.is_locked)}
+  >
+    <Icon name={if @is_locked { icons.lock } else { icons.lock_open }}/>
+    "Lock"
+  </button>
 }
 
 // Each layer's own color and opacity, and what shows once it's laid on those below.

@@ -7,16 +7,20 @@ import ../review { Review }
 import ../samples
 import ../theme { Cell, Theme }
 
+data Gesture { name: Text, before: Theme }
+
 var history = undo.History<Theme>.new(max_steps: 200)
+var under_way: Gesture? = none
 
 // An Undo here mustn't erase what was done in another tab.
-live saved = storage.slot("theme", samples.dusk, area: :unsent, on.outside_change: @history.clear())
+live saved = storage.slot("theme", samples.dusk, area: :unsent, on.outside_change: forget_history())
 
 pub live theme = @saved.value
 pub live painting = Painting(@theme)
 pub live review = Review(@painting)
-pub live can_undo = @history.can_undo()
-pub live can_redo = @history.can_redo()
+live is_mid_change = @under_way is some(gesture) and gesture.before != @theme
+pub live can_undo = @is_mid_change or @history.can_undo()
+pub live can_redo = not @is_mid_change and @history.can_redo()
 pub live is_unreadable = @saved.is_unreadable
 
 // The page goes dark for a theme that has mostly light text, since a color looks different on a
@@ -27,19 +31,43 @@ fn has_light_ink(cell: Address) -> Bool {
   @painting.pair(cell) is some(pair) and pair.ink.to_oklab().0 > pair.background.to_oklab().0
 }
 
-// Makes this the theme, as one step that can be undone.
-pub fn commit(next: Theme) {
-  if next == @theme { return }
-  @history.record(@theme)
-  @saved.set(next)
+// Makes this the theme, as one step that can be undone. Changes that are part of the same gesture,
+// such as the drag of a slider, share a step until `end_gesture` is called.
+pub fn commit(next: Theme, gesture: Str? = none) {
+  if @under_way?.name != gesture { end_gesture() }
+  if @under_way is none {
+    @under_way = Gesture { name: gesture else "", before: @theme }
+  }
+
+  if next != @theme { @saved.set(next) }
+  if gesture is none { end_gesture() }
+}
+
+// A gesture that ends where it began leaves nothing to undo.
+pub fn end_gesture() {
+  gesture = replace(edit @under_way, none) else return
+  if gesture.before != @theme { @history.record(gesture.before) }
+}
+
+pub fn change_cell(cell: Address, change: fn(edit Cell), gesture: Str? = none) {
+  var next = copy @theme
+  next.change_cell(cell, change)
+  commit(next, gesture: gesture)
+}
+
+fn forget_history() {
+  @under_way = none
+  @history.clear()
 }
 
 pub fn undo() {
+  end_gesture()
   var earlier = copy @theme
   if @history.undo(edit earlier) { @saved.set(earlier) }
 }
 
 pub fn redo() {
+  end_gesture()
   var later = copy @theme
   if @history.redo(edit later) { @saved.set(later) }
 }

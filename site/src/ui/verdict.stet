@@ -6,7 +6,6 @@ import ./words
 
 pub view Verdict(cell: Address) {
   live loops = studio.review.loops_through(cell)
-  live twins = studio.review.twins_of(cell)
 
   for found in @loops key "{found} {found.is_of_surfaces}" {
     <p class="finding danger"><b>"{words.loop_title(found)}: "</b>"{found}"</p>
@@ -16,6 +15,11 @@ pub view Verdict(cell: Address) {
   } else if @loops.is_empty() and words.why_unmeasured(studio.painting, cell) is some(reason) {
     <p class="finding warning">{reason}</p>
   }
+}
+
+pub view Likeness(cell: Address) {
+  live twins = studio.review.twins_of(cell)
+
   if not @twins.is_empty() {
     <p class="finding warning">
       "Looks like {@twins.map(twin => twin.state.label).join(" and ")}."
