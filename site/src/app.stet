@@ -3,6 +3,7 @@ import widgets/toasts
 import widgets/tooltips
 import ./ui/grid_view { StateGrid }
 import ./ui/inspector { Inspector }
+import ./ui/repair_dialog { RepairDialog }
 import ./ui/studio
 import ./ui/top_bar { TopBar }
 
@@ -32,6 +33,7 @@ view Page() {
       <StateGrid/>
       <aside aria-label="Inspector"><Inspector/></aside>
     </main>
+    <RepairDialog/>
     <toasts.ToastList/>
     <tooltips.Tooltips/>
   </div>

@@ -119,7 +119,7 @@ fn parse_percent(edit input: Scanner) -> Share {
 // Writes a formula so that `parse` reads it back in the same scope, as briefly as that allows.
 pub fn write(formula: Formula, scope: Scope) -> Text {
   match formula {
-    :typed(typed) if typed == color.transparent and not scope.parts.has("transparent") =>
+    :typed(typed) if typed == color.transparent and not scope.parts.has(Name("transparent")) =>
       "transparent"
     :typed(typed) => hex(typed)
     :cell(address) if scope.home == address.part => address.state.name

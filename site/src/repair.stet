@@ -4,6 +4,7 @@ import ./address { Address }
 import ./color { Shift }
 import ./formula { Formula }
 import ./painting { Painting }
+import ./review { Twins }
 import ./theme { Theme }
 
 // A cell's new formula, and the change of lightness that it makes.
@@ -97,6 +98,12 @@ pub fn Repair.affected(self) -> List<Address> {
 // The pairs in use that failed, and now pass.
 pub fn Repair.mended(self) -> List<Address> {
   @before.theme.used_cells().filter(cell => @before.is_failing(cell) and @after.passes(cell))
+}
+
+// The states that could be told apart before, and no longer can.
+pub fn Repair.new_twins(self) -> List<Twins> {
+  earlier = review.find_twins(@before).map(twins => (twins.first, twins.second))
+  review.find_twins(@after).filter(twins => not earlier.has((twins.first, twins.second)))
 }
 
 // Returns false if the theme has changed since the repair was checked, as it may no longer be safe.

@@ -46,3 +46,9 @@ test "a repair isn't applied to a theme that has changed since" {
   theme.targets.text = 450
   expect repair.apply(edit theme) and Painting(theme).passes(at("label"))
 }
+
+test "a repair tells of the states that it would make alike" {
+  painting = paint(shared.replace("brand\nlabel", "brand | #737373\nlabel"))
+  expect set_brand(painting, 0x76).new_twins().map(twins => twins.second) == [at("button.hover")]
+  expect set_brand(paint(shared), 0x76).new_twins().is_empty()
+}

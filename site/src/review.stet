@@ -108,7 +108,7 @@ fn find_gaps(theme: Theme, cell: Address) -> List<Gap> {
 }
 
 // A blank cell is meant to look like Rest, so only the states that have a formula are compared.
-fn find_twins(painting: Painting) -> List<Twins> {
+pub fn find_twins(painting: Painting) -> List<Twins> {
   var twins = List<Twins>()
   for name, part in painting.theme.parts {
     written = theme.row_of(name)

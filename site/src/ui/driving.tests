@@ -25,3 +25,8 @@ pub fn enter(tab: BrowserTab, name: Str, formula: Str) {
   tab.type(css(".cells input"), formula)
   tab.press("enter")
 }
+
+pub fn open_repairs(tab: BrowserTab, name: Str) {
+  tab.click(in_cell(name))
+  tab.click("Find a repair")
+}

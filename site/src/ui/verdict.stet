@@ -1,6 +1,8 @@
 // What the checks found about one cell.
+import icons { Icon }
 import ../address { Address }
 import ../painting { Painting, Pair }
+import ./repair_dialog
 import ./studio
 import ./words
 
@@ -11,7 +13,7 @@ pub view Verdict(cell: Address) {
     <p class="finding danger"><b>"{words.loop_title(found)}: "</b>"{found}"</p>
   }
   if studio.painting.pair(cell) is some(pair) {
-    <Contrast pair={pair}/>
+    <Contrast cell={cell} pair={pair}/>
   } else if @loops.is_empty() and words.why_unmeasured(studio.painting, cell) is some(reason) {
     <p class="finding warning">{reason}</p>
   }
@@ -27,7 +29,7 @@ pub view Likeness(cell: Address) {
   }
 }
 
-view Contrast(pair: Pair) {
+view Contrast(cell: Address, pair: Pair) {
   <div class="finding contrast" class.success={pair.passes()} class.danger={not pair.passes()}>
     <p>
       <strong>"{words.ratio(pair.ratio)} : 1"</strong>
@@ -35,5 +37,11 @@ view Contrast(pair: Pair) {
         "{if pair.passes() { "Meets" } else { "Misses" }} its target of {words.ratio(pair.target)}"
       </span>
     </p>
+    if not pair.passes() {
+      <button class="primary" on.click={repair_dialog.open(:cell(studio.theme.shown_as(cell)))}>
+        <Icon name={icons.wand_sparkles}/>
+        "Find a repair"
+      </button>
+    }
   </div>
 }

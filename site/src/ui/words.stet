@@ -1,13 +1,30 @@
 // How the page puts numbers and findings into words.
 import ../address { Address }
 import ../color { Ratio }
+import ../notation
 import ../painting { Painting }
+import ../repair { Change, Obstacle }
 import ../review { Loop }
 
 pub fn ratio(hundredths: Ratio) -> Text { "{hundredths / 100}.{(hundredths % 100).zero_pad(2)}" }
 
 pub fn loop_title(found: Loop) -> Str {
   if found.is_of_surfaces { "Circular surfaces" } else { "Circular reference" }
+}
+
+pub fn change(made: Change) -> Text {
+  verb = if made.shift < 0 { "Darken" } else { "Lighten" }
+  "{verb} {made.cell} by {notation.percent(made.shift.abs())}"
+}
+
+// Why a change to this cell was ruled out.
+pub fn obstacle(found: Obstacle, changed: Address) -> Text {
+  match found {
+    :locked(cell) if cell == changed => "It's locked."
+    :locked(cell) => "That would change {cell}, which is locked."
+    :breaks(cell) => "That would make {cell} fail."
+    :still_fails(cell) => "{cell} would still fail."
+  }
 }
 
 // Why a cell has no color, or no contrast although it has a target.

@@ -1,0 +1,70 @@
+import test_tabs { css }
+import ./driving { enter, in_cell, open_page, open_repairs, swatch }
+
+with test_tabs
+
+test "a repair is previewed, changes nothing until it's applied, and then does as it showed" {
+  tab = open_page()
+  open_repairs(tab, "delete-text")
+  expect tab.texts(css(".choice b")) == ["Darken delete by 2%"]
+  expect tab.texts(css(".refusals li")) == ["Darken danger by 2%. It's locked."]
+  affected = tab.texts(css(".affected .name"))
+  expect affected.sorted() == [
+    "delete", "delete-text", "delete-text.disabled", "delete-text.hover", "delete-text.pressed",
+    "delete.disabled", "delete.hover", "delete.pressed",
+  ]
+  expect tab.texts(css(".affected li:first-child :is(.effect, .score)"))
+    == ["Mended", "4.14 fails", "4.50"]
+  promised = tab.texts(css(".affected .swatch:last-child .hex"))
+
+  tab.click("Cancel")
+  expect swatch(tab, "delete-text") == "#ffffff 4.14 fails" and tab.is_disabled("Undo")
+
+  tab.click("Find a repair")
+  tab.click("Apply repair")
+  expect affected.map(cell => tab.texts(in_cell(cell, ".hex"))[0]) == promised
+  expect swatch(tab, "delete-text") == "#ffffff 4.50" and tab.is_visible("Mended 1 pair.")
+  tab.click("Undo")
+  expect swatch(tab, "delete-text") == "#ffffff 4.14 fails"
+}
+
+test "the repair that's chosen is the one that's applied" {
+  tab = open_page()
+  open_repairs(tab, "primary-text.hover")
+  expect tab.texts(css(".choice b")) == ["Darken accent by 2.6%", "Darken primary.hover by 2.7%"]
+  tab.click(css(".choice:nth-child(2) input"))
+  expect tab.texts(css(".choice:nth-child(2) small"))
+    == ["Derived color · affects 2 cells · mends 1"]
+  tab.click("Apply repair")
+  expect tab.texts(in_cell("primary.hover", ".formula")) == ["lighten(rest, 1.3%)"]
+  expect swatch(tab, "primary") == "#6a5cf0"
+}
+
+test "locking a cell rules out every repair that would reach it" {
+  tab = open_page()
+  tab.click(in_cell("primary.hover"))
+  tab.click("Lock")
+  open_repairs(tab, "primary-text.hover")
+  expect tab.texts(css(".refusals li"))
+    == ["Darken accent by 2.6%. That would change primary.hover, which is locked."]
+  expect tab.has_text(css("dialog"), "No safe change of lightness up to 20% was found.")
+  expect tab.count(css("dialog .primary")) == 0
+}
+
+test "a source isn't moved if that would break another pair" {
+  tab = open_page()
+  open_repairs(tab, "row-detail.hover")
+  expect tab.texts(css(".refusals li"))
+    .has("Darken ink by 4.4%. That would make badge-text.pressed fail.")
+  expect tab.texts(css(".effect")) == ["Mended", "Still fails"]
+}
+
+test "an open preview follows a change from another tab" {
+  (first, second) = (open_page(), open_page())
+  open_repairs(first, "primary-text.hover")
+  first.click(css(".choice:nth-child(2) input"))
+  enter(second, "primary.hover", "#7569fe")
+  expect first.count(css(".choice input:checked")) == 1 and first.count(css(".choice")) == 1
+  enter(second, "primary.hover", "navy")
+  expect first.is_visible("There's nothing left to repair.")
+}

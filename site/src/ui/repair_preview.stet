@@ -1,0 +1,45 @@
+// Everything that a repair would change, before and after.
+import icons { Icon }
+import ../address { Address }
+import ../repair { Repair }
+
+import ./swatch { Swatch }
+
+pub view RepairPreview(repair: Repair) {
+  // The pairs that it mends come first.
+  live mended = repair.mended()
+  live affected = repair.affected().sorted_by(cell => not @mended.has(cell))
+  live new_twins = repair.new_twins()
+
+  <div class="preview" tabindex="0" role="group" aria-label="Preview of the repair">
+    for twins in @new_twins key "{twins.first} {twins.second}" {
+      <p class="alert warning">"{twins.first} and {twins.second} would then look alike."</p>
+    }
+    <h3>"{@affected.size.with_noun("cell is", "cells are")} affected"</h3>
+    <ul class="affected">
+      for cell in @affected key "{cell}" {
+        <li>
+          <span class="name">"{cell}"</span>
+          <Effect repair={repair} cell={cell}/>
+          <Swatch painting={repair.before} cell={cell}/>
+          <Icon name={icons.arrow_right}/>
+          <Swatch painting={repair.after} cell={cell}/>
+        </li>
+      }
+    </ul>
+  </div>
+}
+
+view Effect(repair: Repair, cell: Address) {
+  before = repair.before.pair(cell) else return
+  after = repair.after.pair(cell) else return
+
+  if before.passes() { return }
+  if after.passes() {
+    <span class="effect success">"Mended"</span>
+  } else if after.ratio < before.ratio {
+    <span class="effect danger">"Fails by more"</span>
+  } else {
+    <span class="effect warning">"Still fails"</span>
+  }
+}
