@@ -2,8 +2,9 @@ import widgets/shortcuts { Command }
 import widgets/toasts
 import widgets/tooltips
 import ./ui/grid_view { StateGrid }
-import ./ui/inspector { Inspector }
+
 import ./ui/repair_dialog { RepairDialog }
+import ./ui/side_panel { SidePanel }
 import ./ui/studio
 import ./ui/top_bar { TopBar }
 
@@ -31,7 +32,7 @@ view Page() {
     }
     <main>
       <StateGrid/>
-      <aside aria-label="Inspector"><Inspector/></aside>
+      <SidePanel/>
     </main>
     <RepairDialog/>
     <toasts.ToastList/>

@@ -30,3 +30,7 @@ pub fn open_repairs(tab: BrowserTab, name: Str) {
   tab.click(in_cell(name))
   tab.click("Find a repair")
 }
+
+pub fn open_problems(tab: BrowserTab) { tab.click(css(".summary")) }
+
+pub fn summary(tab: BrowserTab) -> Text { tab.texts(css(".summary .status")).join(", ") }

@@ -5,6 +5,7 @@ import extra/data_table/grid
 import ../address { Address, Name, State }
 import ./formula_field { FormulaField }
 import ./sheet
+import ./side_panel
 import ./studio
 import ./swatch { Swatch }
 
@@ -60,7 +61,7 @@ view PartName(name: Name) {
 view StateCell(cell: Address, formula: Str) {
   live twins = studio.review.twins_of(cell)
 
-  <div class="cell" id="cell-{cell.part}_{cell.state.name}">
+  <div class="cell" on.click={side_panel.show(:cell)} id="cell-{cell.part}_{cell.state.name}">
     if studio.theme.is_used(cell) {
       <Swatch painting={studio.painting} cell={cell}/>
       <small class="caption">

@@ -1,8 +1,7 @@
-.inspector { display: grid; grid-template-columns: minmax(0, 1fr); gap: 0.8rem; padding: 0.9rem 1rem 1.5rem; }
+.inspector { display: grid; grid-template-columns: minmax(0, 1fr); gap: 0.8rem; }
 header { display: flex; align-items: center; justify-content: space-between; gap: 0.5rem; }
 h2 { margin: 0; font-size: 1.15rem; overflow-wrap: anywhere; }
 h2 span { font-weight: 400; }
-h3 { margin: 0 0 0.3rem; color: var(--muted-foreground); font-size: 0.72rem; letter-spacing: 0.06em; text-transform: uppercase; }
 section { padding-top: 0.8rem; border-top: 1px solid var(--border); }
 
 .large :global(.swatch) { height: 3.4rem; font-size: 1.25rem; }

@@ -7,6 +7,7 @@ import widgets/toasts
 import ../address { Address, Name, State }
 import ../edits
 import ../theme { Group }
+import ./side_panel
 import ./studio
 
 // A part as the table sees it, with the text of each formula. That's what is edited, copied and
@@ -53,6 +54,7 @@ fn address_at(cell: cells.Cell) -> Address? {
 pub action select(cell: Address) {
   restart if running
 
+  side_panel.show(:cell)
   if line_of(cell.part) is none {
     @table.show(data_table.Query {})
     for group in copy @cursor.groups { @cursor.set_folded(group, false) }

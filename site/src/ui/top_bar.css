@@ -7,3 +7,5 @@ h1 { margin: 0 0.6rem 0 0.3rem; font-size: 1.05rem; white-space: nowrap; }
 .logo i:nth-child(2) { background: #9d94ff; }
 .logo i:nth-child(3) { background: #4a39b8; }
 .logo i:nth-child(4) { background: #f5b84b; }
+
+.summary { gap: 0.9rem; font-weight: 400; }

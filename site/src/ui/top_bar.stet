@@ -1,11 +1,14 @@
 // The bar along the top, with the commands that apply to the whole theme.
 import icons { Icon }
+import ./repair_dialog
+import ./side_panel
 import ./studio
 
 pub view TopBar() {
   <header class="top-bar">
     <span class="logo" aria-hidden="true"><i></i><i></i><i></i><i></i></span>
     <h1>"Theme Color State Grid"</h1>
+    <Summary/>
     <button
       class="ghost icon end"
       aria-label="Undo"
@@ -25,4 +28,31 @@ pub view TopBar() {
       <Icon name={icons.redo_2}/>
     </button>
   </header>
+}
+
+view Summary() {
+  found = studio.review
+
+  <button class="ghost summary" on.click={side_panel.show(:problems)}>
+    <span
+      class="status"
+      class.success={found.passing.size == found.pair_count()}
+      class.danger={found.passing.size < found.pair_count()}
+    >
+      "{found.passing.size} of {found.pair_count().with_noun("pair passes", "pairs pass")}"
+    </span>
+    if not found.twins.is_empty() {
+      <span class="status warning wide-only">
+        {found.twins.size.with_noun("look-alike", "look-alikes")}
+      </span>
+    }
+    if not found.loops.is_empty() {
+      <span class="status danger wide-only">{found.loops.size.with_noun("loop", "loops")}</span>
+    }
+  </button>
+  if not found.failing.is_empty() {
+    <button class="small" on.click={repair_dialog.open(:everything)}>
+      <Icon name={icons.wand_sparkles}/>"Repair all"
+    </button>
+  }
 }

@@ -8,6 +8,14 @@ import ../review { Loop }
 
 pub fn ratio(hundredths: Ratio) -> Text { "{hundredths / 100}.{(hundredths % 100).zero_pad(2)}" }
 
+// Takes a decimal comma as well as a point.
+pub fn read_ratio(text: Str) -> Ratio? {
+  number = try text.trim().replace(",", ".").to_float()
+  Ratio.of(try (number * 100.0).round().to_int())
+}
+
+pub fn difference(tenths: Int) -> Text { "{tenths / 10}.{tenths % 10}" }
+
 pub fn loop_title(found: Loop) -> Str {
   if found.is_of_surfaces { "Circular surfaces" } else { "Circular reference" }
 }
@@ -51,3 +59,5 @@ fn lack(painting: Painting, cell: Address) -> Str {
 }
 
 expect ratio(405) == "4.05" and ratio(2100) == "21.00"
+expect read_ratio(" 4,5") == 450 and read_ratio("4.35") == 435 and read_ratio("21") == 2100
+expect read_ratio(each("", "0.99", "21.01", "high", "1e400", "-5")) is none
