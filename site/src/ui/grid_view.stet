@@ -61,7 +61,7 @@ view PartName(name: Name) {
 view StateCell(cell: Address, formula: Str) {
   live twins = studio.review.twins_of(cell)
 
-  <div class="cell" on.click={side_panel.show(:cell)} id="cell-{cell.part}_{cell.state.name}">
+  <div class="cell" role="presentation" on.click={side_panel.show(:cell)} id="cell-{cell.part}_{cell.state.name}">
     if studio.theme.is_used(cell) {
       <Swatch painting={studio.painting} cell={cell}/>
       <small class="caption">

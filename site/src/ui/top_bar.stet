@@ -1,10 +1,13 @@
 // The bar along the top, with the commands that apply to the whole theme.
 import icons { Icon }
+import ./export_dialog { ExportDialog }
 import ./repair_dialog
 import ./side_panel
 import ./studio
 
 pub view TopBar() {
+  var is_exporting = false
+
   <header class="top-bar">
     <span class="logo" aria-hidden="true"><i></i><i></i><i></i><i></i></span>
     <h1>"Theme Color State Grid"</h1>
@@ -27,7 +30,11 @@ pub view TopBar() {
     >
       <Icon name={icons.redo_2}/>
     </button>
+    <button class="primary" on.click={@is_exporting = true}>
+      <Icon name={icons.download}/>"Export"
+    </button>
   </header>
+  if @is_exporting { <ExportDialog on.close={@is_exporting = false}/> }
 }
 
 view Summary() {

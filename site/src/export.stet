@@ -1,0 +1,78 @@
+// Writes a painted theme's colors for other programs to use.
+import ./address { Address }
+import ./hex { hex, spells }
+import ./painting { Painting }
+
+// A token has a swatch's color, unless it's a layer, which has the translucent color that was
+// blended to make that swatch.
+pub data Token { cell: Address, value: Text, is_layer: Bool = false }
+
+// No part's name has two hyphens in a row, so no two tokens have the same name.
+pub fn Token.name(self) -> Text {
+  state = if @cell.state == :rest { "" } else { "--{@cell.state.name}" }
+  "{@cell.part}{state}{if @is_layer { "--layer" } else { "" }}"
+}
+
+pub fn tokens(painting: Painting, with_layers: Bool) -> List<Token> {
+  claim every token in result {
+    is_faithful(token, painting) and (with_layers or not token.is_layer)
+  }
+
+  claim every cell in painting.theme.used_cells() {
+    if painting.blended.has(cell) {
+      any token in result { token.cell == cell and not token.is_layer }
+    }
+  }
+
+  var found = List<Token>()
+  for cell in painting.theme.used_cells() {
+    blended = painting.blended.get(cell) else continue
+    found.push(Token { cell, value: hex(blended) })
+    if with_layers and painting.own.get(cell) is some(own) and own != blended {
+      found.push(Token { cell, value: hex(own), is_layer: true })
+    }
+  }
+
+  found
+}
+
+spec fn is_faithful(token: Token, painting: Painting) -> Bool {
+  wanted = if token.is_layer {
+    painting.own.get(token.cell)
+  } else {
+    painting.blended.get(token.cell)
+  }
+
+  wanted is some(color) and spells(token.value, color)
+}
+
+// The cells in use that can't be exported, because they have no color.
+pub fn left_out(painting: Painting) -> List<Address> {
+  painting.theme.used_cells().filter(cell => not painting.blended.has(cell))
+}
+
+pub table Format | label: Str {
+  css            | "CSS"
+  scss           | "Sass"
+  json           | "JSON"
+}
+
+// Neither a name nor a value has anything in it that needs escaping.
+pub fn write(tokens: [Token], format: Format) -> Text {
+  match format {
+    :css => ":root \{\n{tokens.map(token => "  --{token.name()}: {token.value};\n").join("")}}\n"
+    :scss => tokens.map(token => "${token.name()}: {token.value};\n").join("")
+    :json => "\{\n{tokens.map(token => "  \"{token.name()}\": \"{token.value}\"").join(",\n")}\n}\n"
+  }
+}
+
+// The theme's name, with only what's safe in a file's name on any system.
+pub fn file_stem(name: Str) -> Text {
+  var spaced = ""
+  for letter in name.lower_ascii().bytes {
+    spaced.push(if letter is 'a'..='z' | '0'..='9' { letter } else { ' ' })
+  }
+
+  stem = spaced.words().list().join("-").first_bytes(60)
+  if stem.is_empty() { "theme" } else { stem }
+}

@@ -1,0 +1,37 @@
+import json
+import ./helpers { at, paint }
+
+const glass = """
+  page         | surface |        | black
+  button       | surface | page   | #ffffff33 | red
+  button-hover | palette |        | #0000ff80
+  knot         | palette |        | hover
+  """
+
+test "each format has the blended colors, under names that can't clash" {
+  found = tokens(paint(glass), false)
+  expect write(found, :css) == """
+    :root \{
+      --page: #000000;
+      --button: #333333;
+      --button--hover: #ff0000;
+      --button-hover: #0000ff80;
+    }
+
+    """
+  expect write(found[..2], :scss) == "$page: #000000;\n$button: #333333;\n"
+  expect json.decode<Map<Text, Text>>(write(found, :json))
+    == Map.of(found, token => (token.name(), token.value))
+  expect left_out(paint(glass)) == [at("knot")]
+}
+
+test "a layer is added only where it differs from the swatch" {
+  layers = tokens(paint(glass), true).filter(token => token.is_layer)
+  expect write(layers, :scss) == "$button--layer: #ffffff33;\n"
+}
+
+test "a theme with no colors still makes a valid file" {
+  expect json.decode<Map<Text, Text>>(write([], :json)).is_empty()
+}
+
+expect file_stem(" My Theme/2! ") == "my-theme-2" and file_stem("夜") == "theme"
