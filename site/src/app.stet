@@ -1,8 +1,10 @@
+import widgets/dialog
 import widgets/shortcuts { Command }
 import widgets/toasts
 import widgets/tooltips
 import ./ui/grid_view { StateGrid }
 
+import ./ui/part_dialog { PartDialog }
 import ./ui/repair_dialog { RepairDialog }
 import ./ui/side_panel { SidePanel }
 import ./ui/studio
@@ -35,6 +37,8 @@ view Page() {
       <SidePanel/>
     </main>
     <RepairDialog/>
+    <PartDialog/>
+    <dialog.ConfirmDialog/>
     <toasts.ToastList/>
     <tooltips.Tooltips/>
   </div>

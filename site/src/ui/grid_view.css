@@ -35,3 +35,4 @@
   box-shadow: 0 0 0 2px var(--ring), 0 6px 20px rgb(0 0 0 / 35%);
 }
 .state-grid :global(td:nth-last-child(-n + 2) .formula-field) { inset-inline: auto 0; }
+.tools > .end { margin-inline-start: auto; }

@@ -4,6 +4,7 @@ import extra/data_table
 import extra/data_table/grid
 import ../address { Address, Name, State }
 import ./formula_field { FormulaField }
+import ./part_dialog
 import ./sheet
 import ./side_panel
 import ./studio
@@ -13,6 +14,9 @@ pub view StateGrid() {
   <section class="state-grid" aria-label="Grid">
     <div class="tools">
       <data_table.Search table={sheet.table} label="Find a part or a formula"/>
+      <button class="end" on.click={part_dialog.open_new()}>
+        <Icon name={icons.plus}/>"Add part"
+      </button>
     </div>
     <grid.Grid
       table={sheet.table}
@@ -61,7 +65,12 @@ view PartName(name: Name) {
 view StateCell(cell: Address, formula: Str) {
   live twins = studio.review.twins_of(cell)
 
-  <div class="cell" role="presentation" on.click={side_panel.show(:cell)} id="cell-{cell.part}_{cell.state.name}">
+  <div
+    class="cell"
+    role="presentation"
+    on.click={side_panel.show(:cell)}
+    id="cell-{cell.part}_{cell.state.name}"
+  >
     if studio.theme.is_used(cell) {
       <Swatch painting={studio.painting} cell={cell}/>
       <small class="caption">

@@ -1,6 +1,6 @@
 .inspector { display: grid; grid-template-columns: minmax(0, 1fr); gap: 0.8rem; }
 header { display: flex; align-items: center; justify-content: space-between; gap: 0.5rem; }
-h2 { margin: 0; font-size: 1.15rem; overflow-wrap: anywhere; }
+h2 { flex: 1; margin: 0; font-size: 1.15rem; overflow-wrap: anywhere; }
 h2 span { font-weight: 400; }
 section { padding-top: 0.8rem; border-top: 1px solid var(--border); }
 

@@ -3,6 +3,7 @@ import icons { Icon }
 import ../address { Address }
 import ../hex { hex }
 import ./cell_link { CellLink }
+import ./part_dialog
 import ./recipe { Recipe }
 import ./sheet
 import ./studio
@@ -22,6 +23,14 @@ view CellDetails(cell: Address) {
   <div class="inspector">
     <header>
       <h2>"{cell.part} " <span class="muted">{cell.state.label}</span></h2>
+      <button
+        class="small ghost icon"
+        aria-label="Edit part"
+        data-tip="Rename or remove this part"
+        on.click={part_dialog.open(cell.part)}
+      >
+        <Icon name={icons.pencil}/>
+      </button>
       <Lock cell={cell}/>
     </header>
     <div class="large"><Swatch painting={studio.painting} cell={cell}/></div>

@@ -7,6 +7,7 @@ import widgets/toasts
 import ../address { Address, Name, State }
 import ../edits
 import ../theme { Group }
+import ./part_dialog
 import ./side_panel
 import ./studio
 
@@ -40,6 +41,7 @@ pub live cursor = grid.cursor(
   can_edit: (_, field) => State.from_name(field) is not none,
   group_by: "group",
   on.edit: write_edits(value),
+  on.open: part_dialog.open(value.name),
 )
 
 // The cell under the cursor. A part's name stands for its resting cell.
@@ -55,6 +57,9 @@ pub action select(cell: Address) {
   restart if running
 
   side_panel.show(:cell)
+
+  // A part that has just been added isn't in the table until it's drawn.
+  await next_draw()
   if line_of(cell.part) is none {
     @table.show(data_table.Query {})
     for group in copy @cursor.groups { @cursor.set_folded(group, false) }
