@@ -1,3 +1,4 @@
+import json
 import ./painting { Painting }
 import ./samples
 
@@ -27,4 +28,10 @@ test "a part's dependents are those that read it or sit on it" {
   expect dependents(samples.dusk, "danger") == ["delete", "close"]
   expect dependents(samples.dusk, "row") == ["row-text", "row-detail"]
   expect dependents(samples.dusk, "link").is_empty()
+}
+
+test "a theme reads back from its file" {
+  theme = each(samples.dusk, samples.linen)
+  back = json.decode<Theme>(json.encode(theme))
+  expect back == theme and back.parts.keys() == theme.parts.keys()
 }

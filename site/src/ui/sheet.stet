@@ -57,9 +57,6 @@ pub action select(cell: Address) {
   restart if running
 
   side_panel.show(:cell)
-
-  // A part that has just been added isn't in the table until it's drawn.
-  await next_draw()
   if line_of(cell.part) is none {
     @table.show(data_table.Query {})
     for group in copy @cursor.groups { @cursor.set_folded(group, false) }

@@ -4,6 +4,7 @@ import ./export_dialog { ExportDialog }
 import ./repair_dialog
 import ./side_panel
 import ./studio
+import ./theme_menu { ThemeMenu }
 
 pub view TopBar() {
   var is_exporting = false
@@ -11,6 +12,7 @@ pub view TopBar() {
   <header class="top-bar">
     <span class="logo" aria-hidden="true"><i></i><i></i><i></i><i></i></span>
     <h1>"Theme Color State Grid"</h1>
+    <ThemeMenu/>
     <Summary/>
     <button
       class="ghost icon end"

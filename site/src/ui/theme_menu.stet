@@ -1,0 +1,72 @@
+// Names the theme, saves it as a file, and opens another. Opening one is a step that can be undone.
+import browser
+import icons { Icon }
+import json
+import uploads
+import widgets/menus
+import widgets/toasts
+import ../export
+import ../samples
+import ../theme { Theme }
+import ./studio
+
+pub view ThemeMenu() {
+  <menus.Popover class="ghost theme-button" aria-label="Theme" popup_label="Theme">
+    view label() {
+      <span class="name">
+        if studio.theme.name.is_blank() { "Untitled" } else { {studio.theme.name} }
+      </span>
+      <Icon name={icons.chevron_down}/>
+    }
+    <div class="stack">
+      <label>
+        "Theme's name"
+        <input
+          value={studio.theme.name}
+          on.input={studio.commit(Theme { ..studio.theme, name: value }, gesture: "naming")}
+          on.change={studio.end_gesture()}
+        />
+      </label>
+      <div class="buttons">
+        <button on.click={save_file()}><Icon name={icons.save}/>"Save file"</button>
+        <uploads.FileButton
+          accept=".json"
+          multiple={false}
+          on.files={for file in value { open_file(file) }}
+        >
+          <Icon name={icons.folder_open}/>
+          "Open file"
+        </uploads.FileButton>
+      </div>
+      <div class="buttons" role="group" aria-labelledby="start-over">
+        <span id="start-over">"Start over from"</span>
+        <button on.click={replace_with(samples.dusk)}>"Dusk"</button>
+        <button on.click={replace_with(samples.linen)}>"Linen"</button>
+        <button on.click={replace_with(samples.plain)}>"Scratch"</button>
+      </div>
+    </div>
+  </menus.Popover>
+}
+
+fn save_file() {
+  name = "{export.file_stem(studio.theme.name)}.theme.json"
+  Files.download(File([json.pretty(json.encode(studio.theme))], name))
+}
+
+action open_file(file: File) {
+  queue if running
+
+  text = await Files.read_text(file) else ""
+  theme = json.decode<Theme>(text) catch problem {
+    return toasts.show("That isn't a theme file from this page: {problem}", kind: :error)
+  }
+
+  replace_with(theme)
+}
+
+fn replace_with(theme: Theme) {
+  menus.close_popover()
+  if theme == studio.theme { return }
+  studio.commit(theme)
+  toasts.show("Opened {theme.name}. Undo brings back the theme that you had.")
+}

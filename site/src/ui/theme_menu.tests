@@ -1,0 +1,65 @@
+import test_tabs { BrowserTab, css }
+import ./driving { enter, in_cell, open_page, summary, swatch }
+
+with test_tabs
+
+fn start_over(tab: BrowserTab, sample: Str) {
+  tab.click("Theme")
+  tab.click(sample)
+}
+
+fn open_text(tab: BrowserTab, name: Str, text: Str) {
+  tab.add_file(name, "application/json", text.bytes)
+  tab.type(css("input[type=file]"), name)
+}
+
+test "a sample replaces the theme until that's undone, and the page follows its brightness" {
+  tab = open_page()
+  enter(tab, "button", "teal")
+  start_over(tab, "Linen")
+  expect swatch(tab, "primary") == "#17766f" and tab.count(css(".app.light")) == 1
+  tab.click("Undo")
+  expect swatch(tab, "button") == "#008080" and tab.count(css(".app.dark")) == 1
+}
+
+test "a saved file brings back the formulas, the locks and the name" {
+  tab = open_page()
+  enter(tab, "button", "darken(success, 2.5%)")
+  tab.click(in_cell("button"))
+  tab.click("Lock")
+  tab.click("Theme")
+  tab.type("Theme's name", "Night Owl")
+  tab.click("Save file")
+  file = tab.downloads()[0]
+  expect file.name == "night-owl.theme.json"
+
+  tab.click("Scratch")
+  expect summary(tab) == "1 of 1 pair passes"
+  tab.click("Theme")
+  open_text(tab, file.name, file.text())
+  expect tab.texts(css(".theme-button")) == ["Night Owl"]
+  expect tab.texts(in_cell("button", ".formula")) == ["darken(success, 2.5%)"]
+  expect tab.count(in_cell("button", "[aria-label=Locked]")) == 1
+}
+
+test "a file that isn't a theme is refused" {
+  bad_formula =
+    `{"name":"x","parts":{"a":{"group":"other","role":"text","rest":{"formula":"mix("}}}}`
+  bad_name = `{"name":"x","parts":{"a: red; }":{"group":"other","role":"text"}}}`
+  tab = open_page()
+  tab.click("Theme")
+  open_text(tab, "other.json", each(`{"button":"#343246"}`, bad_formula, bad_name))
+  expect tab.has_text(css(".toasts"), "That isn't a theme file from this page")
+  expect tab.is_disabled("Undo")
+}
+
+test "a theme with no parts can be opened and added to" {
+  tab = open_page()
+  tab.click("Theme")
+  open_text(tab, "empty.json", `{"name":"","parts":{}}`)
+  expect tab.is_visible("This theme has no parts yet.") and summary(tab) == "0 of 0 pairs pass"
+  tab.click("Add part")
+  tab.type("Name", "page")
+  tab.click("Add")
+  expect swatch(tab, "page") == "#808080"
+}
