@@ -1,11 +1,14 @@
+import extra/panes { Pane, Panes }
 import widgets/dialog
 import widgets/shortcuts { Command }
 import widgets/toasts
 import widgets/tooltips
 import ./ui/grid_view { StateGrid }
 
+import ./ui/mock_desktop { MockDesktop }
 import ./ui/part_dialog { PartDialog }
 import ./ui/repair_dialog { RepairDialog }
+import ./ui/sheet
 import ./ui/side_panel { SidePanel }
 import ./ui/studio
 import ./ui/top_bar { TopBar }
@@ -16,6 +19,19 @@ const commands = [
   Command { id: Shortcut.undo, label: "Undo", keys: "mod+z" },
   Command { id: Shortcut.redo, label: "Redo", keys: "mod+shift+z" },
 ]
+
+const work_panes = [
+  Pane { label: "Mock desktop", size: 240, least: 120, collapses: true },
+  Pane { label: "Grid", least: 200 },
+]
+
+// The page opens at a failing pair, if there is one, since that's where there's something to do.
+task point_at_first_failure {
+  await next_draw()
+  if (studio.review.failing.first() else studio.theme.addresses().first()) is some(cell) {
+    sheet.select(cell)
+  }
+}
 
 view Page() {
   var listener = shortcuts.Listener()
@@ -33,7 +49,15 @@ view Page() {
       </p>
     }
     <main>
-      <StateGrid/>
+      <Panes class="work" panes={work_panes} is_stacked={true}>
+        view pane(index) {
+          if index == 0 {
+            <MockDesktop painting={studio.painting} is_linked={true}/>
+          } else {
+            <StateGrid/>
+          }
+        }
+      </Panes>
       <SidePanel/>
     </main>
     <RepairDialog/>

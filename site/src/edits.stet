@@ -52,6 +52,7 @@ pub fn rename_part(edit theme: Theme, from: Name, to: Name) {
       if edit cell.surface is some(surface) and surface.part == from { surface.part = to }
     }
 
+    if name == from and from != to and part.first_name is none { part.first_name = from }
     renamed[if name == from { to } else { name }] = part
   }
 

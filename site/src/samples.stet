@@ -1,5 +1,6 @@
 // The themes that the page offers to start from. The two samples differ only in their palettes, and
 // each has a few faults left in it to find.
+import ./address { Name }
 import ./sketch { sketch }
 import ./theme { Theme }
 
@@ -42,3 +43,7 @@ const first_parts = """
 pub const dusk: Theme = sketch("Dusk", "{parts}\n{dusk_palette}")
 pub const linen: Theme = sketch("Linen", "{parts}\n{linen_palette}")
 pub const plain: Theme = sketch("Untitled", first_parts)
+
+// The mock desktop draws each of the samples' parts, apart from their palettes.
+pub const drawn_parts: List<Name> =
+  dusk.parts.keys().filter(name => dusk.parts[name].role != :palette)

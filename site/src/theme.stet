@@ -40,6 +40,7 @@ pub data Part {
   pressed: Cell = Cell {},
   selected: Cell = Cell {},
   disabled: Cell = Cell {},
+  first_name: Name? = none,  // A part that's renamed keeps its place in the mock desktop by this.
 }
 
 pub fn Part.cell(self, state: State) -> edit Cell {
@@ -186,4 +187,11 @@ pub fn Theme.surfaces_for(self, name: Str, current: Name?) -> List<Name> {
     @parts.keys().filter(other => other != name and @parts[other].role is :surface | :palette)
   if current is some(part) and not names.has(part) { names.push(part) }
   names.sorted()
+}
+
+// The part that has this name, or else the one that had it before it was renamed.
+pub fn Theme.part_drawn_as(self, wanted: Str) -> Name? {
+  name = try Name.of(wanted)
+  if @parts.has(name) { return name }
+  @parts.keys().first_where(other => @parts[other].first_name == name)
 }

@@ -4,7 +4,7 @@ import ../helpers { at }
 
 pub fn open_page() -> BrowserTab {
   tab = open_tab("/")
-  tab.resize(1440, 900)
+  tab.resize(1440, 1140)
   tab
 }
 

@@ -36,3 +36,7 @@
 }
 .state-grid :global(td:nth-last-child(-n + 2) .formula-field) { inset-inline: auto 0; }
 .tools > .end { margin-inline-start: auto; }
+
+.strip { display: flex; gap: 0.15rem; min-width: 0; overflow-x: auto; }
+.strip button { display: flex; flex: none; width: auto; padding: 3px; border-radius: 7px; font-size: 1.45rem; }
+.strip button:hover, .strip button[aria-pressed="true"] { box-shadow: inset 0 0 0 2px var(--ring); }

@@ -8,12 +8,13 @@ import ./part_dialog
 import ./sheet
 import ./side_panel
 import ./studio
-import ./swatch { Swatch }
+import ./swatch { Dot, Swatch }
 
 pub view StateGrid() {
   <section class="state-grid" aria-label="Grid">
     <div class="tools">
       <data_table.Search table={sheet.table} label="Find a part or a formula"/>
+      <PaletteStrip/>
       <button class="end" on.click={part_dialog.open_new()}>
         <Icon name={icons.plus}/>"Add part"
       </button>
@@ -49,6 +50,23 @@ pub view StateGrid() {
       }
     </grid.Grid>
   </section>
+}
+
+// The palette is at the foot of the grid, so this is the quick way to it.
+view PaletteStrip() {
+  <div class="strip" role="group" aria-label="Palette">
+    for cell in studio.theme.palette() key cell.part {
+      <button
+        class="plain"
+        aria-label="Go to {cell}"
+        data-tip="{cell}"
+        aria-pressed={sheet.selected == cell}
+        on.click={sheet.select(cell)}
+      >
+        <Dot fill={studio.painting.own.get(cell)}/>
+      </button>
+    }
+  </div>
 }
 
 view PartName(name: Name) {

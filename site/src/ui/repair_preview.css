@@ -1,6 +1,8 @@
-.preview { display: grid; align-content: start; gap: 0.7rem; margin: 0; overflow-y: auto; }
+.preview { display: grid; grid-auto-rows: max-content; gap: 0.7rem; margin: 0; overflow-y: auto; }
 .preview > * { margin: 0; }
-h3 { font-size: 1rem; }
+h3 { margin: 0; font-size: 1rem; }
+header { display: flex; align-items: center; justify-content: space-between; }
+.scene { height: min(15rem, 24vw); overflow: hidden; border-radius: 8px; }
 
 .affected { display: grid; grid-template-columns: repeat(auto-fill, minmax(min(17.5rem, 100%), 1fr)); gap: 0.6rem 1.2rem; padding: 0; list-style: none; }
 .affected li { position: relative; display: grid; grid-template-columns: minmax(0, 1fr) auto minmax(0, 1fr); align-items: center; gap: 0.2rem; margin: 0; }

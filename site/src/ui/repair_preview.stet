@@ -3,9 +3,12 @@ import icons { Icon }
 import ../address { Address }
 import ../repair { Repair }
 
+import ./mock_desktop { MockDesktop }
 import ./swatch { Swatch }
 
 pub view RepairPreview(repair: Repair) {
+  var shows_after = true
+
   // The pairs that it mends come first.
   live mended = repair.mended()
   live affected = repair.affected().sorted_by(cell => not @mended.has(cell))
@@ -15,7 +18,16 @@ pub view RepairPreview(repair: Repair) {
     for twins in @new_twins key "{twins.first} {twins.second}" {
       <p class="alert warning">"{twins.first} and {twins.second} would then look alike."</p>
     }
-    <h3>"{@affected.size.with_noun("cell is", "cells are")} affected"</h3>
+    <div class="scene">
+      <MockDesktop painting={if @shows_after { repair.after } else { repair.before }}/>
+    </div>
+    <header>
+      <h3>"{@affected.size.with_noun("cell is", "cells are")} affected"</h3>
+      <div class="segmented small" role="group" aria-label="The window shows">
+        <button aria-pressed={not @shows_after} on.click={@shows_after = false}>"Before"</button>
+        <button aria-pressed={@shows_after} on.click={@shows_after = true}>"After"</button>
+      </div>
+    </header>
     <ul class="affected">
       for cell in @affected key "{cell}" {
         <li>
