@@ -16,3 +16,10 @@ input.formula-field { font-family: var(--mono); font-size: 0.9rem; }
 .completions { max-width: 22rem; white-space: normal; }
 .completions [role="option"] { display: flex; align-items: center; gap: 0.5rem; }
 .completions code { padding: 0; background: none; }
+
+/* On a narrow screen the side panel goes under the grid, and the page scrolls. */
+@media (width < 52rem) {
+  .app { height: auto; }
+  .app > main { grid-template: 68dvh minmax(36rem, auto) / minmax(0, 1fr); }
+  .app aside { border: 0; border-top: 1px solid var(--border); }
+}

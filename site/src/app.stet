@@ -20,8 +20,14 @@ const commands = [
   Command { id: Shortcut.redo, label: "Redo", keys: "mod+shift+z" },
 ]
 
-const work_panes = [
-  Pane { label: "Mock desktop", size: 240, least: 120, collapses: true },
+// On a phone, the mock desktop is drawn smaller and so needs less height.
+var work_panes = [
+  Pane {
+    label: "Mock desktop",
+    size: if Window.size().0 < 728 { 110 } else { 240 },
+    least: 100,
+    collapses: true,
+  },
   Pane { label: "Grid", least: 200 },
 ]
 
@@ -49,7 +55,7 @@ view Page() {
       </p>
     }
     <main>
-      <Panes class="work" panes={work_panes} is_stacked={true}>
+      <Panes class="work" panes={@work_panes} is_stacked={true}>
         view pane(index) {
           if index == 0 {
             <MockDesktop painting={studio.painting} is_linked={true}/>

@@ -21,6 +21,9 @@ pub view ExportDialog(on.close) {
     <h2 id="export-title">"Export {@tokens.size.with_noun("color", "colors")}"</h2>
     <p class="muted">
       "Each is the blended color that its swatch shows. A state that's left out is the same as Rest."
+      if @with_layers {
+        " A name that ends in --layer has that cell's own color, before blending."
+      }
     </p>
     if not @left_out.is_empty() {
       <p class="alert danger">
@@ -44,7 +47,7 @@ pub view ExportDialog(on.close) {
         <input type="checkbox" checked={edit @with_layers}/>"Add the translucent layers too"
       </label>
     </div>
-    <code_view.Code text={@text} title={@file_name} line_numbers={false}/>
+    <code_view.Code text={@text} language="text" title={@file_name} line_numbers={false}/>
     <footer>
       <button on.click={on.close()}>"Close"</button>
       <button class="primary" on.click={Files.download(File([@text], @file_name))}>

@@ -40,3 +40,12 @@
 .strip { display: flex; gap: 0.15rem; min-width: 0; overflow-x: auto; }
 .strip button { display: flex; flex: none; width: auto; padding: 3px; border-radius: 7px; font-size: 1.45rem; }
 .strip button:hover, .strip button[aria-pressed="true"] { box-shadow: inset 0 0 0 2px var(--ring); }
+
+/* The inspector's cell stays marked while the focus is elsewhere. */
+.state-grid :global(td):has(.current) { background: color-mix(in srgb, var(--ring) 22%, var(--background)); }
+
+@media (width < 52rem) {
+  .tools { flex-wrap: wrap; }
+  .tools > :global(:first-child) { flex: 1; width: 0; }
+  .strip { order: 1; width: 100%; }
+}

@@ -85,6 +85,7 @@ view StateCell(cell: Address, formula: Str) {
 
   <div
     class="cell"
+    class.current={sheet.selected == cell}
     role="presentation"
     on.click={side_panel.show(:cell)}
     id="cell-{cell.part}_{cell.state.name}"

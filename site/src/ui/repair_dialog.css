@@ -31,4 +31,7 @@ code { padding: 0; background: none; font: 0.8rem/1.5 var(--mono); overflow-wrap
 @media (width < 52rem) {
   .repairs { display: flex; flex-direction: column; }
   .choices { overflow: visible; }
+  .repairs:has(.primary) { padding: 1rem 1rem 0; }
+  .repairs:has(.primary) footer { position: sticky; bottom: 0; padding-block: 0.7rem; background: inherit; }
+  footer p { width: 100%; font-size: 0.85rem; }
 }

@@ -9,9 +9,9 @@ import ./swatch { Swatch }
 pub view RepairPreview(repair: Repair) {
   var shows_after = true
 
-  // The pairs that it mends come first.
-  live mended = repair.mended()
-  live affected = repair.affected().sorted_by(cell => not @mended.has(cell))
+  // The pairs that failed come first, beginning with those that it mends.
+  live affected = repair.affected()
+    .sorted_by(cell => (not repair.before.is_failing(cell), repair.after.is_failing(cell)))
   live new_twins = repair.new_twins()
 
   <div class="preview" tabindex="0" role="group" aria-label="Preview of the repair">

@@ -6,6 +6,7 @@
   position: relative;
   display: block;
   height: 2.1rem;
+  container-type: inline-size;
   overflow: hidden;
   font: 0.75rem/1 var(--mono);
 }
@@ -29,8 +30,12 @@
 .role-large_text { font-weight: 700; }
 .paint :global(svg) { flex: none; width: 0.9rem; height: 0.9rem; }
 
-.score { margin-inline: 0.2rem 0.3rem; padding: 0.2rem; font: 0.68rem/1 var(--font-sans); opacity: 0.8; }
-.score.failing { border-radius: 4px; background: #c81e3a; box-shadow: 0 0 0 1.5px #fff; color: #fff; font-weight: 700; opacity: 1; }
+@container (width < 8.6rem) {
+  .paint :global(svg) { display: none; }
+}
+
+.score { margin-inline: 0.2rem 0.3rem; padding: 0.2rem; font: 0.68rem/1 var(--font-sans);  }
+.score.failing { border-radius: 4px; background: #c81e3a; box-shadow: 0 0 0 1.5px #fff; color: #fff; font-weight: 700;  }
 
 .colorless {
   display: grid;

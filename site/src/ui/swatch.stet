@@ -51,5 +51,5 @@ pub view Dot(fill: Color?) {
 fn legible_on(fill: Color) -> Color {
   (black, white) = (colors.rgb(0, 0, 0), colors.rgb(255, 255, 255))
   seen = color.over(fill, white)
-  if color.contrast(white, seen) >= color.contrast(black, seen) { white } else { black }
+  if color.contrast(white, seen) >= 450 { white } else { black }
 }

@@ -1,6 +1,7 @@
 // The bar along the top, with the commands that apply to the whole theme.
 import icons { Icon }
 import ./export_dialog { ExportDialog }
+import ./help_dialog { HelpDialog }
 import ./repair_dialog
 import ./side_panel
 import ./studio
@@ -8,12 +9,13 @@ import ./theme_menu { ThemeMenu }
 
 pub view TopBar() {
   var is_exporting = false
+  var shows_help = false
 
   <header class="top-bar">
     <span class="logo" aria-hidden="true"><i></i><i></i><i></i><i></i></span>
     <h1>"Theme Color State Grid"</h1>
     <ThemeMenu/>
-    <Summary/>
+    <div class="health"><Summary/></div>
     <button
       class="ghost icon end"
       aria-label="Undo"
@@ -32,10 +34,19 @@ pub view TopBar() {
     >
       <Icon name={icons.redo_2}/>
     </button>
+    <button
+      class="ghost icon"
+      aria-label="Help"
+      data-tip="Formulas and keys"
+      on.click={@shows_help = true}
+    >
+      <Icon name={icons.circle_question_mark}/>
+    </button>
     <button class="primary" on.click={@is_exporting = true}>
       <Icon name={icons.download}/>"Export"
     </button>
   </header>
+  if @shows_help { <HelpDialog on.close={@shows_help = false}/> }
   if @is_exporting { <ExportDialog on.close={@is_exporting = false}/> }
 }
 

@@ -1,0 +1,38 @@
+import test_tabs { css, open_tab }
+import ./ui/driving { enter, in_cell, open_page }
+
+with test_tabs
+
+test "the page opens at the first pair that fails" {
+  tab = open_page()
+  expect tab.texts(css("aside h2")) == ["primary-text Hovered"]
+  expect tab.texts(css(".contrast p > *")) == ["4.03 : 1", "Misses its target of 4.50"]
+  expect tab.attribute(css(".cell.current"), "id") == "cell-primary-text_hover"
+}
+
+test "every formula in the help can be typed into a cell" {
+  tab = open_page()
+  tab.click("Help")
+  examples = tab.texts(css("dialog code"))
+  tab.click("Close")
+  expect examples.size == 9
+  for example in examples {
+    enter(tab, "delete.pressed", example)
+    expect tab.texts(in_cell("delete.pressed", ".formula")) == [example]
+  }
+}
+
+test "the page fits a phone, and a repair can be made there" {
+  tab = open_tab("/")
+  tab.resize(390, 800)
+  expect not tab.overflows_horizontally(css("html"))
+  tab.click("Find a repair")
+  expect not tab.overflows_horizontally(css("dialog"))
+  tab.click("Apply repair")
+  expect tab.texts(css(".contrast strong")) == ["4.52 : 1"]
+}
+
+test "nothing panics under random clicks and typing" {
+  set_time_limit(180s)
+  open_page().run_random_steps(80)
+}
