@@ -3,6 +3,7 @@ import widgets/dialog
 import widgets/shortcuts { Command }
 import widgets/toasts
 import widgets/tooltips
+import ./ui/brightness
 import ./ui/grid_view { StateGrid }
 
 import ./ui/mock_desktop { MockDesktop }
@@ -44,8 +45,8 @@ view Page() {
 
   <div
     class="app"
-    class.dark={studio.is_dark}
-    class.light={not studio.is_dark}
+    class.dark={brightness.is_dark}
+    class.light={not brightness.is_dark}
     on.keydown={if @listener.press(event, commands) is some(shortcut) { run(shortcut) }}
   >
     <TopBar/>

@@ -1,5 +1,5 @@
 import test_tabs { css, open_tab }
-import ./ui/driving { enter, in_cell, open_page }
+import ./ui/driving { enter, in_cell, open_page, summary }
 
 with test_tabs
 
@@ -8,6 +8,12 @@ test "the page opens at the first pair that fails" {
   expect tab.texts(css("aside h2")) == ["primary-text Hovered"]
   expect tab.texts(css(".contrast p > *")) == ["4.03 : 1", "Misses its target of 4.50"]
   expect tab.attribute(css(".cell.current"), "id") == "cell-primary-text_hover"
+}
+
+test "the page stays dark while a loop leaves it nothing to go by" {
+  tab = open_page()
+  enter(tab, "desktop", "rest")
+  expect summary(tab) == "0 of 71 pairs pass, 1 loop" and tab.count(css(".app.dark")) == 1
 }
 
 test "every formula in the help can be typed into a cell" {

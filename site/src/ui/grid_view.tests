@@ -1,5 +1,5 @@
 import test_tabs { css }
-import ./driving { in_cell, open_page, swatch }
+import ./driving { enter, in_cell, open_page, swatch }
 
 with test_tabs
 
@@ -38,4 +38,15 @@ test "the search finds parts by their names, their groups and their formulas" {
   expect tab.texts(css(".part b")) == ["delete", "close", "danger"]
   tab.type("Find a part or a formula", "list")
   expect tab.texts(css(".part b")) == ["row", "row-text", "row-detail"]
+}
+
+test "a swatch that's still translucent isn't laid over its background a second time" {
+  tab = open_page()
+  enter(tab, "window", "#ff000080")
+  enter(tab, "desktop", "transparent")
+  tab.click(css("[data-part=button-text]", text: "Later"))
+  enter(tab, "button", "#0000ff80")
+  expect swatch(tab, "button") == "#5500aac0"
+  expect tab.attribute(in_cell("button", ".backdrop"), "style")
+    == "background-color: rgba(0, 0, 0, 0);"
 }

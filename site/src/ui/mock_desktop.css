@@ -1,5 +1,6 @@
 /* Every length is in ems, and the type is sized so that the whole window fits the stage. */
-.stage { position: relative; height: 100%; container-type: size; overflow: hidden; background: var(--muted); cursor: default; user-select: none; }
+.mock { display: flex; flex-direction: column; height: 100%; }
+.stage { flex: 1; container-type: size; overflow: hidden; background: var(--muted); cursor: default; user-select: none; }
 .desktop { display: grid; place-items: center; height: 100%; font-size: min(100cqw / 72, 100cqh / 18.5); line-height: 1; white-space: nowrap; }
 .stage :global(svg) { display: block; width: 1.1em; height: 1.1em; }
 
@@ -28,4 +29,4 @@
 .push { display: grid; flex: 1; place-items: center; height: 2.3em; border-radius: 0.45em; font-weight: 600; }
 .popup { align-self: start; padding: 0.35em; border-radius: 0.6em; box-shadow: 0 0 0 1px rgb(128 128 128 / 30%), 0 0.4em 1em rgb(0 0 0 / 25%); }
 
-.undrawn { position: absolute; inset: auto 0 0; margin: 0; padding: 0.2rem 0.9rem; overflow: hidden; background: var(--muted); color: var(--muted-foreground); font-size: 0.8rem; text-overflow: ellipsis; white-space: nowrap; }
+.undrawn { flex: none; margin: 0; padding: 0.2rem 0.9rem; overflow: hidden; background: var(--muted); color: var(--muted-foreground); font-size: 0.8rem; text-overflow: ellipsis; white-space: nowrap; }

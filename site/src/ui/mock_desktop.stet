@@ -10,21 +10,22 @@ pub view MockDesktop(painting: Painting, is_linked: Bool = false) {
   live undrawn = samples.drawn_parts.filter(part => painting.theme.part_drawn_as(part) is none)
   live scene = Scene { painting: Frozen.of(painting), is_linked }
 
-  <div class="stage">
-    <Piece scene={@scene} part="desktop" class="desktop">
-      <div class="frame" role="img" aria-label="A window in this theme">
-        <Sidebar scene={@scene}/>
-        <Piece scene={@scene} part="window" class="window">
-          <Titlebar scene={@scene}/>
-          <Piece scene={@scene} part="body-text" class="body">
-            <Files scene={@scene}/>
-            <Form scene={@scene}/>
-            <Menu scene={@scene}/>
+  <div class="mock">
+    <div class="stage">
+      <Piece scene={@scene} part="desktop" class="desktop">
+        <div class="frame" role="img" aria-label="A window in this theme">
+          <Sidebar scene={@scene}/>
+          <Piece scene={@scene} part="window" class="window">
+            <Titlebar scene={@scene}/>
+            <Piece scene={@scene} part="body-text" class="body">
+              <Files scene={@scene}/>
+              <Form scene={@scene}/>
+              <Menu scene={@scene}/>
+            </Piece>
           </Piece>
-        </Piece>
-      </div>
-    </Piece>
-    if not @undrawn.is_empty() {
+        </div>
+      </Piece>
+    </div> if not @undrawn.is_empty() {
       <p class="undrawn">"To color more of this, add parts named {@undrawn.join(", ")}."</p>
     }
   </div>

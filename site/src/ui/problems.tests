@@ -35,6 +35,8 @@ test "a loop is spelled out, and the pairs that it blocks don't count as passing
 test "Repair all mends every failure as one step, and keeps the locked colors" {
   tab = open_page()
   tab.click("Repair all")
+  expect tab.texts(css(".step :is(b, small)"))
+    == ["accent", "was #6a5cf0", "delete", "was danger", "muted", "was #8f8cad"]
   expect tab.count(css(".effect.success")) == 5
   tab.click("Apply repair")
   expect summary(tab) == "71 of 71 pairs pass, 1 look-alike"

@@ -21,12 +21,12 @@ footer p { margin: 0 auto 0 0; color: var(--muted-foreground); }
 .choice:has(:checked) { border-color: var(--ring); background: var(--selected); }
 .choice > span { display: grid; gap: 0.25rem; min-width: 0; }
 .choice input { flex: none; }
-.choice small { color: var(--muted-foreground); font-weight: 400; }
+small { color: var(--muted-foreground); font-weight: 400; }
 code { padding: 0; background: none; font: 0.8rem/1.5 var(--mono); overflow-wrap: anywhere; }
 
 .refusals { margin: 0; padding: 0; color: var(--muted-foreground); font-size: 0.9rem; list-style: none; }
 .refusals b { color: var(--foreground); font-weight: 500; }
-.steps { margin: 0; font-weight: 600; }
+.step { display: grid; gap: 0.25rem; padding: 0.7rem; border: 1px solid var(--border); border-radius: 8px; }
 
 @media (width < 52rem) {
   .repairs { display: flex; flex-direction: column; }

@@ -94,9 +94,16 @@ view EveryRepair() {
   <h2 id="repair-title">"Repair all"</h2>
   <div class="choices">
     if @found is some(repair) {
-      <ol class="steps">
-        for i, change in repair.changes key i { <li>{words.change(change)}</li> }
-      </ol>
+      for cell in Set.of(repair.changes.map(change => change.cell)) key "{cell}" {
+        was = edits.formula_text(repair.before.theme, cell)
+        <div class="step">
+          <b>"{cell}"</b>
+          <small>
+            if was.is_empty() { "was blank" } else { "was {was}" }
+          </small>
+          <NewFormula repair={repair} cell={cell}/>
+        </div>
+      }
       left = studio.review.failing.size - repair.mended().size
       if left > 0 {
         <p class="alert warning">

@@ -23,14 +23,6 @@ pub live can_undo = @is_mid_change or @history.can_undo()
 pub live can_redo = not @is_mid_change and @history.can_redo()
 pub live is_unreadable = @saved.is_unreadable
 
-// The page goes dark for a theme that has mostly light text, since a color looks different on a
-// page that's much brighter or darker than its own.
-pub live is_dark = @review.passing.count(cell => has_light_ink(cell)) * 2 > @review.passing.size
-
-fn has_light_ink(cell: Address) -> Bool {
-  @painting.pair(cell) is some(pair) and pair.ink.to_oklab().0 > pair.background.to_oklab().0
-}
-
 // Makes this the theme, as one step that can be undone. Changes that are part of the same gesture,
 // such as the drag of a slider, share a step until `end_gesture` is called.
 pub fn commit(next: Theme, gesture: Str? = none) {

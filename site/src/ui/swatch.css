@@ -27,6 +27,7 @@
 .paint { display: flex; flex: 1; align-items: center; gap: 0.3rem; min-width: 0; padding-inline: 0.5rem 0; }
 .role-palette, .role-surface { align-self: stretch; background: currentColor; }
 .role-surface { margin: 4px; padding-inline: 0.3rem; border-radius: 4px; }
+.bare .role-surface { margin: 0; padding-inline: 0.5rem; }
 .role-large_text { font-weight: 700; }
 .paint :global(svg) { flex: none; width: 0.9rem; height: 0.9rem; }
 

@@ -9,11 +9,21 @@ import ./words
 
 pub view Swatch(painting: Painting, cell: Address) {
   live role = painting.theme.parts.get(cell.part)?.role else :palette
-  live behind = painting.background(cell) else color.transparent
+
+  // A translucent background is part of the blended color already, and would show through it twice.
+  live behind = if painting.background(cell) is some(under) and color.is_opaque(under) {
+    under
+  } else {
+    color.transparent
+  }
 
   if painting.blended.get(cell) is some(blended) {
     <span class="swatch checkered">
-      <span class="backdrop" style.background-color="{@behind}">
+      <span
+        class="backdrop"
+        class.bare={@behind == color.transparent}
+        style.background-color="{@behind}"
+      >
         <span class="paint role-{@role.name}" style.color="{blended}">
           if @role is :palette | :surface {
             <span class="hex" style.color="{legible_on(blended)}">{hex(blended)}</span>
