@@ -1,7 +1,6 @@
 // Arithmetic on colors. Every result is rounded to the eight bits a channel that a screen shows and
 // a file holds, so what's measured is exactly what's drawn and exported.
 import colors { Color }
-import palette
 
 // Tenths of a percent, so 1000 is the whole.
 pub type Share = Int where 0 <= it <= 1000
@@ -109,8 +108,18 @@ fn cube(x: F64) -> F64 { x * x * x }
 fn is_channel(light: F64) -> Bool { -0.0001 <= light <= 1.0001 }
 
 // The contrast of two opaque colors. It's rounded down, so a near miss never reads as a pass.
+// The library's `palette.contrast` isn't used, since its rounding can add a hundredth.
 pub fn contrast(a: Color, b: Color) -> Ratio {
-  (palette.contrast(a, b) * 100.0).floor().to_int_clamped(100, 2100)
+  (first, second) = (luminance(a) + 0.05, luminance(b) + 0.05)
+  (max(first, second) / min(first, second) * 100.0).floor().to_int_clamped(100, 2100)
+}
+
+const light_of: List<F64> = List.filled_by(256, level => colors.srgb_to_linear(F64(level) / 255.0))
+
+fn luminance(color: Color) -> F64 {
+  0.2126 * light_of[color.red()]
+    + 0.7152 * light_of[color.green()]
+    + 0.0722 * light_of[color.blue()]
 }
 
 // How different two colors look, where black is 1000 from white, and 20 is just noticeable.

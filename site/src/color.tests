@@ -57,3 +57,7 @@ test "a difference counts lightness, hue and opacity" {
   expect difference(css("#cc4444"), css("#448844")) > 200
   expect difference(css("#ffffff"), css("#ffffff80")) == 498
 }
+
+test "a color that misses 4.5 by a few millionths doesn't reach it" {
+  expect contrast(css(each("#4e8349", "#a76744", "#ce36a1", "#bd2ce6")), css("white")) == 449
+}

@@ -1,7 +1,8 @@
 // Everything that's wrong with a painted theme.
 import ./address { Address, Name }
+import ./formula { Formula }
 import ./painting { Painting }
-import ./solve { Formulas, is_loop, is_named_if_in_loop }
+import ./solve { Formulas, is_in_no_loop, is_loop }
 import ./theme { Theme }
 import ./color
 
@@ -32,6 +33,8 @@ pub fn Review.new(painting: Painting) -> Review {
   spec used = painting.theme.used_cells()
   claim every cell in used { result.passing.has(cell) == painting.passes(cell) }
   claim every cell in used { result.failing.has(cell) == painting.is_failing(cell) }
+  claim every found in result.loops { is_real(found, painting.theme) }
+  claim every cell in used { is_named(cell, painting.theme, result.loops) }
 
   cells = painting.theme.used_cells()
   Review {
@@ -39,10 +42,7 @@ pub fn Review.new(painting: Painting) -> Review {
     failing: cells.filter(cell => painting.is_failing(cell)),
     unmeasured: cells.filter(cell => is_unmeasured(painting, cell)),
     twins: find_twins(painting),
-    loops: formula_loops(painting.theme, cells)
-        .map(found => Loop { cells: found, is_of_surfaces: false })
-      + surface_loops(painting.theme, cells)
-        .map(found => Loop { cells: found, is_of_surfaces: true }),
+    loops: find_loops(painting.theme, cells),
     gaps: cells.flat_map(cell => find_gaps(painting.theme, cell)),
   }
 }
@@ -67,31 +67,43 @@ fn is_unmeasured(painting: Painting, cell: Address) -> Bool {
   painting.theme.target(cell) is not none and painting.pair(cell) is none
 }
 
-fn formula_loops(theme: Theme, cells: [Address]) -> List<List<Address>> {
-  claim every found in result { is_loop(theme.formulas(), found) }
-  claim every cell in cells { is_named_if_in_loop(theme.formulas(), cell, result) }
+fn find_loops(theme: Theme, cells: [Address]) -> List<Loop> {
+  claim every found in result { is_real(found, theme) }
+  claim every cell in cells { is_named(cell, theme, result) }
 
-  solve.loops_among(theme.formulas(), cells)
+  // A cell that sits on a fixed state can lead into a loop in which no cell is in use.
+  layers = cells + cells.filter_map(cell => theme.surface(cell))
+  of_formulas = solve.loops_among(theme.formulas(), cells)
+  of_surfaces = solve.loops_among(stacking(theme), layers)
+  of_formulas.map(found => Loop { cells: found, is_of_surfaces: false })
+    + of_surfaces.map(found => Loop { cells: found, is_of_surfaces: true })
 }
 
-fn surface_loops(theme: Theme, cells: [Address]) -> List<List<Address>> {
-  claim every found in result { is_loop(stacking(theme), found) }
-  claim every cell in cells { is_named_if_in_loop(stacking(theme), cell, result) }
+spec fn is_real(found: Loop, theme: Theme) -> Bool {
+  is_loop(if found.is_of_surfaces { stacking(theme) } else { theme.formulas() }, found.cells)
+}
 
-  solve.loops_among(stacking(theme), cells)
+// Whether one of these loops has the cell, or else it's in no loop of either kind.
+spec fn is_named(cell: Address, theme: Theme, loops: [Loop]) -> Bool {
+  (any found in loops { found.cells.has(cell) })
+    or (is_in_no_loop(theme.formulas(), cell) and is_in_no_loop(stacking(theme), cell))
 }
 
 // Formulas in which each cell reads just the one that it sits on.
 fn stacking(theme: Theme) -> Formulas {
-  var formulas: Formulas = Map()
-  for cell in theme.addresses() {
-    formulas[cell] = match theme.surface(cell) {
-      some(under) => :cell(under)
-      none => :typed(color.transparent)
+  claim every cell: Address {
+    every under: Address {
+      solve.reads(result, cell, under) == (theme.surface(cell) == under)
     }
   }
 
-  formulas
+  Map.of(theme.addresses(), cell => (cell, link_to(theme.surface(cell))))
+}
+
+fn link_to(surface: Address?) -> Formula {
+  claim every under: Address { result.reads(under) == (surface == under) }
+
+  if surface is some(under) { :cell(under) } else { :typed(color.transparent) }
 }
 
 // Only the cell that names the missing part is reported, and not those that follow it.

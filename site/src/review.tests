@@ -1,4 +1,5 @@
 import ./helpers { at, names, paint }
+import ./theme { Surface }
 
 test "each pair in use is passing, failing or unmeasured" {
   review = Review(paint("""
@@ -48,4 +49,10 @@ test "a missing part is reported where it's named" {
 test "a theme with no parts has no problems" {
   review = Review(paint(""))
   expect review.pair_count() == 0 and review.problem_count() == 0
+}
+
+test "a loop of surfaces is named even if it only goes through blank cells" {
+  var theme = paint("a | surface | | white\nb | surface | a | black").theme
+  theme.change_cell(at("a"), cell => cell.surface = Surface { part: "b", state: :hover })
+  expect Review(Painting(theme)).loops.map(found => "{found}") == ["b.hover → a.hover → b.hover"]
 }

@@ -81,8 +81,13 @@ pub fn loops_among(formulas: Formulas, cells: [Address]) -> List<List<Address>> 
   loops
 }
 
-pub spec fn is_named_if_in_loop(formulas: Formulas, cell: Address, loops: [List<Address>]) -> Bool {
-  (any found in loops { found.has(cell) }) or every cells: List<Address> {
+spec fn is_named_if_in_loop(formulas: Formulas, cell: Address, loops: [List<Address>]) -> Bool {
+  (any found in loops { found.has(cell) }) or is_in_no_loop(formulas, cell)
+}
+
+// A loop can be read from any of its cells, so it's enough that none begins at this one.
+pub spec fn is_in_no_loop(formulas: Formulas, cell: Address) -> Bool {
+  every cells: List<Address> {
     if is_loop(formulas, cells) { cells[0] != cell }
   }
 }
