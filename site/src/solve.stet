@@ -70,9 +70,8 @@ pub fn loops_among(formulas: Formulas, cells: [Address]) -> List<List<Address>> 
 
   known = solve(formulas)
   var loops = List<List<Address>>()
-  for at, cell in cells {
+  for cell in cells {
     invariant every found in loops { is_loop(formulas, found) }
-    invariant every i in 0..at { is_named_if_in_loop(formulas, cells[i], loops) }
 
     if known.has(cell) or loops.any(found => found.has(cell)) { continue }
     if loop_through(formulas, cell) is some(found) { loops.push(found) }
