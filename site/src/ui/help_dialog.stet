@@ -32,6 +32,9 @@ pub view HelpDialog(on.close) {
     <p>
       "Each row is a part of the interface, and each column a state. A swatch shows its cell's color blended over all that it sits on, and the number is its contrast there. A blank cell keeps its resting color, and is still checked wherever the surface under it changes."
     </p>
+    <p>
+      "The window above the grid is live. Point at a control to try its states, and click it to find its cell."
+    </p>
     <h3>"What a cell can hold"</h3>
     <dl>
       for (formula, meaning) in formulas key formula {

@@ -43,3 +43,21 @@ test "contrast isn't guessed when nothing opaque is underneath" {
   expect tab.texts(css(".finding"))
     == ["Every layer under it is translucent, so its real background isn't known."]
 }
+
+test "a link opens the folded group that its cell is in" {
+  tab = open_page()
+  tab.click(css(".table-group button", text: "Buttons 6"))
+  expect tab.count(in_cell("primary")) == 0
+  tab.click(css("[data-part=primary-text]"))
+  expect tab.attribute(css(".cell.current"), "id") == "cell-primary-text_rest"
+}
+
+test "Lock can be turned on and off again" {
+  tab = open_page()
+  tab.click(in_cell("button"))
+  tab.click("Lock")
+  expect tab.attribute("Lock", "aria-pressed") == "true"
+  tab.click("Lock")
+  expect tab.attribute("Lock", "aria-pressed") == "false"
+  expect tab.count(in_cell("button", "[aria-label=Locked]")) == 0
+}

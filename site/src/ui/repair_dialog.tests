@@ -68,3 +68,13 @@ test "an open preview follows a change from another tab" {
   enter(second, "primary.hover", "navy")
   expect first.is_visible("There's nothing left to repair.")
 }
+
+test "the preview warns of a failure that gets worse, and of states that become alike" {
+  tab = open_page()
+  enter(tab, "primary.selected", "#6353e7")
+  enter(tab, "button-text", "accent")
+  open_repairs(tab, "primary-text.hover")
+  expect tab.texts(css("dialog .alert")) == ["primary and primary.selected would then look alike."]
+  expect tab.texts(css(".affected li:has(.effect.danger) .name")).has("button-text")
+  expect tab.texts(css(".effect.danger"))[0] == "Fails by more"
+}

@@ -1,5 +1,5 @@
 import test_tabs { css, open_tab, role }
-import ./driving { enter, open_page, swatch }
+import ./driving { enter, in_cell, open_page, swatch }
 
 with test_tabs
 
@@ -37,4 +37,14 @@ test "a saved theme that's damaged is reported" {
   tab.store(:unsent, "theme", "\{")
   tab.reload()
   expect tab.has_text(css(".alert.warning"), "couldn't be read")
+}
+
+test "Undo in the middle of typing takes back all of it, and typing drops what could be redone" {
+  tab = open_page()
+  tab.click(in_cell("button"))
+  tab.type("Color or formula", "#111111")
+  tab.click("Undo")
+  expect swatch(tab, "button") == "#343246" and tab.is_enabled("Redo")
+  tab.type("Color or formula", "#222222")
+  expect tab.is_disabled("Redo")
 }

@@ -44,7 +44,7 @@ pub view TargetsForm() {
       <input
         type="range"
         min="0"
-        max="100"
+        max="200"
         value={Int(now.difference)}
         on.input={set(Targets { ..now, difference: Difference(value) }, gesture: "likeness")}
         on.change={studio.end_gesture()}
