@@ -9,7 +9,14 @@
 }
 
 .app { display: flex; flex-direction: column; height: 100dvh; }
-.app > main { display: grid; flex: 1; grid-template-columns: minmax(0, 1fr) 24rem; min-height: 0; }
+
+.app > main {
+  display: grid;
+  flex: 1;
+  grid-template-columns: minmax(0, 1fr) 24rem;
+  min-height: 0;
+}
+
 .app aside { border-inline-start: 1px solid var(--border); }
 
 input.formula-field { font-family: var(--mono); font-size: 0.9rem; }

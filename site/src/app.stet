@@ -5,7 +5,6 @@ import widgets/toasts
 import widgets/tooltips
 import ./ui/brightness
 import ./ui/grid_view { StateGrid }
-
 import ./ui/mock_desktop { MockDesktop }
 import ./ui/part_dialog { PartDialog }
 import ./ui/repair_dialog { RepairDialog }

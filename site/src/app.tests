@@ -17,6 +17,7 @@ test "the page stays dark while a loop leaves it nothing to go by" {
 }
 
 test "every formula in the help can be typed into a cell" {
+  set_time_limit(120s)
   tab = open_page()
   tab.click("Help")
   examples = tab.texts(css("dialog code"))

@@ -1,7 +1,24 @@
-.state-grid { display: flex; flex-direction: column; height: 100%; min-height: 0; }
-.tools { display: flex; align-items: center; gap: 0.5rem; padding: 0.5rem 0.75rem; }
+.state-grid {
+  display: flex;
+  flex-direction: column;
+  height: 100%;
+  min-height: 0;
+}
 
-.state-grid :global(.cells) { flex: 1; min-height: 0; margin: 0; padding: 0; }
+.tools {
+  display: flex;
+  align-items: center;
+  gap: 0.5rem;
+  padding: 0.5rem 0.75rem;
+}
+
+.state-grid :global(.cells) {
+  flex: 1;
+  min-height: 0;
+  margin: 0;
+  padding: 0;
+}
+
 .state-grid :global(.cells table) { min-width: 48rem; }
 .state-grid :global(.cells :is(th, td)) { padding-inline: 5px; }
 .state-grid :global(.cells :is(th, td):first-child) { padding-inline-start: 0.9rem; }
@@ -13,16 +30,38 @@
 .part small { color: var(--muted-foreground); font-size: 0.72rem; }
 
 .cell { height: 3.6rem; padding-top: 5px; }
-.caption { display: flex; align-items: center; gap: 0.3rem; margin-top: 2px; padding-inline: 2px; color: var(--muted-foreground); font-size: 0.7rem; line-height: 1.3; }
+
+.caption {
+  display: flex;
+  align-items: center;
+  gap: 0.3rem;
+  margin-top: 2px;
+  padding-inline: 2px;
+  color: var(--muted-foreground);
+  font-size: 0.7rem;
+  line-height: 1.3;
+}
+
 .caption > :not(.formula) { display: flex; flex: none; }
 .caption :global(svg) { width: 0.7rem; height: 0.7rem; color: var(--foreground); }
 .mark { padding-inline: 0.3rem; border-radius: 4px; font-weight: 600; }
 .mark.warning { background: var(--warning-soft); }
 .mark.danger { background: var(--destructive-soft); }
-.unused { display: block; height: 2.1rem; border: 1px dashed var(--border); border-radius: 6px; }
+
+.unused {
+  display: block;
+  height: 2.1rem;
+  border: 1px dashed var(--border);
+  border-radius: 6px;
+}
 
 /* A formula is wider than its cell, so its editor lies over the cells beside it. */
-.state-grid :global(td:has(.formula-field)) { position: relative; height: 3.6rem; overflow: visible; }
+.state-grid :global(td:has(.formula-field)) {
+  position: relative;
+  height: 3.6rem;
+  overflow: visible;
+}
+
 .state-grid :global(td .formula-field) {
   position: absolute;
   z-index: 3;
@@ -37,12 +76,28 @@
 .state-grid :global(td:nth-last-child(-n + 2) .formula-field) { inset-inline: auto 0; }
 .tools > .end { margin-inline-start: auto; }
 
-.strip { display: flex; gap: 0.15rem; min-width: 0; overflow-x: auto; }
-.strip button { display: flex; flex: none; width: auto; padding: 3px; border-radius: 7px; font-size: 1.45rem; }
+.strip {
+  display: flex;
+  gap: 0.15rem;
+  min-width: 0;
+  overflow-x: auto;
+}
+
+.strip button {
+  display: flex;
+  flex: none;
+  width: auto;
+  padding: 3px;
+  border-radius: 7px;
+  font-size: 1.45rem;
+}
+
 .strip button:hover, .strip button[aria-pressed="true"] { box-shadow: inset 0 0 0 2px var(--ring); }
 
 /* The inspector's cell stays marked while the focus is elsewhere. */
-.state-grid :global(td):has(.current) { background: color-mix(in srgb, var(--ring) 22%, var(--background)); }
+.state-grid :global(td):has(.current) {
+  background: color-mix(in srgb, var(--ring) 22%, var(--background));
+}
 
 @media (width < 52rem) {
   .tools { flex-wrap: wrap; }

@@ -105,7 +105,7 @@ view StateCell(cell: Address, formula: Str) {
         <span class="formula">
           if formula.is_empty() {
             <i>
-              if cell.state == :rest { "clear" } else { "as rest" }
+              if cell.state == :rest { "transparent" } else { "as rest" }
             </i>
           } else {
             {formula}

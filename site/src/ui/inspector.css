@@ -1,6 +1,19 @@
 .inspector { display: grid; grid-template-columns: minmax(0, 1fr); gap: 0.8rem; }
-header { display: flex; align-items: center; justify-content: space-between; gap: 0.5rem; }
-h2 { flex: 1; margin: 0; font-size: 1.15rem; overflow-wrap: anywhere; }
+
+header {
+  display: flex;
+  align-items: center;
+  justify-content: space-between;
+  gap: 0.5rem;
+}
+
+h2 {
+  flex: 1;
+  margin: 0;
+  font-size: 1.15rem;
+  overflow-wrap: anywhere;
+}
+
 h2 span { font-weight: 400; }
 section { padding-top: 0.8rem; border-top: 1px solid var(--border); }
 
@@ -9,7 +22,16 @@ section { padding-top: 0.8rem; border-top: 1px solid var(--border); }
 .large :global(.paint) { justify-content: center; }
 
 .layers { margin: 0; padding: 0; list-style: none; }
-.layers li { display: grid; grid-template-columns: 1fr auto 8rem; align-items: center; justify-items: start; gap: 0.4rem; margin: 0; }
+
+.layers li {
+  display: grid;
+  grid-template-columns: 1fr auto 8rem;
+  align-items: center;
+  justify-items: start;
+  gap: 0.4rem;
+  margin: 0;
+}
+
 .opacity, .blend { color: var(--muted-foreground); font: 0.82rem var(--mono); }
 .blend { display: flex; align-items: center; gap: 0.4rem; }
 .layers, .relatives { margin-inline-start: -0.4rem; }

@@ -2,7 +2,14 @@
 .field { gap: 0.3rem; }
 .field :global(input) { width: 100%; }
 
-.dial { display: grid; grid-template-columns: 4.6rem 1fr 5rem; align-items: center; gap: 0.5rem; color: var(--muted-foreground); }
+.dial {
+  display: grid;
+  grid-template-columns: 4.6rem 1fr 5rem;
+  align-items: center;
+  gap: 0.5rem;
+  color: var(--muted-foreground);
+}
+
 .dial input { width: 100%; min-height: 0; }
 .dial input[type="color"] { height: 1.8rem; }
 output { color: var(--foreground); font: 0.82rem var(--mono); text-align: end; }

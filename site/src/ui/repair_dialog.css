@@ -8,30 +8,91 @@
 }
 
 /* With no repair to preview, there's only a message. */
-.repairs:not(:has(.primary)) { grid-template-columns: minmax(0, 1fr); width: min(32rem, 100vw - 2rem); height: fit-content; }
+.repairs:not(:has(.primary)) {
+  grid-template-columns: minmax(0, 1fr);
+  width: min(32rem, 100vw - 2rem);
+  height: fit-content;
+}
 
 .repairs > * { margin: 0; }
 h2, footer { grid-column: 1 / -1; }
-h3 { margin: 0.6rem 0 0; color: var(--muted-foreground); font-size: 0.72rem; letter-spacing: 0.06em; text-transform: uppercase; }
-footer { display: flex; flex-wrap: wrap; align-items: center; justify-content: end; gap: 0.5rem; }
+
+h3 {
+  margin: 0.6rem 0 0;
+  color: var(--muted-foreground);
+  font-size: 0.72rem;
+  letter-spacing: 0.06em;
+  text-transform: uppercase;
+}
+
+footer {
+  display: flex;
+  flex-wrap: wrap;
+  align-items: center;
+  justify-content: end;
+  gap: 0.5rem;
+}
+
 footer p { margin: 0 auto 0 0; color: var(--muted-foreground); }
 
-.choices { display: grid; align-content: start; gap: 0.5rem; overflow-y: auto; }
-.choice { display: flex; align-items: start; gap: 0.6rem; padding: 0.7rem; border: 1px solid var(--border); border-radius: 8px; cursor: pointer; }
+.choices {
+  display: grid;
+  align-content: start;
+  gap: 0.5rem;
+  overflow-y: auto;
+}
+
+.choice {
+  display: flex;
+  align-items: start;
+  gap: 0.6rem;
+  padding: 0.7rem;
+  border: 1px solid var(--border);
+  border-radius: 8px;
+  cursor: pointer;
+}
+
 .choice:has(:checked) { border-color: var(--ring); background: var(--selected); }
 .choice > span { display: grid; gap: 0.25rem; min-width: 0; }
 .choice input { flex: none; }
 small { color: var(--muted-foreground); font-weight: 400; }
-code { padding: 0; background: none; font: 0.8rem/1.5 var(--mono); overflow-wrap: anywhere; }
 
-.refusals { margin: 0; padding: 0; color: var(--muted-foreground); font-size: 0.9rem; list-style: none; }
+code {
+  padding: 0;
+  background: none;
+  font: 0.8rem/1.5 var(--mono);
+  overflow-wrap: anywhere;
+}
+
+.refusals {
+  margin: 0;
+  padding: 0;
+  color: var(--muted-foreground);
+  font-size: 0.9rem;
+  list-style: none;
+}
+
 .refusals b { color: var(--foreground); font-weight: 500; }
-.step { display: grid; gap: 0.25rem; padding: 0.7rem; border: 1px solid var(--border); border-radius: 8px; }
+
+.step {
+  display: grid;
+  gap: 0.25rem;
+  padding: 0.7rem;
+  border: 1px solid var(--border);
+  border-radius: 8px;
+}
 
 @media (width < 52rem) {
   .repairs { display: flex; flex-direction: column; }
   .choices { overflow: visible; }
   .repairs:has(.primary) { padding: 1rem 1rem 0; }
-  .repairs:has(.primary) footer { position: sticky; bottom: 0; padding-block: 0.7rem; background: inherit; }
+
+  .repairs:has(.primary) footer {
+    position: sticky;
+    bottom: 0;
+    padding-block: 0.7rem;
+    background: inherit;
+  }
+
   footer p { width: 100%; font-size: 0.85rem; }
 }

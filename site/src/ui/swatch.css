@@ -24,7 +24,15 @@
 
 .backdrop { display: flex; align-items: center; height: 100%; }
 
-.paint { display: flex; flex: 1; align-items: center; gap: 0.3rem; min-width: 0; padding-inline: 0.5rem 0; }
+.paint {
+  display: flex;
+  flex: 1;
+  align-items: center;
+  gap: 0.3rem;
+  min-width: 0;
+  padding-inline: 0.5rem 0;
+}
+
 .role-palette, .role-surface { align-self: stretch; background: currentColor; }
 .role-surface { margin: 4px; padding-inline: 0.3rem; border-radius: 4px; }
 .bare .role-surface { margin: 0; padding-inline: 0.5rem; }
@@ -35,8 +43,15 @@
   .paint :global(svg) { display: none; }
 }
 
-.score { margin-inline: 0.2rem 0.3rem; padding: 0.2rem; font: 0.68rem/1 var(--font-sans);  }
-.score.failing { border-radius: 4px; background: #c81e3a; box-shadow: 0 0 0 1.5px #fff; color: #fff; font-weight: 700;  }
+.score { margin-inline: 0.2rem 0.3rem; padding: 0.2rem; font: 0.68rem/1 var(--font-sans); }
+
+.score.failing {
+  border-radius: 4px;
+  background: #c81e3a;
+  box-shadow: 0 0 0 1.5px #fff;
+  color: #fff;
+  font-weight: 700;
+}
 
 .colorless {
   display: grid;
@@ -46,4 +61,13 @@
   font-family: var(--font-sans);
 }
 
-.dot { position: relative; display: inline-grid; flex: none; width: 1.1em; height: 1.1em; overflow: hidden; border-radius: 4px; vertical-align: -0.2em; }
+.dot {
+  position: relative;
+  display: inline-grid;
+  flex: none;
+  width: 1.1em;
+  height: 1.1em;
+  overflow: hidden;
+  border-radius: 4px;
+  vertical-align: -0.2em;
+}
