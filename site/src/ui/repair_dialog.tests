@@ -32,7 +32,9 @@ test "the repair that's chosen is the one that's applied" {
   tab = open_page()
   open_repairs(tab, "primary-text.hover")
   expect tab.texts(css(".choice b")) == ["Darken accent by 2.6%", "Darken primary.hover by 2.7%"]
+  expect tab.texts(css(".choice code")) == ["→ #6353e7", "→ lighten(rest, 1.3%)"]
   tab.click(css(".choice:nth-child(2) input"))
+  expect tab.texts(css(".preview h3")) == ["2 cells are affected"]
   expect tab.texts(css(".choice:nth-child(2) small"))
     == ["Derived color · affects 2 cells · mends 1"]
   tab.click("Apply repair")
