@@ -65,10 +65,10 @@
 .state-grid :global(td .formula-field) {
   position: absolute;
   z-index: 3;
-  inset: 0.35rem auto auto 0;
-  width: 19rem;
+  inset: 0 auto auto 0;
+  width: min(19rem, 60vw);
   max-width: none;
-  height: 2.6rem;
+  height: 100%;
   padding-inline: 0.6rem;
   background: var(--popover);
   box-shadow: 0 0 0 2px var(--ring), 0 6px 20px rgb(0 0 0 / 35%);
