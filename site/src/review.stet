@@ -83,10 +83,16 @@ spec fn is_real(found: Loop, theme: Theme) -> Bool {
   is_loop(if found.is_of_surfaces { stacking(theme) } else { theme.formulas() }, found.cells)
 }
 
-// Whether one of these loops has the cell, or else it's in no loop of either kind.
+// Whether these loops name the cell for each kind of loop that it's in.
 spec fn is_named(cell: Address, theme: Theme, loops: [Loop]) -> Bool {
-  (any found in loops { found.cells.has(cell) })
-    or (is_in_no_loop(theme.formulas(), cell) and is_in_no_loop(stacking(theme), cell))
+  (is_listed(cell, loops, false) or is_in_no_loop(theme.formulas(), cell))
+    and (is_listed(cell, loops, true) or is_in_no_loop(stacking(theme), cell))
+}
+
+spec fn is_listed(cell: Address, loops: [Loop], is_of_surfaces: Bool) -> Bool {
+  any found in loops {
+    found.is_of_surfaces == is_of_surfaces and found.cells.has(cell)
+  }
 }
 
 // Formulas in which each cell reads just the one that it sits on.

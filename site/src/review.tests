@@ -56,3 +56,9 @@ test "a loop of surfaces is named even if it only goes through blank cells" {
   theme.change_cell(at("a"), cell => cell.surface = Surface { part: "b", state: :hover })
   expect Review(Painting(theme)).loops.map(found => "{found}") == ["b.hover → a.hover → b.hover"]
 }
+
+test "cells that are in a loop of each kind are named in both" {
+  review = Review(paint("a | surface | b | b\nb | surface | a | a"))
+  expect review.loops_through(at(each("a", "b"))).map(found => ("{found}", found.is_of_surfaces))
+    == [("a → b → a", false), ("a → b → a", true)]
+}
