@@ -80,3 +80,20 @@ test "a pair that just reaches its target passes" {
   theme.targets.text = 455
   expect Painting(theme).is_failing(at("ink"))
 }
+
+test "a blank cell is in use however far down the change is, and in whatever order the parts come" {
+  deep = """
+    d | text    | c | black
+    c | surface | b | #ffffff33
+    b | surface | a | #ffffff33
+    a | surface |   | white | gray
+    """
+  expect names(paint(deep).theme.used_cells()) == "d d.hover c c.hover b b.hover a a.hover"
+}
+
+test "a lock puts a blank cell in use, and a surface that's held in one state doesn't" {
+  var theme = paint("page | surface | | white | gray\nink | text | page | black").theme
+  theme.change_cell(at("ink"), cell => cell.surface = Surface { part: "page", state: :hover })
+  theme.change_cell(at("ink.selected"), cell => cell.is_locked = true)
+  expect names(theme.used_cells()) == "page page.hover ink ink.selected"
+}

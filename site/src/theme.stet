@@ -4,6 +4,7 @@ import ./address { Address, Name, State }
 import ./color { Ratio }
 import ./formula { Formula }
 import ./solve { Formulas }
+import ./usage { follows, is_in_use, ring_is_unused, use_follows }
 
 // What a part is for, which decides the contrast that it needs.
 pub table Role | label: Str {
@@ -73,12 +74,15 @@ pub Theme is Json
 // Every cell, row by row.
 pub fn Theme.addresses(self) -> List<Address> {
   claim every address: Address { result.has(address) == @parts.has(address.part) }
+  claim result.all_distinct(cell => cell)
 
   var addresses = List<Address>()
   for part, _ in @parts {
     invariant every address: Address {
       addresses.has(address) == (@parts.has(address.part) and not _rest.has(address.part))
     }
+
+    invariant addresses.all_distinct(cell => cell)
 
     addresses.extend(row_of(part))
   }
@@ -88,6 +92,7 @@ pub fn Theme.addresses(self) -> List<Address> {
 
 pub fn row_of(part: Name) -> List<Address> {
   claim every address: Address { result.has(address) == (address.part == part) }
+  claim result.all_distinct(cell => cell)
 
   [
     Address { part, state: :rest },
@@ -135,17 +140,38 @@ pub fn Theme.surface(self, address: Address) -> Address? {
 // state, as a label does when its button is pressed. Any other is just Rest again, and so isn't
 // shown, counted or exported.
 pub fn Theme.is_used(self, address: Address) -> Bool {
+  claim result == is_in_use(self, address)
+
   var layer = copy address
+  spec var passed: [Address] = []
 
   // Surfaces may go round in a loop, but a stack with no loop has each part once at most.
-  for _ in 0..@parts.size {
+  for depth in 0..@parts.size {
+    invariant layer.state == address.state
+    invariant is_in_use(self, layer) == is_in_use(self, address)
+    invariant every cell in passed {
+      cell.state == address.state
+        and follows(self, cell) is some(next)
+        and (passed.has(next) or next == layer)
+    }
+
+    invariant passed.has(layer) or (passed.size == depth and passed.all_distinct(cell => cell.part))
+
+    proof use_follows(self, layer)
     part = @parts.get(layer.part) else return false
     if layer.state == :rest or part.cell(layer.state) != Cell {} { return true }
     under = part.rest.surface else return false
     if under.state is not none { return false }
+    spec passed = passed + [layer]
     layer.part = under.part
   }
 
+  proof use_follows(self, layer)
+  prove if @parts.has(layer.part) { passed.has(layer) } by {
+    if not passed.has(layer) { pigeonhole(passed, cell => cell.part, @parts.keys()) }
+  }
+
+  proof ring_is_unused(self, passed, layer)
   false
 }
 
@@ -154,7 +180,12 @@ pub fn Theme.shown_as(self, address: Address) -> Address {
   if @is_used(address) { address } else { Address { ..address, state: :rest } }
 }
 
-pub fn Theme.used_cells(self) -> List<Address> { @addresses().filter(address => @is_used(address)) }
+pub fn Theme.used_cells(self) -> List<Address> {
+  claim every cell: Address { result.has(cell) == is_in_use(self, cell) }
+  claim result.all_distinct(cell => cell)
+
+  @addresses().filter(address => @is_used(address))
+}
 
 // The contrast that a cell needs against what's under it, if it needs any.
 pub fn Theme.target(self, address: Address) -> Ratio? {
