@@ -4,7 +4,7 @@ import colors { Color }
 import ./address { Address }
 import ./color { Ratio }
 import ./formula { Formula }
-import ./solve { Formulas }
+import ./solve { Formulas, comes_before }
 import ./theme { Theme }
 
 // `own` has each cell's color by itself, which may be translucent, and `blended` has what shows
@@ -22,6 +22,19 @@ pub type Painting {
   claim every address: Address {
     @blended.get(address) == blend(@own.get(address), @theme.surface(address), @blended)
   }
+  // Each color is worked out from earlier ones, so none is made up to fit a loop.
+  claim every cell, _ in @own {
+    every input: Address {
+      if @theme.formula(cell).reads(input) { comes_before(@own, input, cell) }
+    }
+  }
+  claim is_stacked_in_order(@theme, @blended)
+
+spec fn is_stacked_in_order(theme: Theme, blended: Map<Address, Color>) -> Bool {
+  every cell, _ in blended {
+    if theme.surface(cell) is some(under) { comes_before(blended, under, cell) }
+  }
+}
 
 spec fn blend(own: Color?, surface: Address?, blended: Map<Address, Color>) -> Color? {
   top = try own
@@ -44,6 +57,8 @@ fn blend_all(theme: Theme, own: Map<Address, Color>) -> Map<Address, Color> {
     result.get(address) == blend(own.get(address), theme.surface(address), result)
   }
 
+  claim is_stacked_in_order(theme, result)
+
   var layers: Formulas = Map()
   for address, top in own { layers[address] = layer(top, theme.surface(address)) }
   blended = solve.solve(layers)
@@ -59,6 +74,8 @@ fn blend_all(theme: Theme, own: Map<Address, Color>) -> Map<Address, Color> {
 }
 
 fn layer(top: Color, surface: Address?) -> Formula {
+  claim if surface is some(under) { result.reads(under) }
+
   if surface is some(under) { :over(:typed(top), :cell(under)) } else { :typed(top) }
 }
 

@@ -28,7 +28,13 @@ pub fn solve(formulas: Formulas) -> Map<Address, Color> {
   claim every address, formula in formulas { result.get(address) == formula.color(result) }
   claim every address, _ in result { formulas.has(address) }
 
-  // No color is made up for a cell that's in a loop.
+  // No color is made up, least of all for a cell that's in a loop.
+  claim every cell, _ in result {
+    every input: Address {
+      if reads(formulas, cell, input) { comes_before(result, input, cell) }
+    }
+  }
+
   claim every cells: List<Address> {
     if is_loop(formulas, cells) {
       every cell in cells { not result.has(cell) }
@@ -57,9 +63,20 @@ pub fn solve(formulas: Formulas) -> Map<Address, Color> {
   }
 }
 
+// Whether both cells have colors, and the first one's was worked out earlier.
+pub spec fn comes_before(known: Map<Address, Color>, first: Address, second: Address) -> Bool {
+  known.position(first) is some(earlier)
+    and known.position(second) is some(later)
+    and earlier < later
+}
+
 spec fn is_sound(formulas: Formulas, known: Map<Address, Color>) -> Bool {
   every address, color in known {
-    formulas.get(address) is some(formula) and formula.color(known) == color
+    formulas.get(address) is some(formula)
+      and formula.color(known) == color
+      and every input: Address {
+        if formula.reads(input) { comes_before(known, input, address) }
+      }
   }
 }
 

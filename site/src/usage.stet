@@ -1,6 +1,7 @@
-// Which cells are in use, as the claims define it. None of this runs: `Theme.is_used` is proved to
-// agree with it.
+// Which cells are in use, and why the rest can be left out. None of this runs: `Theme.is_used` is
+// proved to agree with it.
 import ./address { Address }
+import ./painting { Painting }
 import ./theme { Theme }
 
 // A cell is in use if it has a look of its own, or follows one that's any number of layers down.
@@ -35,6 +36,40 @@ pub spec fn follows(theme: Theme, cell: Address) -> Address? {
   }
 
   under
+}
+
+// A cell that isn't shown, counted or exported is just its Rest again, and hides no failure.
+pub proof fn unused_is_rest(painting: Painting, cell: Address) {
+  spec rest = Address { ..cell, state: :rest }
+  claim if not is_in_use(painting.theme, cell) {
+    painting.own.get(cell) == painting.own.get(rest)
+      and painting.blended.get(cell) == painting.blended.get(rest)
+      and painting.background(cell) == painting.background(rest)
+      and (painting.pair(cell) is none) == (painting.pair(rest) is none)
+      and if painting.is_failing(cell) { painting.is_failing(rest) }
+  }
+
+  use_follows(painting.theme, cell)
+  unused_blends_as_rest(painting, cell)
+  if follows(painting.theme, cell) is some(under) { unused_blends_as_rest(painting, under) }
+}
+
+// The induction goes down whichever of the two stacks has a color, and so has a bottom.
+proof fn unused_blends_as_rest(painting: Painting, cell: Address) {
+  decreases painting.blended.position(cell)
+    else painting.blended.size
+      + (painting.blended.position(Address { ..cell, state: :rest }) else 0)
+
+  spec rest = Address { ..cell, state: :rest }
+  claim if not is_in_use(painting.theme, cell) {
+    painting.blended.get(cell) == painting.blended.get(rest)
+  }
+
+  use_follows(painting.theme, cell)
+  if follows(painting.theme, cell) is some(under)
+      and (painting.blended.has(cell) or painting.blended.has(rest)) {
+    unused_blends_as_rest(painting, under)
+  }
 }
 
 pub proof fn use_follows(theme: Theme, cell: Address) {
