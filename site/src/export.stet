@@ -2,6 +2,7 @@
 import ./address { Address }
 import ./hex { hex, spells }
 import ./painting { Painting }
+import ./usage { is_in_use }
 
 // A token has a swatch's color, unless it's a layer, which has the translucent color that was
 // blended to make that swatch.
@@ -18,14 +19,21 @@ pub fn tokens(painting: Painting, with_layers: Bool) -> List<Token> {
     is_faithful(token, painting) and (with_layers or not token.is_layer)
   }
 
-  claim every cell in painting.theme.used_cells() {
-    if painting.blended.has(cell) {
+  claim every cell: Address {
+    if is_in_use(painting.theme, cell) and painting.blended.has(cell) {
       any token in result { token.cell == cell and not token.is_layer }
     }
   }
 
+  // Each swatch is there just once, and nothing else is.
+  claim swatches_in(result)
+    == painting.theme.used_cells().filter(cell => painting.blended.has(cell))
+
   var found = List<Token>()
-  for cell in painting.theme.used_cells() {
+  cells = painting.theme.used_cells()
+  for at, cell in cells {
+    invariant swatches_in(found) == cells[..at].filter(other => painting.blended.has(other))
+
     blended = painting.blended.get(cell) else continue
     found.push(Token { cell, value: hex(blended) })
     if with_layers and painting.own.get(cell) is some(own) and own != blended {
@@ -34,6 +42,10 @@ pub fn tokens(painting: Painting, with_layers: Bool) -> List<Token> {
   }
 
   found
+}
+
+spec fn swatches_in(tokens: [Token]) -> [Address] {
+  tokens.filter(token => not token.is_layer).map(token => token.cell)
 }
 
 spec fn is_faithful(token: Token, painting: Painting) -> Bool {
@@ -48,6 +60,10 @@ spec fn is_faithful(token: Token, painting: Painting) -> Bool {
 
 // The cells in use that can't be exported, because they have no color.
 pub fn left_out(painting: Painting) -> List<Address> {
+  claim every cell: Address {
+    result.has(cell) == (is_in_use(painting.theme, cell) and not painting.blended.has(cell))
+  }
+
   painting.theme.used_cells().filter(cell => not painting.blended.has(cell))
 }
 

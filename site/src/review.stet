@@ -4,6 +4,7 @@ import ./formula { Formula }
 import ./painting { Painting }
 import ./solve { Formulas, is_in_no_loop, is_loop }
 import ./theme { Theme }
+import ./usage { is_in_use, unused_is_rest, use_follows }
 import ./color
 
 // Each cell derives from the next, or sits on it, and the last comes back to the first.
@@ -30,11 +31,34 @@ pub data Review {
 }
 
 pub fn Review.new(painting: Painting) -> Review {
-  spec used = painting.theme.used_cells()
-  claim every cell in used { result.passing.has(cell) == painting.passes(cell) }
-  claim every cell in used { result.failing.has(cell) == painting.is_failing(cell) }
-  claim every found in result.loops { is_real(found, painting.theme) }
-  claim every cell in used { is_named(cell, painting.theme, result.loops) }
+  spec theme = painting.theme
+  claim every cell: Address {
+    result.passing.has(cell) == (is_in_use(theme, cell) and painting.passes(cell))
+  }
+
+  claim every cell: Address {
+    result.failing.has(cell) == (is_in_use(theme, cell) and painting.is_failing(cell))
+  }
+
+  claim every cell: Address {
+    result.unmeasured.has(cell)
+      == (is_in_use(theme, cell) and theme.target(cell) is not none and painting.pair(cell) is none)
+  }
+
+  claim every found in result.loops { is_real(found, theme) }
+  claim every cell: Address {
+    if is_in_use(theme, cell) { is_named(cell, theme, result.loops) }
+  }
+
+  // No failure goes unreported, even in a cell that isn't shown.
+  claim every cell: Address {
+    if painting.is_failing(cell) {
+      result.failing.has(cell) or result.failing.has(Address { ..cell, state: :rest })
+    }
+  } by {
+    unused_is_rest(painting, cell)
+    use_follows(theme, Address { ..cell, state: :rest })
+  }
 
   cells = painting.theme.used_cells()
   Review {
