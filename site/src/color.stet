@@ -71,6 +71,8 @@ pub fn fade(color: Color, share: Share) -> Color {
 // Changes the lightness in Oklab, where equal steps look equal, and keeps the hue and the opacity.
 // If a screen can't show the result, it gives up as little colorfulness as it has to.
 pub fn lighten(color: Color, shift: Shift) -> Color {
+  claim result.alpha() == color.alpha()
+
   if shift == 0 { return color }
   (before, a, b) = color.to_oklab()
   lightness = (before + F64(shift) / 1000.0).clamp(0.0, 1.0)

@@ -1,5 +1,5 @@
 // The colors and amounts that are written in a formula, as a flat list that can be turned one at a
-// time. The inspector has a control for each, and the search for repairs turns the colors.
+// time. The inspector has a control for each.
 import colors { Color }
 import ./color { Share, Shift }
 import ./formula { Formula }

@@ -1,14 +1,10 @@
 // The check that stands between the search for repairs and the artist. The search may propose
 // anything, but only a proposal that does no harm can become a Repair.
 import ./address { Address }
-import ./color { Shift }
-import ./formula { Formula }
+import ./change { Change, changed, is_made_by }
 import ./painting { Painting }
 import ./review { Twins }
 import ./theme { Theme }
-
-// A cell's new formula, and the change of lightness that it makes.
-pub data Change { cell: Address, formula: Formula, shift: Shift }
 
 pub type Obstacle = locked(Address) | breaks(Address) | still_fails(Address)
 
@@ -19,6 +15,13 @@ pub type Repair {
   pub readonly goal: Address,
 }
   claim @after.passes(@goal)
+  // The changes that it lists are all that it does.
+  claim is_made_by(@before.theme, @changes, @after.theme)
+  claim every cell: Address {
+    if not @changes.any(change => change.cell == cell) {
+      @after.theme.cell(cell) == @before.theme.cell(cell)
+    }
+  }
   // A pair that passed still does, and not because its target or its surface was changed.
   claim every cell: Address {
     if @before.passes(cell) { @after.passes(cell) }
@@ -43,7 +46,9 @@ spec fn has_same_rules(a: Theme, b: Theme) -> Bool {
 
 // Makes the changes in a copy of the theme, and fails with the first harm that they'd do.
 pub fn Repair.new(before: Painting, take changes: List<Change>, goal: Address) -> Repair {
-  claim if succeeds { identical(result.before, before) and result.goal == goal }
+  claim if succeeds {
+    identical(result.before, before) and result.changes == old changes and result.goal == goal
+  }
 
   after = Painting(changed(before.theme, changes))
   if not after.passes(goal) { fail Obstacle.still_fails(goal) }
@@ -58,18 +63,6 @@ pub fn Repair.new(before: Painting, take changes: List<Change>, goal: Address) -
   }
 
   Repair { before, after, changes, goal }
-}
-
-pub fn changed(take theme: Theme, changes: [Change]) -> Theme {
-  claim has_same_rules(old theme, result)
-
-  for change in changes {
-    invariant has_same_rules(old theme, theme)
-
-    theme.set_formula(change.cell, change.formula)
-  }
-
-  theme
 }
 
 fn is_lock_broken(before: Painting, after: Painting, cell: Address) -> Bool {

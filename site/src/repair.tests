@@ -1,4 +1,5 @@
 import colors
+import ./color
 import ./helpers { at, names, paint }
 
 // The button's label fails, and the link passes only while the brand color stays light.
@@ -11,7 +12,9 @@ const shared = """
   """
 
 fn set_brand(painting: Painting, gray: u8) -> Repair {
-  change = Change { cell: at("brand"), formula: :typed(colors.rgb(gray, gray, gray)), shift: 0 }
+  (from, to) = (colors.rgb(0x88, 0x88, 0x88), colors.rgb(gray, gray, gray))
+  shift = List.filled_by(100, size => -size).first_where(tried => color.lighten(from, tried) == to)
+  change = Change { cell: at("brand"), lever: :source(0), shift: shift else panic("too far") }
   Repair(painting, [change], at("label"))
 }
 

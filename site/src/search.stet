@@ -1,21 +1,13 @@
 // Searches for small changes of lightness that make a failing pair pass. Nothing here is trusted:
 // each find goes through `Repair.new`.
-import colors { Color }
 import ./address { Address }
-import ./color { Shift }
-import ./dials
+import ./change { Change, Lever, changed, max_shift, source_count }
 import ./formula { Formula }
 import ./painting { Painting }
-import ./repair { Change, Obstacle, Repair }
+import ./repair { Obstacle, Repair }
 import ./theme { Theme }
 
-// Beyond this, it would be a different color and not a repair.
-pub const max_shift = 200
-
 const coarse_step = 10
-
-// What a repair can move: a color that's typed in a formula, or all that a cell derives.
-type Lever = source(cell: Address, position: Int, color: Color) | derived(cell: Address)
 
 pub data Suggestion { repair: Repair, is_at_source: Bool }
 
@@ -34,8 +26,8 @@ pub fn advise(painting: Painting, goal: Address) -> Advice {
   var excerpt = copy painting.theme
   excerpt.parts.retain((name, _) => cells.any(cell => cell.part == name))
 
-  for lever in levers(painting.theme, goal, cells) {
-    nearest = [1, -1].filter_map(direction => nearest_change(excerpt, goal, lever, direction))
+  for (cell, lever) in levers(painting.theme, goal, cells) {
+    nearest = [1, -1].filter_map(direction => nearest_change(excerpt, goal, cell, lever, direction))
     advice.add_first_safe(painting, goal, lever, nearest.sorted_by(change => change.shift.abs()))
   }
 
@@ -90,19 +82,17 @@ fn upstream(painting: Painting, goal: Address) -> List<Address> {
   cells
 }
 
-fn levers(theme: Theme, goal: Address, cells: [Address]) -> List<Lever> {
-  var levers = List<Lever>()
+fn levers(theme: Theme, goal: Address, cells: [Address]) -> List<(Address, Lever)> {
+  var levers = List<(Address, Lever)>()
   for cell in cells {
     written = theme.cell(cell)?.formula else continue
-    for position, dial in dials.dials(written) {
-      if dial is :typed(typed) { levers.push(:source(cell, position, typed)) }
-    }
+    for position in 0..source_count(written) { levers.push((cell, :source(position))) }
   }
 
   // If the sources are all held, the pair's own two cells may still be able to move.
-  if can_wrap(theme.formula(goal)) { levers.push(:derived(goal)) }
+  if can_wrap(theme.formula(goal)) { levers.push((goal, :derived)) }
   if theme.surface(goal) is some(under) and theme.cell(under)?.formula is some(written) {
-    if can_wrap(written) { levers.push(:derived(under)) }
+    if can_wrap(written) { levers.push((under, :derived)) }
   }
 
   levers
@@ -111,11 +101,17 @@ fn levers(theme: Theme, goal: Address, cells: [Address]) -> List<Lever> {
 fn can_wrap(formula: Formula) -> Bool { 0 < formula.inputs().size and formula.has_room_to_grow() }
 
 // Goes out in coarse steps until the pair passes, and then finds the first fine step that does.
-fn nearest_change(excerpt: Theme, goal: Address, lever: Lever, direction: Int) -> Change? {
+fn nearest_change(
+  excerpt: Theme,
+  goal: Address,
+  cell: Address,
+  lever: Lever,
+  direction: Int,
+) -> Change? {
   for far in coarse_step..=max_shift by coarse_step {
-    if not mends(excerpt, goal, lever.pull(excerpt, far * direction)) { continue }
+    if not mends(excerpt, goal, Change { cell, lever, shift: far * direction }) { continue }
     for size in far - coarse_step + 1..=far {
-      change = lever.pull(excerpt, size * direction)
+      change = Change { cell, lever, shift: size * direction }
       if mends(excerpt, goal, change) { return change }
     }
   }
@@ -124,15 +120,5 @@ fn nearest_change(excerpt: Theme, goal: Address, lever: Lever, direction: Int) -
 }
 
 fn mends(theme: Theme, goal: Address, change: Change) -> Bool {
-  Painting(repair.changed(theme, [change])).passes(goal)
-}
-
-fn Lever.pull(self, theme: Theme, shift: Shift) -> Change {
-  match self {
-    :source(cell, position, typed) => {
-      formula = dials.turned(theme.formula(cell), position, :typed(color.lighten(typed, shift)))
-      Change { cell, formula, shift }
-    }
-    :derived(cell) => Change { cell, formula: theme.formula(cell).lightened(shift), shift }
-  }
+  Painting(changed(theme, [change])).passes(goal)
 }

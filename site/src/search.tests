@@ -2,12 +2,15 @@ import ./helpers { at, paint }
 import ./notation { Scope }
 import ./review { Review }
 
-fn described(change: Change) -> Text {
-  "{change.cell} = {notation.write(change.formula, Scope { home: change.cell.part })}"
+fn described(repair: Repair) -> List<Text> {
+  repair.changes.map(change => {
+    formula = repair.after.theme.formula(change.cell)
+    "{change.cell} = {notation.write(formula, Scope { home: change.cell.part })}"
+  })
 }
 
 fn offers(text: Str, goal: Str) -> List<Text> {
-  advise(paint(text), at(goal)).suggestions.map(found => described(found.repair.changes[0]))
+  advise(paint(text), at(goal)).suggestions.flat_map(found => described(found.repair))
 }
 
 const grays = """
@@ -48,6 +51,22 @@ test "a source can be behind glass, or inside a formula" {
     == ["gray = mix(#dbdbdb, #111111, 50%)", "hint = darken(gray.rest, 6%)"]
 }
 
+test "a translucent source keeps its opacity" {
+  // On white, 136 × 230 / 255 + 25 is 148, and 103 is the first that rounds to 118, or #767676.
+  expect offers(grays.replace("#888888", "#888888e6"), "hint")[0] == "gray = #676767e6"
+}
+
+test "each color that's typed in a formula is offered by itself" {
+  text = grays.replace("#888888", "over(fade(#808080, 50%), mix(#848484, #7c7c7c))")
+
+  // The blend has to come down from 128 to 118, by the top going to 109 or the mix going to 108.
+  expect offers(text, "hint")[..3] == [
+    "gray = over(fade(#6d6d6d, 50%), mix(#848484, #7c7c7c, 50%))",
+    "gray = over(fade(#808080, 50%), mix(#5c5c5c, #7c7c7c, 50%))",
+    "gray = over(fade(#808080, 50%), mix(#848484, #545454, 50%))",
+  ]
+}
+
 test "an amount that's there already is changed, and isn't wrapped again" {
   text = grays.replace("#888888", "!#888888").replace("| gray", "| darken(gray, 2%)")
   expect offers(text, "hint") == ["hint = darken(gray.rest, 6%)"]
@@ -61,7 +80,7 @@ test "there's no advice for a pair that passes, or that's too far off" {
 test "repairing everything mends each pair that can be, and leaves the rest" {
   painting = paint("{grays}\nnote | text | page | #808080\nghost | text | page | #eeeeee")
   repair = repair_all(painting) else panic("no repair")
-  expect repair.changes.map(change => described(change)) == ["gray = #767676", "note = #767676"]
+  expect described(repair) == ["gray = #767676", "note = #767676"]
   expect Review(repair.after).failing == [at("ghost")]
   expect repair_all(repair.after) is none
 }

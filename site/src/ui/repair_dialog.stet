@@ -2,6 +2,7 @@
 import widgets/dialog
 import widgets/toasts
 import ../address { Address }
+import ../change { max_shift }
 import ../edits
 import ../repair { Repair }
 import ../search { Advice, Suggestion }
@@ -120,7 +121,7 @@ view EveryRepair() {
 view NoRepair(is_failing: Bool) {
   if is_failing {
     <p class="alert warning">
-      "No safe change of lightness up to {search.max_shift / 10}% was found. Try unlocking a color, changing an opacity or lowering the target."
+      "No safe change of lightness up to {max_shift / 10}% was found. Try unlocking a color, changing an opacity or lowering the target."
     </p>
   } else {
     <p class="alert success">"There's nothing left to repair."</p>

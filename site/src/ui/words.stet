@@ -1,9 +1,10 @@
 // How the page puts numbers and findings into words.
 import ../address { Address }
+import ../change { Change }
 import ../color { Ratio }
 import ../notation
 import ../painting { Painting }
-import ../repair { Change, Obstacle }
+import ../repair { Obstacle }
 import ../review { Loop }
 
 pub fn ratio(hundredths: Ratio) -> Text { "{hundredths / 100}.{(hundredths % 100).zero_pad(2)}" }
