@@ -5,6 +5,7 @@ import ./change { Change, changed, is_made_by }
 import ./painting { Painting }
 import ./review { Twins }
 import ./theme { Theme }
+import ./usage { is_in_use, stays_in_use, unused_is_rest, use_follows }
 
 pub type Obstacle = locked(Address) | breaks(Address) | still_fails(Address)
 
@@ -77,19 +78,39 @@ fn is_recolored(before: Painting, after: Painting, cell: Address) -> Bool {
 
 // The cells in use whose color or contrast the repair changes.
 pub fn Repair.affected(self) -> List<Address> {
-  claim every cell in @after.theme.used_cells() {
-    result.has(cell)
-      == (@before.own.get(cell) != @after.own.get(cell)
-        or @before.blended.get(cell) != @after.blended.get(cell)
-        or @before.pair(cell) != @after.pair(cell))
+  claim every cell: Address {
+    result.has(cell) == (is_in_use(@after.theme, cell) and @alters(cell))
+  }
+
+  // Nothing changes unseen. A cell that isn't listed is the same as its Rest, before and after.
+  claim every cell: Address {
+    if @alters(cell) {
+      result.has(cell) or result.has(Address { ..cell, state: :rest })
+    }
+  } by {
+    stays_in_use(@before.theme, @after.theme, cell)
+    unused_is_rest(@before, cell)
+    unused_is_rest(@after, cell)
+    use_follows(@after.theme, Address { ..cell, state: :rest })
   }
 
   @after.theme.used_cells()
     .filter(cell => is_recolored(@before, @after, cell) or @before.pair(cell) != @after.pair(cell))
 }
 
+spec fn Repair.alters(self, cell: Address) -> Bool {
+  @before.own.get(cell) != @after.own.get(cell)
+    or @before.blended.get(cell) != @after.blended.get(cell)
+    or @before.pair(cell) != @after.pair(cell)
+}
+
 // The pairs in use that failed, and now pass.
 pub fn Repair.mended(self) -> List<Address> {
+  claim every cell: Address {
+    result.has(cell)
+      == (is_in_use(@before.theme, cell) and @before.is_failing(cell) and @after.passes(cell))
+  }
+
   @before.theme.used_cells().filter(cell => @before.is_failing(cell) and @after.passes(cell))
 }
 

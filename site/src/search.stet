@@ -18,6 +18,8 @@ pub data Refusal { change: Change, obstacle: Obstacle }
 pub data Advice { suggestions: List<Suggestion> = [], refusals: List<Refusal> = [] }
 
 pub fn advise(painting: Painting, goal: Address) -> Advice {
+  claim every found in result.suggestions { is_offer_for(found.repair, painting, goal) }
+
   var advice = Advice {}
   if not painting.is_failing(goal) { return advice }
 
@@ -27,6 +29,8 @@ pub fn advise(painting: Painting, goal: Address) -> Advice {
   excerpt.parts.retain((name, _) => cells.any(cell => cell.part == name))
 
   for (cell, lever) in levers(painting.theme, goal, cells) {
+    invariant every found in advice.suggestions { is_offer_for(found.repair, painting, goal) }
+
     nearest = [1, -1].filter_map(direction => nearest_change(excerpt, goal, cell, lever, direction))
     advice.add_first_safe(painting, goal, lever, nearest.sorted_by(change => change.shift.abs()))
   }
@@ -34,6 +38,11 @@ pub fn advise(painting: Painting, goal: Address) -> Advice {
   advice.suggestions.sort_by(found => (not found.is_at_source, found.repair.changes[0].shift.abs()))
   advice.refusals.sort_by(refusal => refusal.change.shift.abs())
   advice
+}
+
+// One small change, which was checked against this very painting.
+spec fn is_offer_for(repair: Repair, painting: Painting, goal: Address) -> Bool {
+  identical(repair.before, painting) and repair.goal == goal and repair.changes.size == 1
 }
 
 fn Advice.add_first_safe(
@@ -56,6 +65,8 @@ fn Advice.add_first_safe(
 
 // Takes the first suggestion for each failing pair in turn, and offers them as one repair.
 pub fn repair_all(painting: Painting) -> Repair? {
+  claim if result is some(repair) { identical(repair.before, painting) }
+
   var current = copy painting, changes = List<Change>(), goal: Address? = none
   for cell in painting.theme.used_cells() {
     advice = advise(current, cell)

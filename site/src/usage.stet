@@ -97,6 +97,38 @@ proof fn found_in_use(theme: Theme, cell: Address, layers: Layers) {
   claim if finds_own_look(theme, cell, layers.count) { is_in_use(theme, cell) }
 }
 
+// Writing more in a theme takes no cell out of use.
+pub proof fn stays_in_use(before: Theme, after: Theme, cell: Address) {
+  require has_more_written(before, after)
+
+  claim if is_in_use(before, cell) { is_in_use(after, cell) }
+
+  prove every layers: Layers {
+    if finds_own_look(before, cell, layers.count) { is_in_use(after, cell) }
+  } by {
+    still_finds_look(before, after, cell, layers.count)
+  }
+}
+
+pub spec fn has_more_written(before: Theme, after: Theme) -> Bool {
+  every cell: Address {
+    after.surface(cell) == before.surface(cell)
+      and if has_own_look(before, cell) { has_own_look(after, cell) }
+  }
+}
+
+proof fn still_finds_look(before: Theme, after: Theme, cell: Address, depth: Int) {
+  require has_more_written(before, after)
+  decreases max(depth, 0)
+
+  claim if finds_own_look(before, cell, depth) { is_in_use(after, cell) }
+
+  use_follows(after, cell)
+  if depth > 0 and follows(before, cell) is some(under) {
+    still_finds_look(before, after, under, depth - 1)
+  }
+}
+
 // Blank cells that only follow one another aren't in use.
 pub proof fn ring_is_unused(theme: Theme, ring: [Address], cell: Address) {
   require every other in ring {
