@@ -50,6 +50,8 @@ pub fn over(top: Color, under: Color) -> Color {
       and is_blend(result.blue(), top.blue(), top.alpha(), under.blue())
   }
 
+  claim result.alpha() == top.alpha() + (under.alpha() * (255 - top.alpha()) + 127) / 255
+
   cover = Int(top.alpha())
   if is_opaque(under) { return combine(top, cover, under, 255 - cover, 255) }
   let_through = Int(under.alpha()) * (255 - cover)
@@ -59,12 +61,17 @@ pub fn over(top: Color, under: Color) -> Color {
 // Goes `share` of the way from one color to another. As in CSS's color-mix, a translucent color
 // counts for less, so mixing with a transparent one fades a color without graying it.
 pub fn mix(from: Color, to: Color, share: Share) -> Color {
+  claim result.alpha() == (from.alpha() * (1000 - share) + to.alpha() * share + 500) / 1000
+
   alpha = average(from.alpha(), 1000 - share, to.alpha(), share)
   combine(from, Int(from.alpha()) * (1000 - share), to, Int(to.alpha()) * share, alpha)
 }
 
 // Keeps `share` of the color's opacity.
 pub fn fade(color: Color, share: Share) -> Color {
+  claim result.alpha() == (color.alpha() * share + 500) / 1000
+  claim result.with_alpha(255) == color.with_alpha(255)
+
   color.with_alpha(average(color.alpha(), share, 0, 1000 - share))
 }
 

@@ -51,6 +51,9 @@ pub fn Repair.new(before: Painting, take changes: List<Change>, goal: Address) -
     identical(result.before, before) and result.changes == old changes and result.goal == goal
   }
 
+  // It isn't refused without cause.
+  claim succeeds == is_harmless(before, Painting(changed(before.theme, old changes)), goal)
+
   after = Painting(changed(before.theme, changes))
   if not after.passes(goal) { fail Obstacle.still_fails(goal) }
 
@@ -64,6 +67,12 @@ pub fn Repair.new(before: Painting, take changes: List<Change>, goal: Address) -
   }
 
   Repair { before, after, changes, goal }
+}
+
+spec fn is_harmless(before: Painting, after: Painting, goal: Address) -> Bool {
+  after.passes(goal) and every cell: Address {
+    not is_lock_broken(before, after, cell) and if before.passes(cell) { after.passes(cell) }
+  }
 }
 
 fn is_lock_broken(before: Painting, after: Painting, cell: Address) -> Bool {
