@@ -106,10 +106,18 @@ fn fits_srgb(lightness: F64, a: F64, b: F64) -> Bool {
   long = cube(lightness + 0.3963377774 * a + 0.2158037573 * b)
   medium = cube(lightness - 0.1055613458 * a - 0.0638541728 * b)
   short = cube(lightness - 0.0894841775 * a - 1.2914855480 * b)
-  is_channel(4.0767416621 * long - 3.3077115913 * medium + 0.2309699292 * short)
-    and is_channel(-1.2684380046 * long + 2.6097574011 * medium - 0.3413193965 * short)
-    and is_channel(-0.0041960863 * long - 0.7034186147 * medium + 1.7076147010 * short)
+  red = 4.0767416621 * long - 3.3077115913 * medium + 0.2309699292 * short
+  green = -1.2684380046 * long + 2.6097574011 * medium - 0.3413193965 * short
+  blue = -0.0041960863 * long - 0.7034186147 * medium + 1.7076147010 * short
+
+  // On the way from gray to a pure blue, red dips just below zero and comes back. If that dip were
+  // the edge, the least change of lightness would cost such a blue a seventh of its chroma.
+  is_in_dip = b * blue_slope <= a and -0.001 * blue <= red < 0.0
+  (is_channel(red) or is_in_dip) and is_channel(green) and is_channel(blue)
 }
+
+// This is a / b for pure blue, rounded up. The hues beyond it, toward cyan, never come back.
+const blue_slope = 0.1043
 
 fn cube(x: F64) -> F64 { x * x * x }
 

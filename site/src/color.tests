@@ -43,6 +43,46 @@ test "lightening moves the lightness by that much, and keeps the hue" (
   if a1.hypot(b1) > 0.05 { expect (a1 * b2 - a2 * b1).abs() / a1.hypot(b1) < 0.006 }
 }
 
+test "a small step of lightness doesn't take the color out of a pure blue" {
+  // Darkening a color that has one channel only has to lower that channel.
+  expect hex(lighten(css("blue"), -1)) == "#0000fe"
+  expect hex(lighten(css("navy"), -10)) == "#00007a"
+  expect difference(lighten(css("blue"), 1), css("blue")) <= 3
+}
+
+// Dimming a color keeps it on the screen, so there's always room for that much of its chroma.
+test "darkening a vivid color gives up no more of its colorfulness than of its lightness" {
+  shift = each(-1, -10, -50, -200)
+  for brightest in [u8(128), 200, 255] {
+    for level in 0..=brightest by 5 {
+      channels = [u8(0), level, brightest]
+      for (red, green) in [(0, 1), (0, 2), (1, 0), (1, 2), (2, 0), (2, 1)] {
+        color = colors.rgb(channels[red], channels[green], channels[3 - red - green])
+        (l1, a1, b1) = color.to_oklab()
+        (l2, a2, b2) = lighten(color, shift).to_oklab()
+        expect a2.hypot(b2) >= a1.hypot(b1) * l2 / l1 - 0.003
+      }
+    }
+  }
+}
+
+test "lightening keeps the colorfulness, unless it has run out of room" (
+  red: u8,
+  green: u8,
+  blue: u8,
+) {
+  color = colors.rgb(red, green, blue)
+  moved = lighten(color, each(-150, -20, 20, 150))
+  (_, a1, b1) = color.to_oklab()
+  (lightness, a2, b2) = moved.to_oklab()
+
+  // Near black, one step of a channel is too coarse to measure against.
+  if lightness < 0.25 { return }
+  is_at_edge = [moved.red(), moved.green(), moved.blue()].any(channel => channel is 0 | 255)
+  expect a2.hypot(b2) <= a1.hypot(b1) + 0.005
+  expect a2.hypot(b2) >= a1.hypot(b1) - 0.005 or is_at_edge
+}
+
 test "contrast has WCAG's published values, and is never rounded up" {
   expect contrast(css("black"), css("white")) == 2100
   expect contrast(css("#767676"), css("white")) == 454
