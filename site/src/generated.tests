@@ -1,0 +1,102 @@
+// Themes made from a seed, with loops, locks, missing parts, glass, look-alikes and their own
+// targets.
+import colors { Color }
+import random { Rng }
+import ./address { Address, Name, State }
+import ./formula { Formula }
+import ./notation { max_formula_depth }
+import ./theme { Cell, Part, Role, Surface, Targets, Theme }
+
+pub const part_count = 5
+
+pub fn any_theme(seed: u64) -> Theme {
+  var rng = random.new(seed)
+  var theme = Theme { name: "Generated", parts: Map(), targets: any_targets(edit rng) }
+
+  // A part may be listed before those that it needs.
+  var rows = List.filled_by(part_count, row => row)
+  rng.shuffle(edit rows)
+  for row in rows {
+    var part = Part { group: :other, role: if row < 2 { :surface } else { Role.all[rng.below(5)] } }
+    for state in State.all { part.cell(state) = any_cell(edit rng, row, state) }
+    theme.parts[Name("p{row}")] = part
+  }
+
+  theme
+}
+
+fn any_targets(edit rng: Rng) -> Targets {
+  if rng.below(4) == 0 { return Targets {} }
+  Targets {
+    text: 100 + rng.below(500),
+    large_text: 100 + rng.below(400),
+    graphic: 100 + rng.below(400),
+    disabled: 100 + rng.below(400),
+    difference: rng.below(201),
+  }
+}
+
+fn any_cell(edit rng: Rng, row: Int, state: State) -> Cell {
+  var cell = Cell { is_locked: rng.below(15) == 0 }
+  if state == :rest {
+    if rng.below(20) > 0 { cell.formula = any_formula(edit rng, row, 3) }
+  } else if rng.below(3) == 0 {
+    cell.formula = if rng.below(3) == 0 {
+      near_rest(edit rng, row)
+    } else {
+      any_formula(edit rng, row, 3)
+    }
+  }
+
+  if row > 0 and (state == :rest or rng.below(10) == 0) {
+    held = if rng.below(6) == 0 { some(State.all[rng.below(5)]) } else { none }
+    cell.surface = Surface { part: any_part(edit rng, row, 12), state: held }
+  }
+
+  cell
+}
+
+// Some of these are as deep as a file allows, so that a repair has no room to wrap them.
+fn near_rest(edit rng: Rng, row: Int) -> Formula {
+  var formula =
+    Formula.lighten(:cell(Address { part: Name("p{row}"), state: :rest }), rng.below(80) - 40)
+  if rng.below(4) == 0 {
+    for _ in 1..max_formula_depth { formula = :fade(formula, 1000) }
+  }
+
+  formula
+}
+
+fn any_formula(edit rng: Rng, row: Int, depth: Int) -> Formula {
+  if depth == 0 or rng.below(3) == 0 {
+    if row == 0 or rng.below(2) == 0 { return :typed(any_color(edit rng)) }
+    return :cell(Address { part: any_part(edit rng, row, 30), state: State.all[rng.below(5)] })
+  }
+
+  base = any_formula(edit rng, row, depth - 1)
+  match rng.below(7) {
+    0 | 1 => :lighten(base, rng.below(1000) - 500)
+    2 => :fade(base, any_share(edit rng))
+    3 | 4 => :mix(base, any_formula(edit rng, row, depth - 1), any_share(edit rng))
+    else => :over(base, any_formula(edit rng, row, depth - 1))
+  }
+}
+
+fn any_share(edit rng: Rng) -> Int {
+  if rng.below(5) == 0 { [0, 500, 1000][rng.below(3)] } else { rng.below(1001) }
+}
+
+fn any_color(edit rng: Rng) -> Color {
+  alpha = match rng.below(20) {
+    0 => 0
+    1..=5 => rng.below(256)
+    else => 255
+  }
+
+  colors.rgb(u8(rng.below(256)), u8(rng.below(256)), u8(rng.below(256))).with_alpha(u8(alpha))
+}
+
+// Most references go to an earlier part. One in `odds` may make a loop, or name one that's missing.
+fn any_part(edit rng: Rng, row: Int, odds: Int) -> Name {
+  Name("p{if rng.below(odds) == 0 { rng.below(part_count + 1) } else { rng.below(row) }}")
+}

@@ -1,0 +1,117 @@
+// A slow, plain model of the rules, written from README.md. It follows references by recursion, and
+// has its own sums in floating point. It calls none of the page's code but `color.lighten`, whose
+// answers color.tests measures.
+import colors { Color }
+import ./address { Address, State }
+import ./color
+import ./formula { Formula }
+import ./theme { Cell, Role, Theme }
+
+fn written(theme: Theme, cell: Address) -> Cell? {
+  part = try theme.parts.get(cell.part)
+  [part.rest, part.hover, part.pressed, part.selected, part.disabled][Int(cell.state)]
+}
+
+pub fn cells(theme: Theme) -> List<Address> {
+  theme.parts.keys().flat_map(part => State.all.map(state => Address { part, state }))
+}
+
+pub fn is_locked(theme: Theme, cell: Address) -> Bool { written(theme, cell)?.is_locked else false }
+
+fn formula_of(theme: Theme, cell: Address) -> Formula? {
+  if (try written(theme, cell)).formula is some(formula) { return formula }
+  if cell.state == :rest { return :typed(colors.rgb(0, 0, 0).with_alpha(0)) }
+  :cell(Address { ..cell, state: :rest })
+}
+
+// `path` has the cells that are waiting for this one.
+pub fn own(theme: Theme, cell: Address, path: [Address] = []) -> Color? {
+  if path.has(cell) { return none }
+  evaluate(theme, try formula_of(theme, cell), path + [cell])
+}
+
+fn evaluate(theme: Theme, formula: Formula, path: [Address]) -> Color? {
+  match formula {
+    :typed(typed) => typed
+    :cell(input) => own(theme, input, path: path)
+    :lighten(base, shift) => color.lighten(try evaluate(theme, base, path), shift)
+    :fade(base, share) => {
+      found = try evaluate(theme, base, path)
+      found.with_alpha(nearest(F64(found.alpha()) * F64(share) / 1000.0))
+    }
+    :mix(from, to, share) => {
+      (first, second) = (try evaluate(theme, from, path), try evaluate(theme, to, path))
+      added(first, 1.0 - F64(share) / 1000.0, second, F64(share) / 1000.0)
+    }
+    :over(top, bottom) =>
+      laid_over(try evaluate(theme, top, path), try evaluate(theme, bottom, path))
+  }
+}
+
+fn laid_over(top: Color, bottom: Color) -> Color { added(top, 1.0, bottom, 1.0 - opacity(top)) }
+
+// Adds up parts of two colors as CSS does, with each multiplied by its opacity first.
+fn added(a: Color, a_part: F64, b: Color, b_part: F64) -> Color {
+  (from_a, from_b) = (opacity(a) * a_part, opacity(b) * b_part)
+  cover = from_a + from_b
+  if cover == 0.0 { return colors.rgb(0, 0, 0).with_alpha(0) }
+  sums = [(a.red(), b.red()), (a.green(), b.green()), (a.blue(), b.blue())].map(
+    ((x, y)) => nearest((F64(x) * from_a + F64(y) * from_b) / cover)
+  )
+  colors.rgb(sums[0], sums[1], sums[2]).with_alpha(nearest(cover * 255.0))
+}
+
+fn opacity(fill: Color) -> F64 { F64(fill.alpha()) / 255.0 }
+
+// A half goes up, even if floating point has left it a hair short.
+fn nearest(level: F64) -> u8 {
+  u8((level + 0.500000001).floor().to_int() else panic("not a level"))
+}
+
+fn under(theme: Theme, cell: Address) -> Address? {
+  part = try theme.parts.get(cell.part)
+  surface = try [written(theme, cell)?.surface, part.rest.surface].filter_map(it => it).first()
+  Address { part: surface.part, state: surface.state else cell.state }
+}
+
+pub fn blended(theme: Theme, cell: Address, path: [Address] = []) -> Color? {
+  if path.has(cell) { return none }
+  top = try own(theme, cell)
+  laid_over(top, try blended(theme, under(theme, cell) else return top, path: path + [cell]))
+}
+
+pub fn background(theme: Theme, cell: Address) -> Color? { blended(theme, try under(theme, cell)) }
+
+fn light(fill: Color) -> List<F64> {
+  [fill.red(), fill.green(), fill.blue()].map(channel => {
+    share = F64(channel) / 255.0
+    if share <= 0.04045 { share / 12.92 } else { ((share + 0.055) / 1.055).pow(2.4) }
+  })
+}
+
+fn weighted(values: [F64], weights: [F64]) -> F64 {
+  values[0] * weights[0] + values[1] * weights[1] + values[2] * weights[2]
+}
+
+pub fn target(theme: Theme, cell: Address) -> Int? {
+  targets = theme.targets
+  usual = try [
+    (Role.text, targets.text),
+    (Role.large_text, targets.large_text),
+    (Role.graphic, targets.graphic),
+  ].first_where(((role, _)) => role == theme.parts[cell.part].role)
+  if cell.state == :disabled and targets.disabled < usual.1 { targets.disabled } else { usual.1 }
+}
+
+// In hundredths, and not rounded.
+pub fn ratio(theme: Theme, cell: Address) -> F64? {
+  if target(theme, cell) is none { return none }
+  (ink, behind) = (try blended(theme, cell), try background(theme, cell))
+  if behind.alpha() < 255 { return none }
+  both = [ink, behind].map(fill => weighted(light(fill), [0.2126, 0.7152, 0.0722]) + 0.05)
+  max(both[0], both[1]) / min(both[0], both[1]) * 100.0
+}
+
+pub fn passes(theme: Theme, cell: Address) -> Bool {
+  ratio(theme, cell) is some(found) and target(theme, cell) is some(needed) and found >= F64(needed)
+}
