@@ -144,6 +144,9 @@ pub fn difference(first: Color, second: Color) -> Int {
   (l1, a1, b1) = first.to_oklab()
   (l2, a2, b2) = second.to_oklab()
   opacity = F64(Int(first.alpha()) - second.alpha()) / 255.0
-  distance = (l1 - l2).hypot(opacity).hypot((a1 - a2).hypot(b1 - b2))
+
+  // The fainter they both are, the less their colors can do to tell them apart.
+  seen = F64(max(first.alpha(), second.alpha())) / 255.0
+  distance = ((l1 - l2).hypot((a1 - a2).hypot(b1 - b2)) * seen).hypot(opacity)
   (distance * 1000.0).round().to_int_clamped(0, 2000)
 }

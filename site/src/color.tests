@@ -98,6 +98,11 @@ test "a difference counts lightness, hue and opacity" {
   expect difference(css("#ffffff"), css("#ffffff80")) == 498
 }
 
+test "colors that can hardly be seen look alike, whatever their hues" {
+  expect difference(transparent, css("#ffffff00")) == 0
+  expect difference(css("#00000003"), css("#ffffff03")) == 12  // That's 3 / 255 of 1000.
+}
+
 test "a color that misses 4.5 by a few millionths doesn't reach it" {
   expect contrast(css(each("#4e8349", "#a76744", "#ce36a1", "#bd2ce6")), css("white")) == 449
 }

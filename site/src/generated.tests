@@ -50,7 +50,7 @@ fn any_cell(edit rng: Rng, row: Int, state: State) -> Cell {
 
   if row > 0 and (state == :rest or rng.below(10) == 0) {
     held = if rng.below(6) == 0 { some(State.all[rng.below(5)]) } else { none }
-    cell.surface = Surface { part: any_part(edit rng, row, 12), state: held }
+    cell.surface = Surface { part: any_part(edit rng, row), state: held }
   }
 
   cell
@@ -70,7 +70,7 @@ fn near_rest(edit rng: Rng, row: Int) -> Formula {
 fn any_formula(edit rng: Rng, row: Int, depth: Int) -> Formula {
   if depth == 0 or rng.below(3) == 0 {
     if row == 0 or rng.below(2) == 0 { return :typed(any_color(edit rng)) }
-    return :cell(Address { part: any_part(edit rng, row, 30), state: State.all[rng.below(5)] })
+    return :cell(Address { part: any_part(edit rng, row), state: State.all[rng.below(5)] })
   }
 
   base = any_formula(edit rng, row, depth - 1)
@@ -96,7 +96,7 @@ fn any_color(edit rng: Rng) -> Color {
   colors.rgb(u8(rng.below(256)), u8(rng.below(256)), u8(rng.below(256))).with_alpha(u8(alpha))
 }
 
-// Most references go to an earlier part. One in `odds` may make a loop, or name one that's missing.
-fn any_part(edit rng: Rng, row: Int, odds: Int) -> Name {
-  Name("p{if rng.below(odds) == 0 { rng.below(part_count + 1) } else { rng.below(row) }}")
+// Most references go to an earlier part. The rest may make a loop, or name one that's missing.
+fn any_part(edit rng: Rng, row: Int) -> Name {
+  Name("p{if rng.below(12) == 0 { rng.below(part_count + 1) } else { rng.below(row) }}")
 }

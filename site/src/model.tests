@@ -31,6 +31,44 @@ test "a cell that isn't shown looks just like Rest, and hides no failure" (seed:
   }
 }
 
+test "the cells in use, and those that pass, fail or can't be measured, are the model's" (
+  seed: u64,
+) {
+  theme = any_theme(seed)
+  review = Review(Painting(theme))
+  used = plain.cells(theme).filter(cell => plain.is_in_use(theme, cell))
+  checked = used.filter(cell => plain.target(theme, cell) is not none)
+  expect theme.used_cells() == used
+  expect review.passing == checked.filter(cell => plain.passes(theme, cell))
+  expect review.failing == checked.filter(cell => plain.fails_target(theme, cell))
+  expect review.unmeasured == checked.filter(cell => plain.ratio(theme, cell) is none)
+}
+
+test "the look-alikes are the model's, and each is marked on both of its cells" (seed: u64) {
+  theme = any_theme(seed)
+  review = Review(Painting(theme))
+  wanted = plain.look_alikes(theme)
+  expect review.twins.map(twins => (twins.first, twins.second)) == wanted
+  for cell in plain.cells(theme) {
+    expect review.twins_of(cell)
+      == plain.cells(theme).filter(other => wanted.has((cell, other)) or wanted.has((other, cell)))
+  }
+}
+
+test "a cell is marked with the loops and the missing parts that the model finds" (seed: u64) {
+  theme = any_theme(seed)
+  review = Review(Painting(theme))
+  for cell in theme.used_cells() {
+    for kind in [false, true] {
+      expect review.loops_through(cell).any(found => found.is_of_surfaces == kind)
+        == plain.is_in_loop(theme, cell, kind)
+    }
+
+    expect Set.of(review.gaps.filter(gap => gap.cell == cell).map(gap => gap.missing))
+      == Set.of(plain.missing_parts(theme, cell))
+  }
+}
+
 test "a color is missing only if the review names a loop or a missing part" (seed: u64) {
   painting = Painting(any_theme(seed))
   review = Review(painting)
@@ -61,11 +99,13 @@ test "by the model, each repair mends its pair and does no harm" (seed: u64) {
 }
 
 test "the generated themes have enough in them for those tests to mean something" {
-  reviews = List.filled_by(100, seed => Review(Painting(any_theme(u64(seed)))))
+  paintings = List.filled_by(100, seed => Painting(any_theme(u64(seed))))
+  reviews = paintings.map(painting => Review(painting))
   expect reviews.count(review => not review.loops.is_empty()) >= 10
+  expect reviews.count(review => review.loops.any(found => found.is_of_surfaces)) >= 5
+  expect reviews.count(review => review.loops.any(found => not found.is_of_surfaces)) >= 5
   expect reviews.count(review => not review.gaps.is_empty()) >= 5
-  expect List
-      .filled_by(100, seed => search.repair_all(Painting(any_theme(u64(seed)))))
-      .count(found => found is not none)
-    >= 20
+  expect reviews.count(review => not review.twins.is_empty()) >= 20
+  expect reviews.count(review => not review.unmeasured.is_empty()) >= 20
+  expect paintings.count(painting => search.repair_all(painting) is not none) >= 20
 }

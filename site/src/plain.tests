@@ -2,7 +2,7 @@
 // has its own sums in floating point. It calls none of the page's code but `color.lighten`, whose
 // answers color.tests measures.
 import colors { Color }
-import ./address { Address, State }
+import ./address { Address, Name, State }
 import ./color
 import ./formula { Formula }
 import ./theme { Cell, Role, Theme }
@@ -114,4 +114,100 @@ pub fn ratio(theme: Theme, cell: Address) -> F64? {
 
 pub fn passes(theme: Theme, cell: Address) -> Bool {
   ratio(theme, cell) is some(found) and target(theme, cell) is some(needed) and found >= F64(needed)
+}
+
+pub fn fails_target(theme: Theme, cell: Address) -> Bool {
+  ratio(theme, cell) is not none and not passes(theme, cell)
+}
+
+pub fn is_in_use(theme: Theme, cell: Address, path: [Address] = []) -> Bool {
+  if path.has(cell) { return false }
+  found = written(theme, cell) else return false
+  if cell.state == :rest
+      or found.formula is not none
+      or found.surface is not none
+      or found.is_locked {
+    return true
+  }
+
+  theme.parts[cell.part].rest.surface is some(surface)
+    and surface.state is none
+    and is_in_use(theme, Address { ..cell, part: surface.part }, path: path + [cell])
+}
+
+// The cells that this one derives from, or else the one that it sits on.
+pub fn needs(theme: Theme, cell: Address, is_of_surfaces: Bool) -> List<Address> {
+  if is_of_surfaces { return [under(theme, cell) else return []] }
+  inputs(formula_of(theme, cell) else return [])
+}
+
+fn inputs(formula: Formula) -> List<Address> {
+  match formula {
+    :typed(_) => []
+    :cell(input) => [input]
+    :lighten(base, _) | :fade(base, _) => inputs(base)
+    :mix(first, second, _) | :over(first, second) => inputs(first) + inputs(second)
+  }
+}
+
+pub fn is_in_loop(theme: Theme, cell: Address, is_of_surfaces: Bool) -> Bool {
+  var reached = needs(theme, cell, is_of_surfaces), next = 0
+  while next < reached.size {
+    reached.extend(
+      needs(theme, reached[next], is_of_surfaces).filter(other => not reached.has(other))
+    )
+    next += 1
+  }
+
+  reached.has(cell)
+}
+
+// The parts that the cell itself names, and that aren't in the theme.
+pub fn missing_parts(theme: Theme, cell: Address) -> List<Name> {
+  var named = needs(theme, cell, false).map(input => input.part)
+  if written(theme, cell)?.surface is some(surface) { named.push(surface.part) }
+  named.filter(part => not theme.parts.has(part))
+}
+
+// The matrices are Björn Ottosson's.
+fn oklab(fill: Color) -> List<F64> {
+  cones = [
+    [0.4122214708, 0.5363325363, 0.0514459929],
+    [0.2119034982, 0.6806995451, 0.1073969566],
+    [0.0883024619, 0.2817188376, 0.6299787005],
+  ].map(row => weighted(light(fill), row).pow(1.0 / 3.0))
+  [
+    [0.2104542553, 0.7936177850, -0.0040720468],
+    [1.9779984951, -2.4285922050, 0.4505937099],
+    [0.0259040371, 0.7827717662, -0.8086757660],
+  ].map(row => weighted(cones, row))
+}
+
+// In thousandths. Only as much of a color counts as can be seen of the more opaque of the two.
+fn distance(a: Color, b: Color) -> F64 {
+  seen = max(opacity(a), opacity(b))
+  gaps = [0, 1, 2].map(axis => (oklab(a)[axis] - oklab(b)[axis]) * seen) + [opacity(a) - opacity(b)]
+  gaps.sum(gap => gap * gap).sqrt() * 1000.0
+}
+
+// Each two states of a part that look alike, with the earlier state first.
+pub fn look_alikes(theme: Theme) -> List<(Address, Address)> {
+  compared =
+    cells(theme).filter(cell => cell.state == :rest or written(theme, cell)?.formula is not none)
+  compared.flat_map(
+    second => compared
+      .filter(first => first.part == second.part and Int(first.state) < Int(second.state))
+      .filter(first => look_alike(theme, first, second))
+      .map(first => (first, second))
+  )
+}
+
+fn look_alike(theme: Theme, first: Address, second: Address) -> Bool {
+  (some(a), some(b)) = (blended(theme, first), blended(theme, second)) else return false
+  var distances: List<F64> = [distance(a, b)]
+  if background(theme, first) is some(c) and background(theme, second) is some(d) {
+    distances.push(distance(c, d))
+  }
+
+  distances.all(found => found.round() < F64(theme.targets.difference))
 }
