@@ -35,3 +35,10 @@ test "a theme with no colors still makes a valid file" {
 }
 
 expect file_stem(" My Theme/2! ") == "my-theme-2" and file_stem("夜") == "theme"
+
+test "no two cells or layers have one name, even if parts are named to look like them" {
+  parts = ["a", "a-hover", "a-layer", "a-hover-layer", "layer", "a-rest"]
+  rows = parts.map(name => "{name} | surface | page{" | #ffffff33".repeat(5)}")
+  found = tokens(paint("page | surface | | black\n{rows.join("\n")}"), true)
+  expect found.size == 61 and Set.of(found.map(token => token.name())).size == 61
+}

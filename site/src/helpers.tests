@@ -1,5 +1,7 @@
 import colors { Color }
+import json
 import ./address { Address, Name, State }
+import ./export { Format }
 import ./hex { hex }
 import ./painting { Painting }
 import ./sketch { sketch }
@@ -18,3 +20,21 @@ pub fn paint(text: Str) -> Painting { Painting(sketch("Test", text)) }
 pub fn shown(color: Color?) -> Text { color.map(found => hex(found)) else "none" }
 
 pub fn names(cells: [Address]) -> Text { cells.map(cell => "{cell}").join(" ") }
+
+// The names and values in an exported file, in order. It panics if the file has anything else.
+pub fn read_export(file: Str, format: Format) -> List<(Text, Text)> {
+  match format {
+    :css => inside(file, ":root \{\n", "}\n").lines().map(line => entry(inside(line, "  --", ";")))
+    :scss => file.lines().map(line => entry(inside(line, "$", ";")))
+    :json => (json.decode<Map<Text, Text>>(file) catch _ { panic("not JSON") }).into_list()
+  }
+}
+
+fn inside(text: Str, start: Str, end: Str) -> Text {
+  text.strip_prefix(start)?.strip_suffix(end) else panic("not a line of the format")
+}
+
+fn entry(line: Str) -> (Text, Text) {
+  (name, value) = line.cut_text(": ")
+  (name, value else panic("no value"))
+}

@@ -1,9 +1,14 @@
 // Compares the rules with the model in plain.tests, on the themes of generated.tests.
+import colors { Color }
 import json
 import ./address { Address }
+import ./change { Change, changed }
+import ./export { Format }
 import ./generated { any_theme, part_count }
+import ./helpers { read_export }
 import ./painting { Painting }
 import ./plain
+import ./repair { Repair }
 import ./review { Review }
 import ./search
 import ./theme { Theme }
@@ -76,19 +81,23 @@ test "a color is missing only if the review names a loop or a missing part" (see
     == (review.loops.is_empty() and review.gaps.is_empty())
 }
 
+// Every offer for the first pair that fails, and Repair all's.
+fn repairs_for(painting: Painting) -> List<Repair> {
+  goal = Review(painting).failing.first() else return []
+  var repairs = search.advise(painting, goal).suggestions.map(suggestion => suggestion.repair)
+  if search.repair_all(painting) is some(repair) { repairs.push(repair) }
+  repairs
+}
+
 test "by the model, each repair mends its pair and does no harm" (seed: u64) {
   set_time_limit(120s)
   theme = any_theme(seed)
-  painting = Painting(theme)
-  goal = Review(painting).failing.first() else return
-  var repairs = search.advise(painting, goal).suggestions.map(suggestion => suggestion.repair)
-  if search.repair_all(painting) is some(repair) { repairs.push(repair) }
-
-  for repair in repairs {
+  for repair in repairs_for(Painting(theme)) {
     // This is the theme as it would be after a reload.
     after = json.decode<Theme>(json.encode(repair.after.theme))
     expect plain.passes(after, repair.goal)
     for cell in plain.cells(theme) {
+      expect plain.own(after, cell)?.alpha() == plain.own(theme, cell)?.alpha()
       if plain.passes(theme, cell) { expect plain.passes(after, cell) }
       if plain.is_locked(theme, cell) {
         expect plain.own(after, cell) == plain.own(theme, cell)
@@ -96,6 +105,84 @@ test "by the model, each repair mends its pair and does no harm" (seed: u64) {
       }
     }
   }
+}
+
+test "by the model, a repair's preview has all that it affects, mends and makes alike" (seed: u64) {
+  set_time_limit(120s)
+  before = any_theme(seed)
+  used = plain.cells(before).filter(cell => plain.is_in_use(before, cell))
+  for repair in repairs_for(Painting(before)) {
+    after = repair.after.theme
+    expect repair.affected() == used.filter(
+      cell => plain.own(before, cell) != plain.own(after, cell)
+        or plain.blended(before, cell) != plain.blended(after, cell)
+        or (plain.ratio(before, cell) is not none
+          and plain.background(before, cell) != plain.background(after, cell))
+    )
+    expect repair.mended()
+      == used.filter(cell => plain.fails_target(before, cell) and plain.passes(after, cell))
+    expect repair.new_twins().map(twins => (twins.first, twins.second))
+      == plain.look_alikes(after).filter(pair => not plain.look_alikes(before).has(pair))
+  }
+}
+
+test "an offer goes no further than it has to, and those at a source come first" (seed: u64) {
+  theme = any_theme(seed)
+  painting = Painting(theme)
+  goal = Review(painting).failing.first() else return
+  offers = search.advise(painting, goal).suggestions
+  for offer in offers {
+    change = offer.repair.changes[0]
+    shorter = Change { ..change, shift: change.shift + if change.shift < 0 { 1 } else { -1 } }
+    expect not plain.passes(changed(theme, [shorter]), goal)
+    expect offer.is_at_source == (change.lever is :source(_))
+  }
+
+  order = offers.map(offer => (not offer.is_at_source, offer.repair.changes[0].shift.abs()))
+  expect order == order.sorted()
+}
+
+test "a typed color that could mend a pair is either offered or ruled out, wherever it is" (
+  seed: u64,
+) {
+  set_time_limit(120s)
+  theme = any_theme(seed)
+  painting = Painting(theme)
+  goal = Review(painting).failing.first() else return
+  advice = search.advise(painting, goal)
+  found = advice.suggestions.map(offer => offer.repair.changes[0])
+    + advice.refusals.map(refusal => refusal.change)
+  for cell in plain.cells(theme) {
+    for position in 0..plain.typed_count(theme, cell) {
+      tries = [-200, -50, 50, 200].map(shift => Change { cell, lever: :source(position), shift })
+      if tries.any(change => plain.passes(changed(theme, [change]), goal)) {
+        expect found.any(change => change.cell == cell and change.lever == :source(position))
+      }
+    }
+  }
+}
+
+test "each kind of file reads back as the model's colors, under the names that README.md gives" (
+  seed: u64,
+) {
+  theme = any_theme(seed)
+  (format, with_layers) = (each(Format.css, :scss, :json), each(false, true))
+  var wanted = List<(Text, Color?)>(), colorless = List<Address>()
+  for cell in plain.cells(theme).filter(cell => plain.is_in_use(theme, cell)) {
+    (name, own, blended) =
+      ("{cell}".replace(".", "--"), plain.own(theme, cell), plain.blended(theme, cell))
+    if blended is none {
+      colorless.push(cell)
+      continue
+    }
+
+    wanted.push((name, blended))
+    if with_layers and own != blended { wanted.push(("{name}--layer", own)) }
+  }
+
+  file = export.write(export.tokens(Painting(theme), with_layers), format)
+  expect read_export(file, format).map(((name, value)) => (name, colors.parse(value))) == wanted
+  expect export.left_out(Painting(theme)) == colorless
 }
 
 test "the generated themes have enough in them for those tests to mean something" {

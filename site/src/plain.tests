@@ -138,16 +138,21 @@ pub fn is_in_use(theme: Theme, cell: Address, path: [Address] = []) -> Bool {
 // The cells that this one derives from, or else the one that it sits on.
 pub fn needs(theme: Theme, cell: Address, is_of_surfaces: Bool) -> List<Address> {
   if is_of_surfaces { return [under(theme, cell) else return []] }
-  inputs(formula_of(theme, cell) else return [])
+  leaves(formula_of(theme, cell) else return [])
+    .filter_map(leaf => if leaf is :cell(input) { some(input) } else { none })
 }
 
-fn inputs(formula: Formula) -> List<Address> {
+fn leaves(formula: Formula) -> List<Formula> {
   match formula {
-    :typed(_) => []
-    :cell(input) => [input]
-    :lighten(base, _) | :fade(base, _) => inputs(base)
-    :mix(first, second, _) | :over(first, second) => inputs(first) + inputs(second)
+    :typed(_) | :cell(_) => [formula]
+    :lighten(base, _) | :fade(base, _) => leaves(base)
+    :mix(first, second, _) | :over(first, second) => leaves(first) + leaves(second)
   }
+}
+
+// How many colors are typed in the cell.
+pub fn typed_count(theme: Theme, cell: Address) -> Int {
+  leaves(written(theme, cell)?.formula else return 0).count(leaf => leaf is :typed(_))
 }
 
 pub fn is_in_loop(theme: Theme, cell: Address, is_of_surfaces: Bool) -> Bool {
