@@ -1,6 +1,7 @@
 import colors
-import json
 import test_tabs { BrowserTab, css }
+import ../export { Format }
+import ../helpers { read_export }
 import ../hex
 import ./driving { enter, in_cell, open_page }
 
@@ -11,22 +12,27 @@ fn download(tab: BrowserTab) -> Text {
   (tab.downloads().last() else panic("nothing was downloaded")).text()
 }
 
-// The color that the browser is told to paint a swatch, as a hex code.
+// The color that the browser is told to paint a swatch. site/test checks what it then draws.
 fn painted(tab: BrowserTab, cell: Str) -> Text {
   style = tab.attribute(in_cell(cell, ".paint"), "style") else panic("no swatch")
   hex.hex(colors.parse(style.replace("color: ", "").replace(";", "")) else panic("no color"))
 }
 
-test "every swatch is exported, in the color that it's painted and labeled" {
+test "every swatch is in each kind of file, in the color that it's painted and labeled" {
   set_time_limit(120s)
   tab = open_page()
   tab.resize(1440, 4000)
   enter(tab, "accent", "oklch(60% 0.2 20 / 80%)")
   tab.click("Export")
-  tab.click("JSON")
-  exported = json.decode<Map<Text, Text>>(download(tab))
+  files = Format.all.map(format => {
+    tab.click(format.label)
+    read_export(download(tab), format)
+  })
+
   tab.click("Close")
 
+  exported = Map.of_pairs(files[0])
+  expect files[0].size == 126 and files.all(file => file == files[0])
   expect exported.size == 126 and tab.count(css(".cells .swatch")) == 126
   for name, value in exported {
     cell = name.replace("--", ".")

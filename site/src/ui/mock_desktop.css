@@ -8,6 +8,7 @@
   background: var(--muted);
   cursor: default;
   user-select: none;
+  forced-color-adjust: none;
 }
 
 .desktop {

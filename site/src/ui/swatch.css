@@ -11,7 +11,8 @@
   font: 0.75rem/1 var(--mono);
 }
 
-.swatch, .dot { border-radius: 6px; }
+/* A system's high-contrast mode may recolor the page, but not the artist's colors. */
+.swatch, .dot { border-radius: 6px; forced-color-adjust: none; }
 
 /* The edge is drawn on top, so that a swatch as dark as the page still has a shape. */
 .swatch::after, .dot::after {
