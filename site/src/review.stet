@@ -50,6 +50,11 @@ pub fn Review.new(painting: Painting) -> Review {
     if is_in_use(theme, cell) { is_named(cell, theme, result.loops) }
   }
 
+  // A cell in a loop has no color, so it can't pass or be exported.
+  claim every found in result.loops {
+    every cell in found.cells { not painting.blended.has(cell) }
+  }
+
   // No failure goes unreported, even in a cell that isn't shown.
   claim every cell: Address {
     if painting.is_failing(cell) {
@@ -66,7 +71,7 @@ pub fn Review.new(painting: Painting) -> Review {
     failing: cells.filter(cell => painting.is_failing(cell)),
     unmeasured: cells.filter(cell => is_unmeasured(painting, cell)),
     twins: find_twins(painting),
-    loops: find_loops(painting.theme, cells),
+    loops: find_loops(painting, cells),
     gaps: cells.flat_map(cell => find_gaps(painting.theme, cell)),
   }
 }
@@ -91,14 +96,21 @@ fn is_unmeasured(painting: Painting, cell: Address) -> Bool {
   painting.theme.target(cell) is not none and painting.pair(cell) is none
 }
 
-fn find_loops(theme: Theme, cells: [Address]) -> List<Loop> {
-  claim every found in result { is_real(found, theme) }
-  claim every cell in cells { is_named(cell, theme, result) }
+fn find_loops(painting: Painting, cells: [Address]) -> List<Loop> {
+  claim every found in result { is_real(found, painting.theme) }
+  claim every cell in cells { is_named(cell, painting.theme, result) }
+  claim every found in result {
+    every cell in found.cells { not painting.blended.has(cell) }
+  }
+
+  theme = painting.theme
 
   // A cell that sits on a fixed state can lead into a loop in which no cell is in use.
   layers = cells + cells.filter_map(cell => theme.surface(cell))
   of_formulas = solve.loops_among(theme.formulas(), cells)
   of_surfaces = solve.loops_among(stacking(theme), layers)
+  proof solve.loops_are_unknown(theme.formulas(), painting.own, of_formulas)
+  proof solve.loops_are_unknown(stacking(theme), painting.blended, of_surfaces)
   of_formulas.map(found => Loop { cells: found, is_of_surfaces: false })
     + of_surfaces.map(found => Loop { cells: found, is_of_surfaces: true })
 }

@@ -29,12 +29,7 @@ pub fn solve(formulas: Formulas) -> Map<Address, Color> {
   claim every address, _ in result { formulas.has(address) }
 
   // No color is made up, least of all for a cell that's in a loop.
-  claim every cell, _ in result {
-    every input: Address {
-      if reads(formulas, cell, input) { comes_before(result, input, cell) }
-    }
-  }
-
+  claim is_in_order(formulas, result)
   claim every cells: List<Address> {
     if is_loop(formulas, cells) {
       every cell in cells { not result.has(cell) }
@@ -68,6 +63,45 @@ pub spec fn comes_before(known: Map<Address, Color>, first: Address, second: Add
   known.position(first) is some(earlier)
     and known.position(second) is some(later)
     and earlier < later
+}
+
+spec fn is_in_order(formulas: Formulas, known: Map<Address, Color>) -> Bool {
+  every cell, _ in known {
+    every input: Address {
+      if reads(formulas, cell, input) { comes_before(known, input, cell) }
+    }
+  }
+}
+
+pub proof fn loops_are_unknown(
+  formulas: Formulas,
+  known: Map<Address, Color>,
+  loops: [List<Address>],
+) {
+  require is_in_order(formulas, known), every cells in loops { is_loop(formulas, cells) }
+
+  claim every cells in loops {
+    every at in 0..cells.size { not known.has(cells[at]) }
+  } by {
+    loop_is_unknown(formulas, known, cells, at)
+  }
+}
+
+// If a cell of a loop had a color, the next one would have had its own earlier, and so on forever.
+proof fn loop_is_unknown(
+  formulas: Formulas,
+  known: Map<Address, Color>,
+  cells: [Address],
+  at: Int,
+) {
+  require is_in_order(formulas, known), is_loop(formulas, cells), 0 <= at < cells.size
+  decreases known.position(cells[at]) else 0
+
+  claim not known.has(cells[at])
+
+  if known.has(cells[at]) {
+    loop_is_unknown(formulas, known, cells, if at + 1 < cells.size { at + 1 } else { 0 })
+  }
 }
 
 spec fn is_sound(formulas: Formulas, known: Map<Address, Color>) -> Bool {
