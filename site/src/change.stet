@@ -104,6 +104,8 @@ pub fn changed(take theme: Theme, changes: [Change]) -> Theme {
 
 // Whether `after` is `before` with these changes, and with nothing else altered.
 pub spec fn is_made_by(before: Theme, changes: [Change], after: Theme) -> Bool {
+  opaque
+
   after.name == before.name
     and after.targets == before.targets
     and after.parts.keys() == before.parts.keys()

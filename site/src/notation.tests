@@ -69,4 +69,11 @@ test "what's written reads back the same, in a row or in a file" (steps: List<St
   expect parse(write(built(steps), scope), scope) == built(steps)
 }
 
+test "a formula has room to grow just when one more function would read back" (steps: List<Step>) {
+  // Repeating the steps takes most formulas to the limit, or to just short of it.
+  repeated = steps + steps + steps + steps
+  formula = built(repeated[..min(repeated.size, each(11, 12))])
+  expect formula.has_room_to_grow() == (complaint(write(:fade(formula, 500), button_row)) == "none")
+}
+
 test "any text is either read or explained" (text: Text) { expect not complaint(text).is_empty() }

@@ -1,6 +1,6 @@
 // The check that stands between the search for repairs and the artist. The search may propose
 // anything, but only a proposal that does no harm can become a Repair.
-import ./address { Address }
+import ./address { Address, Name }
 import ./change { Change, changed, is_made_by }
 import ./painting { Painting }
 import ./review { Twins }
@@ -45,6 +45,24 @@ spec fn has_same_rules(a: Theme, b: Theme) -> Bool {
   }
 }
 
+proof fn only_formulas_change(before: Theme, changes: [Change], after: Theme) {
+  require is_made_by(before, changes, after)
+
+  claim has_same_rules(before, after)
+  claim every cell: Address {
+    if not changes.any(change => change.cell == cell) { after.cell(cell) == before.cell(cell) }
+  }
+
+  prove every name: Name { after.parts.has(name) == before.parts.has(name) }
+  prove every cell: Address {
+    after.cell(cell)?.surface == before.cell(cell)?.surface
+      and after.is_locked(cell) == before.is_locked(cell)
+  }
+
+  prove every cell: Address { after.target(cell) == before.target(cell) }
+  prove every cell: Address { after.surface(cell) == before.surface(cell) }
+}
+
 // Makes the changes in a copy of the theme, and fails with the first harm that they'd do.
 pub fn Repair.new(before: Painting, take changes: List<Change>, goal: Address) -> Repair {
   claim if succeeds {
@@ -55,6 +73,7 @@ pub fn Repair.new(before: Painting, take changes: List<Change>, goal: Address) -
   claim succeeds == is_harmless(before, Painting(changed(before.theme, old changes)), goal)
 
   after = Painting(changed(before.theme, changes))
+  proof only_formulas_change(before.theme, changes, after.theme)
   if not after.passes(goal) { fail Obstacle.still_fails(goal) }
 
   cells = before.theme.addresses()

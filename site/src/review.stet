@@ -79,6 +79,14 @@ pub fn Review.new(painting: Painting) -> Review {
 pub fn Review.pair_count(self) -> Int { @passing.size + @failing.size + @unmeasured.size }
 
 pub fn Review.problem_count(self) -> Int {
+  // The page never says that all is well while there's anything to report.
+  claim (result == 0)
+    == (@failing.is_empty()
+      and @unmeasured.is_empty()
+      and @twins.is_empty()
+      and @loops.is_empty()
+      and @gaps.is_empty())
+
   @failing.size + @unmeasured.size + @twins.size + @loops.size + @gaps.size
 }
 

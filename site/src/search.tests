@@ -77,10 +77,32 @@ test "there's no advice for a pair that passes, or that's too far off" {
   expect offers(grays.replace("#888888", "#eeeeee"), "hint").is_empty()
 }
 
+test "a color is moved by 20% at most" {
+  // In Oklab, these are 19.8% and 20.4% lighter than #767676.
+  expect offers(grays.replace("#888888", "#b2b2b2"), "hint")[0] == "gray = #767676"
+  expect offers(grays.replace("#888888", "#b4b4b4"), "hint").is_empty()
+}
+
 test "repairing everything mends each pair that can be, and leaves the rest" {
   painting = paint("{grays}\nnote | text | page | #808080\nghost | text | page | #eeeeee")
   repair = repair_all(painting) else panic("no repair")
   expect described(repair) == ["gray = #767676", "note = #767676"]
   expect Review(repair.after).failing == [at("ghost")]
   expect repair_all(repair.after) is none
+}
+
+// With so low a target, a gray that's near its background can get away from it in either direction.
+fn offers_either_way(gray: Str, more_rows: Str = "") -> List<Int> {
+  var theme = paint("page | surface | | !#777777\nhint | text | page | {gray}\n{more_rows}").theme
+  theme.targets.text = 150
+  advise(Painting(theme), at("hint")).suggestions.map(found => found.repair.changes[0].shift)
+}
+
+test "the nearer direction is offered, unless it does harm" {
+  expect offers_either_way("#808080").map(shift => shift > 0) == [true]
+  expect offers_either_way("#6e6e6e").map(shift => shift > 0) == [false]
+
+  // The lighter hint would be too close to this mark that's on it.
+  mark = "mark | text | hint | !#a8a8a8"
+  expect offers_either_way("#808080", more_rows: mark).map(shift => shift > 0) == [false]
 }

@@ -177,6 +177,9 @@ pub fn Theme.is_used(self, address: Address) -> Bool {
 
 // The cell to point to for this one's look, which is Rest if it has none of its own.
 pub fn Theme.shown_as(self, address: Address) -> Address {
+  claim result
+    == if is_in_use(self, address) { address } else { Address { ..address, state: :rest } }
+
   if @is_used(address) { address } else { Address { ..address, state: :rest } }
 }
 
