@@ -5,7 +5,7 @@ import ./change { Change, changed, is_made_by }
 import ./painting { Painting }
 import ./review { Twins }
 import ./theme { Theme }
-import ./usage { is_in_use, stays_in_use, unused_is_rest, use_follows }
+import ./usage { has_more_written, is_in_use, stays_in_use, unused_is_rest, use_follows }
 
 pub type Obstacle = locked(Address) | breaks(Address) | still_fails(Address)
 
@@ -116,10 +116,7 @@ pub fn Repair.affected(self) -> List<Address> {
       result.has(cell) or result.has(Address { ..cell, state: :rest })
     }
   } by {
-    stays_in_use(@before.theme, @after.theme, cell)
-    unused_is_rest(@before, cell)
-    unused_is_rest(@after, cell)
-    use_follows(@after.theme, Address { ..cell, state: :rest })
+    unused_alters_rest(self, cell)
   }
 
   @after.theme.used_cells()
@@ -130,6 +127,25 @@ spec fn Repair.alters(self, cell: Address) -> Bool {
   @before.own.get(cell) != @after.own.get(cell)
     or @before.blended.get(cell) != @after.blended.get(cell)
     or @before.pair(cell) != @after.pair(cell)
+}
+
+proof fn unused_alters_rest(repair: Repair, cell: Address) {
+  spec rest = Address { ..cell, state: :rest }
+  claim if repair.alters(cell) and not is_in_use(repair.after.theme, cell) {
+    repair.alters(rest) and is_in_use(repair.after.theme, rest)
+  }
+
+  only_adds_formulas(repair.before.theme, repair.changes, repair.after.theme)
+  stays_in_use(repair.before.theme, repair.after.theme, cell)
+  unused_is_rest(repair.before, cell)
+  unused_is_rest(repair.after, cell)
+  use_follows(repair.after.theme, rest)
+}
+
+proof fn only_adds_formulas(before: Theme, changes: [Change], after: Theme) {
+  require is_made_by(before, changes, after), has_same_rules(before, after)
+
+  claim has_more_written(before, after)
 }
 
 // The pairs in use that failed, and now pass.

@@ -122,8 +122,6 @@ pub fn loops_among(formulas: Formulas, cells: [Address]) -> List<List<Address>> 
   known = solve(formulas)
   var loops = List<List<Address>>()
   for cell in cells {
-    invariant every found in loops { is_loop(formulas, found) }
-
     if known.has(cell) or loops.any(found => found.has(cell)) { continue }
     if loop_through(formulas, cell) is some(found) { loops.push(found) }
   }

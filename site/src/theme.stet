@@ -82,8 +82,6 @@ pub fn Theme.addresses(self) -> List<Address> {
       addresses.has(address) == (@parts.has(address.part) and not _rest.has(address.part))
     }
 
-    invariant addresses.all_distinct(cell => cell)
-
     addresses.extend(row_of(part))
   }
 

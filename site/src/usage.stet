@@ -123,7 +123,6 @@ proof fn still_finds_look(before: Theme, after: Theme, cell: Address, depth: Int
 
   claim if finds_own_look(before, cell, depth) { is_in_use(after, cell) }
 
-  use_follows(after, cell)
   if depth > 0 and follows(before, cell) is some(under) {
     still_finds_look(before, after, under, depth - 1)
   }
