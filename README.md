@@ -5,10 +5,11 @@ translucent layers, checks contrast against your targets, marks states that look
 repairs at the source. It's a web page with no server, written in Stet, whose pages are experimental.
 It has only been tried in Chromium.
 
-    stet run --watch    # serves it at http://127.0.0.1:8080
-    stet test           # runs the tests, for which it needs Node 22.15 or later, and Chromium
-    stet prove          # proves the claims
-    stet release        # writes the site to site/dist
+    stet run --watch     # serves it at http://127.0.0.1:8080
+    stet test            # runs the tests, for which it needs Node 22.15 or later, and Chromium
+    stet test --scripts  # also checks the drawn pixels, for which it needs Python 3.10 or later
+    stet prove           # proves the claims
+    stet release         # writes the site to site/dist
 
 ## Using it
 
@@ -27,46 +28,86 @@ It has only been tried in Chromium.
 
 ## The rules, and how each is checked
 
-The proofs are about the files directly in site/src, and cover the calls that return. All that the
-page draws and does (site/src/ui) is only tested.
+The proofs are about the files directly in site/src. They cover the calls that return, and `stet
+prove` lists as assumed that the code which a claim calls returns too. All that the page draws and
+does (site/src/ui) is only tested.
 
-**Contrast is measured on the final blended color over its real background.** It's proved that every
-cell's color is what its formula gives, that its blended color is that laid over its surface's
-blended color, and that a pair is measured between those two blended colors. Over an opaque color,
-each channel of a blend is proved to be the nearest whole number. If the layers underneath never
-come to an opaque color, nothing is measured. These are only tested: which surface and target apply
-to a cell, the sums for lightening, mixing and fading, and WCAG's formula for the ratio.
+**Contrast is measured on the final blended color over its real background.**
 
-**A repair never breaks a pair that passed, or changes a locked color.** This is checked on every
-repair, by repainting the whole theme. It's proved that no repair can exist without passing that
-check: its pair passes, every pair that passed still does with the same target and surface, and each
-locked cell has the same formula, color and blended color. It's also proved that the list of affected
-cells is exact for the cells in use, and that a repair is refused if the theme has changed since.
-That the search finds a repair, and a small one, is only tested.
+- *Proved:* Every cell's color is what its formula gives, its blended color is that laid over its
+  surface's blended color, and a pair is measured between those two blended colors. Over an opaque
+  color, each channel of a blend is the nearest whole number. If the layers underneath never come to
+  an opaque color, nothing is measured.
+- *Proved:* The review lists just the cells in use that pass, that fail and that can't be measured.
+  The cells in use are those defined under "What the brief left open". Any other cell has the same
+  colors and background as its Rest, so if it fails, its Rest is listed as failing.
+- *Only tested:* Which formula, surface and target apply to a cell, the colors that lightening,
+  mixing and blending over glass give, WCAG's formula for the ratio, and its comparison with the
+  target. The claims use those same functions, so the model below is what checks them.
 
-**Circular references are named.** It's proved that each loop that's reported is real, and that each
-cell in use that's in a loop, of formulas or of surfaces, is in one that's reported.
+**A repair never breaks a pair that passed, or changes a locked color.**
 
-**Exported colors exactly match the swatches.** It's proved that every cell in use that has a color is
-exported, as a hex code that spells its blended color. Naming the colors and laying out the file are
-only tested, and a page test compares a downloaded file with all 126 of a sample's swatches.
+- *Checked on every repair,* by repainting the whole theme.
+- *Proved:* No repair can exist without passing that check: its pair passes, every pair that passed
+  still does with the same target and surface, and each locked cell has the same formula, color and
+  blended color. Changes that pass the check aren't refused. A repair is refused if the theme has
+  changed since.
+- *Proved:* The list of affected cells has just those in use whose colors or contrast change, and
+  the list of mended ones just those that failed and now pass. If a cell that isn't in use changes,
+  its Rest is listed.
+- *Only tested:* Reading a cell's lock. That the search finds a repair, and a small one, and that
+  Repair all's steps add up to a repair that passes the check. It would panic if they didn't.
 
-Also only tested are which cells count as in use, the marks for look-alikes, reading and writing
-formulas, saving, and Undo. site/src/model.tests compares the colors, the ratios and the repairs with
-a plain model, on generated themes.
+**A repair changes only lightness.**
+
+- *Proved:* A repair's theme is the old one with the listed changes made, and every other cell and
+  setting as it was. A change can only put one typed color through `lighten`, put a whole formula
+  through it, or alter the amount of a `lighten` that's already outermost. No cell's own opacity
+  changes, and no cell gains or loses its own color. A change's type holds it to 20%.
+- *Only tested:* That `lighten` moves the lightness by that much and keeps the hue, and keeps the
+  colorfulness unless a screen has no room for it. That's measured to within a few thousandths in
+  Oklab, and not near black. Which of a formula's typed colors is moved is only tested too.
+
+**Circular references are named.**
+
+- *Proved:* Each loop that's reported is real, and its cells have no blended color. A cell in use
+  that's in a loop of formulas is in one of those that's reported, and likewise for surfaces.
+- *Only tested:* That a color is never missing without a loop or a missing part being reported.
+
+**Exported colors exactly match the swatches.**
+
+- *Proved:* Each cell in use that has a blended color is exported once, as a hex code that spells
+  it. Nothing else is, apart from layers that were asked for, which spell their cells' own colors.
+  The other cells in use are listed as left out.
+- *Only tested:* Naming the colors, laying out the files, and drawing the swatches.
+  site/test/drawn_colors.py opens the built page in Chromium, and compares the pixels of every swatch
+  with all three downloaded files, for both samples and a theme of glass. It also works out each
+  ratio from the pixels, and looks again in high-contrast mode. An opaque swatch has to match
+  exactly, and a translucent one to within 1 in 255 on its checkerboard.
+
+Also only tested are the marks for look-alikes, reading and writing formulas, renaming, saving and
+Undo.
+
+site/src/model.tests compares the colors, ratios, look-alikes, loops, repairs and exports with a
+plain model (plain.tests), on generated themes of five parts with their own targets. The model has
+its own sums for all but `lighten`.
 
 ## What the brief left open
 
 - The states are fixed: rest, hovered, pressed, selected and disabled.
 - A blank cell keeps its part's resting color. It's *in use*, and so shown, checked and exported, if
-  it's locked, has a surface of its own, or sits on something that's in use in that state. A blank
-  Rest is transparent.
+  it's locked, has a surface of its own, or sits on something that's in use in that state, at any
+  depth. A surface that's held in one state doesn't count, since Rest sits on that too. Rest and any
+  cell with a formula are always in use. A blank Rest is transparent.
 - A formula reads a cell's own color, before blending. Layers are blended in sRGB, and rounded to
   eight bits after each. Lightness and likeness are measured in Oklab.
+- A vivid color that's lightened or darkened gives up the colorfulness that a screen has no room for.
+- The swatches and the mock desktop keep the artist's colors in a system's high-contrast mode.
 - A ratio is WCAG 2's, rounded down to hundredths. A disabled cell needs the lower of its usual
   target and the one for disabled cells, which starts at 2.
-- Two states of a part look alike if both their colors and their backgrounds are close. A blank cell
-  isn't compared, since it's meant to look like Rest.
+- Two states of a part look alike if both their colors and their backgrounds are close. The fainter
+  two translucent colors are, the closer they count. A blank cell isn't compared, since it's meant to
+  look like Rest.
 - A lock holds a cell's blended color too, so it also holds whatever shows through it. It stops
   repairs, and not your own edits.
 - A repair moves one color's lightness by 20% at most. Those at a typed color come first, and after
@@ -87,7 +128,8 @@ a plain model, on generated themes.
 | address, formula, notation, dials, completion | Cells' names, and formulas |
 | theme, edits, samples, sketch | What the artist writes |
 | solve, painting, review | Working out the colors, and what's wrong with them |
-| search, repair | Proposing repairs, and checking them |
+| change, search, repair | What a repair may do, proposing one, and checking it |
+| usage, opacity | Proofs about the cells in use, and about a repair's opacities. None of it runs |
 | export | The files that go out |
 | app, ui/ | The page. ui/studio has the theme and its history, and ui/sheet the grid's cursor |
 
