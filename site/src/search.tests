@@ -91,6 +91,20 @@ test "repairing everything mends each pair that can be, and leaves the rest" {
   expect repair_all(repair.after) is none
 }
 
+test "repairing everything doesn't add small changes up to a large one" {
+  // The gray has to come down by 17% to pass on the page, and by 17% more to pass on the card.
+  painting = paint("""
+    gray | palette |      | #aaaaaa
+    page | surface |      | !white
+    card | surface |      | !#b4b4b4
+    hint | text    | page | gray
+    note | text    | card | gray
+    """)
+  repair = repair_all(painting) else panic("no repair")
+  expect described(repair) == ["gray = #767676"]
+  expect Review(repair.after).failing == [at("note")]
+}
+
 // With so low a target, a gray that's near its background can get away from it in either direction.
 fn offers_either_way(gray: Str, more_rows: Str = "") -> List<Int> {
   var theme = paint("page | surface | | !#777777\nhint | text | page | {gray}\n{more_rows}").theme
