@@ -139,6 +139,11 @@ fn luminance(color: Color) -> F64 {
     + 0.0722 * light_of[color.blue()]
 }
 
+// How far apart two colors are in lightness alone, in the units of a Shift.
+pub fn lightness_gap(first: Color, second: Color) -> Share {
+  ((first.to_oklab().0 - second.to_oklab().0).abs() * 1000.0).round().to_int_clamped(0, 1000)
+}
+
 // How different two colors look, where black is 1000 from white, and 20 is just noticeable.
 pub fn difference(first: Color, second: Color) -> Int {
   (l1, a1, b1) = first.to_oklab()

@@ -98,6 +98,7 @@ test "by the model, each repair mends its pair and does no harm" (seed: u64) {
     expect plain.passes(after, repair.goal)
     for cell in plain.cells(theme) {
       expect plain.own(after, cell)?.alpha() == plain.own(theme, cell)?.alpha()
+      expect plain.lightness_moved(theme, after, cell) <= 200.0
       if plain.passes(theme, cell) { expect plain.passes(after, cell) }
       if plain.is_locked(theme, cell) {
         expect plain.own(after, cell) == plain.own(theme, cell)

@@ -188,6 +188,12 @@ fn oklab(fill: Color) -> List<F64> {
   ].map(row => weighted(cones, row))
 }
 
+// How much lighter or darker a cell's own color is in the second theme, to the nearest thousandth.
+pub fn lightness_moved(before: Theme, after: Theme, cell: Address) -> F64 {
+  (some(was), some(now)) = (own(before, cell), own(after, cell)) else return 0.0
+  ((oklab(was)[0] - oklab(now)[0]).abs() * 1000.0).round()
+}
+
 // In thousandths. Only as much of a color counts as can be seen of the more opaque of the two.
 fn distance(a: Color, b: Color) -> F64 {
   seen = max(opacity(a), opacity(b))

@@ -1,7 +1,8 @@
 // The check that stands between the search for repairs and the artist. The search may propose
 // anything, but only a proposal that does no harm can become a Repair.
 import ./address { Address, Name }
-import ./change { Change, changed, is_made_by }
+import ./change { Change, changed, is_made_by, max_shift }
+import ./color
 import ./painting { Painting }
 import ./review { Twins }
 import ./theme { Theme }
@@ -34,6 +35,12 @@ pub type Repair {
       @after.theme.formula(cell) == @before.theme.formula(cell)
         and @after.own.get(cell) == @before.own.get(cell)
         and @after.blended.get(cell) == @before.blended.get(cell)
+    }
+  }
+  // It's small for every color, however many of its changes reach that one.
+  claim every cell: Address {
+    if @before.own.get(cell) is some(was) and @after.own.get(cell) is some(now) {
+      color.lightness_gap(was, now) <= max_shift
     }
   }
 
