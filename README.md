@@ -50,13 +50,15 @@ does (site/src/ui) is only tested.
 - *Checked on every repair,* by repainting the whole theme.
 - *Proved:* No repair can exist without passing that check: its pair passes, every pair that passed
   still does with the same target and surface, and each locked cell has the same formula, color and
-  blended color. Changes that pass the check aren't refused. A repair is refused if the theme has
-  changed since.
+  blended color. No cell's own color moves in lightness by more than 20%, however many of the
+  repair's changes reach it. Changes that pass the check aren't refused. A repair is refused if the
+  theme has changed since.
 - *Proved:* The list of affected cells has just those in use whose colors or contrast change, and
   the list of mended ones just those that failed and now pass. If a cell that isn't in use changes,
   its Rest is listed.
-- *Only tested:* Reading a cell's lock. That the search finds a repair, and a small one, and that
-  Repair all's steps add up to a repair that passes the check. It would panic if they didn't.
+- *Only tested:* Reading a cell's lock, and measuring how far a color has moved. That the search
+  finds a repair, and goes no further than it has to. That Repair all's steps don't add up to a
+  broken pair or lock, which would make it panic.
 
 **A repair changes only lightness.**
 
@@ -110,10 +112,10 @@ its own sums for all but `lighten`.
   look like Rest.
 - A lock holds a cell's blended color too, so it also holds whatever shows through it. It stops
   repairs, and not your own edits.
-- A repair moves one color's lightness by 20% at most. Those at a typed color come first, and after
-  them come changes to the pair's own derived cells. The search takes the first amount that works in
-  each direction, so it can miss one further on. Repair all takes the first offer for each failure
-  in turn, so it may move a color more than once.
+- A repair moves no cell's lightness by more than 20%, and Repair all counts as one repair. Those at
+  a typed color come first, and after them come changes to the pair's own derived cells. The search
+  takes the first amount that works in each direction, so it can miss one further on.
+- Repair all takes each failure in turn, with the first offer that keeps within that limit.
 - A repair may make a pair that already fails worse, or two states alike. The preview says so.
 - A loop is accepted and named, and the cells in it or after it have no color. They're left out of
   an export, which lists them.

@@ -8,7 +8,7 @@ import ./review { Twins }
 import ./theme { Theme }
 import ./usage { has_more_written, is_in_use, stays_in_use, unused_is_rest, use_follows }
 
-pub type Obstacle = locked(Address) | breaks(Address) | still_fails(Address)
+pub type Obstacle = locked(Address) | breaks(Address) | too_far(Address) | still_fails(Address)
 
 pub type Repair {
   pub readonly before: Painting,
@@ -92,13 +92,25 @@ pub fn Repair.new(before: Painting, take changes: List<Change>, goal: Address) -
     fail Obstacle.breaks(cell)
   }
 
+  if cells.first_where(cell => is_moved_too_far(before, after, cell)) is some(cell) {
+    fail Obstacle.too_far(cell)
+  }
+
   Repair { before, after, changes, goal }
 }
 
 spec fn is_harmless(before: Painting, after: Painting, goal: Address) -> Bool {
   after.passes(goal) and every cell: Address {
-    not is_lock_broken(before, after, cell) and if before.passes(cell) { after.passes(cell) }
+    not is_lock_broken(before, after, cell)
+      and not is_moved_too_far(before, after, cell)
+      and if before.passes(cell) { after.passes(cell) }
   }
+}
+
+fn is_moved_too_far(before: Painting, after: Painting, cell: Address) -> Bool {
+  before.own.get(cell) is some(was)
+    and after.own.get(cell) is some(now)
+    and color.lightness_gap(was, now) > max_shift
 }
 
 fn is_lock_broken(before: Painting, after: Painting, cell: Address) -> Bool {

@@ -63,20 +63,31 @@ fn Advice.add_first_safe(
   }
 }
 
-// Takes the first suggestion for each failing pair in turn, and offers them as one repair.
+// Mends each failing pair in turn, and offers it all as one repair.
 pub fn repair_all(painting: Painting) -> Repair? {
   claim if result is some(repair) { identical(repair.before, painting) }
 
-  var current = copy painting, changes = List<Change>(), goal: Address? = none
+  var so_far: Repair? = none
   for cell in painting.theme.used_cells() {
-    advice = advise(current, cell)
-    best = advice.suggestions.first() else continue
-    changes.extend(best.repair.changes)
-    current = best.repair.after
-    goal = cell
+    if extended(painting, so_far, cell) is some(longer) { so_far = longer }
   }
 
-  Repair(painting, changes, try goal) catch _ { panic("safe repairs added up to a harmful one") }
+  so_far
+}
+
+// Adds the first suggestion for this pair with which the whole repair is still a small one.
+fn extended(painting: Painting, so_far: Repair?, goal: Address) -> Repair? {
+  claim if result is some(repair) { identical(repair.before, painting) }
+
+  for next in advise(so_far?.after else painting, goal).suggestions {
+    changes = (so_far?.changes else []) + next.repair.changes
+    return Repair(painting, changes, goal) catch obstacle {
+      if obstacle is :too_far(_) { continue }
+      panic("safe repairs added up to a harmful one")
+    }
+  }
+
+  none
 }
 
 // The cell, the layers under it, and all that those derive from.

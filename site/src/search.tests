@@ -105,6 +105,13 @@ test "repairing everything doesn't add small changes up to a large one" {
   expect Review(repair.after).failing == [at("note")]
 }
 
+test "a small change is ruled out if it would move a cell that derives from it too far" {
+  // Near black, a little more darkening rounds all the way down to it.
+  shade = "shade | palette | | darken(gray, 52%)"
+  advice = advise(paint("{grays.replace("#888888", "#aaaaaa")}\n{shade}"), at("hint"))
+  expect advice.refusals.map(refusal => refusal.obstacle) == [:too_far(at("shade"))]
+}
+
 // With so low a target, a gray that's near its background can get away from it in either direction.
 fn offers_either_way(gray: Str, more_rows: Str = "") -> List<Int> {
   var theme = paint("page | surface | | !#777777\nhint | text | page | {gray}\n{more_rows}").theme

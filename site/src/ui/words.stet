@@ -1,6 +1,6 @@
 // How the page puts numbers and findings into words.
 import ../address { Address }
-import ../change { Change }
+import ../change { Change, max_shift }
 import ../color { Ratio }
 import ../notation
 import ../painting { Painting }
@@ -32,6 +32,7 @@ pub fn obstacle(found: Obstacle, changed: Address) -> Text {
     :locked(cell) if cell == changed => "It's locked."
     :locked(cell) => "That would change {cell}, which is locked."
     :breaks(cell) => "That would make {cell} fail."
+    :too_far(cell) => "That would move {cell} by more than {notation.percent(max_shift)}."
     :still_fails(cell) => "{cell} would still fail."
   }
 }
