@@ -1,4 +1,4 @@
-import ./helpers { at, paint }
+import ./helpers { at, names, paint }
 import ./notation { Scope }
 import ./review { Review }
 
@@ -103,6 +103,18 @@ test "repairing everything doesn't add small changes up to a large one" {
   repair = repair_all(painting) else panic("no repair")
   expect described(repair) == ["gray = #767676"]
   expect Review(repair.after).failing == [at("note")]
+}
+
+test "repairing everything comes back to a pair that a later change has brought within reach" {
+  // The hint is too far from passing until the page has been lightened for the title.
+  painting = paint("""
+    page  | surface |      | #a0a0a0
+    hint  | text    | page | #808080
+    title | text    | page | !#505050
+    """)
+  expect advise(painting, at("hint")).suggestions.is_empty()
+  repair = repair_all(painting) else panic("no repair")
+  expect names(repair.mended()) == "hint title"
 }
 
 test "a small change is ruled out if it would move a cell that derives from it too far" {
