@@ -4,7 +4,9 @@ import colors { Color }
 import random { Rng }
 import ./address { Address, Name, State }
 import ./formula { Formula }
+import ./hex { hex }
 import ./notation { max_formula_depth }
+import ./sketch { sketch }
 import ./theme { Cell, Part, Role, Surface, Targets, Theme }
 
 pub const part_count = 5
@@ -24,6 +26,20 @@ pub fn any_theme(seed: u64) -> Theme {
 
   theme
 }
+
+// Dark grays on one light gray, so that a repair for one pair often bears on the others.
+pub fn any_grays(seed: u64) -> Theme {
+  var rng = random.new(seed)
+  var rows = "page | surface | | {hex(gray(130 + rng.below(70)))}"
+  for row in 1..part_count {
+    lock = if rng.below(2) == 0 { "!" } else { "" }
+    rows.add("\np{row} | text | page | {lock}{hex(gray(50 + rng.below(90)))}")
+  }
+
+  sketch("Grays", rows)
+}
+
+fn gray(level: Int) -> Color { colors.rgb(u8(level), u8(level), u8(level)) }
 
 fn any_targets(edit rng: Rng) -> Targets {
   if rng.below(4) == 0 { return Targets {} }

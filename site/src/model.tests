@@ -4,7 +4,7 @@ import json
 import ./address { Address }
 import ./change { Change, changed }
 import ./export { Format }
-import ./generated { any_theme, part_count }
+import ./generated { any_grays, any_theme, part_count }
 import ./helpers { read_export }
 import ./painting { Painting }
 import ./plain
@@ -124,6 +124,18 @@ test "by the model, a repair's preview has all that it affects, mends and makes 
       == used.filter(cell => plain.fails_target(before, cell) and plain.passes(after, cell))
     expect repair.new_twins().map(twins => (twins.first, twins.second))
       == plain.look_alikes(after).filter(pair => not plain.look_alikes(before).has(pair))
+  }
+}
+
+test "Repair all leaves a pair failing only if every offer for it would go too far" (seed: u64) {
+  set_time_limit(120s)
+  theme = each(any_theme(seed), any_grays(seed))
+  repair = search.repair_all(Painting(theme)) else return
+  for goal in Review(repair.after).failing {
+    for offer in search.advise(repair.after, goal).suggestions {
+      further = offer.repair.after.theme
+      expect plain.cells(theme).any(cell => plain.lightness_moved(theme, further, cell) > 200.0)
+    }
   }
 }
 
