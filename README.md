@@ -115,7 +115,8 @@ its own sums for all but `lighten`.
 - A repair moves no cell's lightness by more than 20%, and Repair all counts as one repair. Those at
   a typed color come first, and after them come changes to the pair's own derived cells. The search
   takes the first amount that works in each direction, so it can miss one further on.
-- Repair all takes each failure in turn, with the first offer that keeps within that limit.
+- Repair all takes each failure in turn, with the first offer that keeps within that limit, and goes
+  round again until it can mend no more.
 - A repair may make a pair that already fails worse, or two states alike. The preview says so.
 - A loop is accepted and named, and the cells in it or after it have no color. They're left out of
   an export, which lists them.

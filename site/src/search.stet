@@ -63,16 +63,21 @@ fn Advice.add_first_safe(
   }
 }
 
-// Mends each failing pair in turn, and offers it all as one repair.
+// Mends each failing pair in turn, and offers it all as one repair. One change can bring an earlier
+// pair within reach, so it goes round until a whole round mends nothing.
 pub fn repair_all(painting: Painting) -> Repair? {
   claim if result is some(repair) { identical(repair.before, painting) }
 
   var so_far: Repair? = none
-  for cell in painting.theme.used_cells() {
-    if extended(painting, so_far, cell) is some(longer) { so_far = longer }
-  }
+  loop {
+    var is_finished = true
+    for cell in painting.theme.used_cells() {
+      so_far = extended(painting, so_far, cell) else continue
+      is_finished = false
+    }
 
-  so_far
+    if is_finished { return so_far }
+  }
 }
 
 // Adds the first suggestion for this pair with which the whole repair is still a small one.
