@@ -44,3 +44,13 @@ test "a loop is marked, and takes the color from what depends on it" {
   expect tab.count(in_cell("primary.pressed", ".mark")) == 0
   expect swatch(tab, "primary.pressed") == "No color" and swatch(tab, "primary-text") == "No color"
 }
+
+test "a color can be typed in full into a cell that was found by its old formula" {
+  tab = open_page()
+  tab.type("Find a part or a formula", "accent")
+  tab.click(in_cell("primary"))
+  tab.type("Color or formula", "#ff")
+  for key in ["0", "0", "8", "0"] { tab.press(key) }
+  expect tab.texts(css("aside h2")) == ["primary Rest"]
+  expect swatch(tab, "primary") == "#ff0080"
+}
