@@ -1,4 +1,4 @@
-import test_tabs { css, role }
+import test_tabs { BrowserTab, css, role }
 import ./driving { enter, in_cell, open_page, swatch }
 
 with test_tabs
@@ -53,4 +53,37 @@ test "a color can be typed in full into a cell that was found by its old formula
   for key in ["0", "0", "8", "0"] { tab.press(key) }
   expect tab.texts(css("aside h2")) == ["primary Rest"]
   expect swatch(tab, "primary") == "#ff0080"
+}
+
+type Way = typing | slider | button | grid | delete | repair | undo | other_tab
+
+fn change_formula(tab: BrowserTab, way: Way) {
+  match way {
+    :typing => tab.type("Color or formula", "teal")
+    :slider => tab.type(css("input[type=range]"), "0")
+    :button => tab.click("Darken")
+    :grid => tab.paste(css(".cells [role=grid]"), "teal")
+    :delete => tab.press("delete")
+    :repair => {
+      tab.click("Repair all")
+      tab.click("Apply repair")
+    }
+    :undo => tab.click("Undo")
+    :other_tab => enter(open_page(), "primary.hover", "teal")
+  }
+}
+
+test "however a formula changes, the rows and the cursor stay until the search does" {
+  set_time_limit(120s)
+  tab = open_page()
+  enter(tab, "primary.hover", "lighten(#6a5cf1, 4.5%)")
+  tab.type("Find a part or a formula", "#6a5cf1, 4.5%")
+  tab.click(in_cell("primary.hover"))
+  change_formula(tab, each(Way.all))
+  expect tab.texts(css(".part b")) == ["primary"]
+  expect tab.texts(css("aside h2")) == ["primary Hovered"]
+  expect tab.value("Color or formula") != "lighten(#6a5cf1, 4.5%)"
+
+  tab.type("Find a part or a formula", "#6a5cf1, 4.5")
+  expect tab.count(css(".part")) == 0
 }
