@@ -1,10 +1,19 @@
 // Steps and readings that the page tests share.
+import json
 import test_tabs { BrowserTab, css, open_tab }
 import ../helpers { at }
+import ../sketch { sketch }
 
 pub fn open_page() -> BrowserTab {
   tab = open_tab("/")
   tab.resize(1440, 1140)
+  tab
+}
+
+// A small theme is much quicker to draw than the sample.
+pub fn open_sketch(text: Str) -> BrowserTab {
+  tab = open_page()
+  tab.store(:unsent, "theme", json.encode(sketch("Test", text)))
   tab
 }
 

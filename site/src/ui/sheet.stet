@@ -1,6 +1,6 @@
 // The grid's rows and its cursor.
 import fields
-import extra/data_table { FilterOption }
+import extra/data_table { FilterOption, Query }
 import extra/data_table/cells
 import extra/data_table/grid { Edit }
 import widgets/toasts
@@ -21,20 +21,38 @@ pub data Row {
   pressed: Text,
   selected: Text,
   disabled: Text,
+  found_by: Text,  // The search, if it has found this row, so that it goes on doing so.
 }
 
 pub Row is fields.Fields
+
+var query = Query {}
+
+// A row stays until the search changes, or it could go while its formula was half typed.
+var found = Set<Name>()
 
 live rows = studio.theme.parts.map((name, part) => row_for(name, part.group))
 live groups = Group.all.map(group => FilterOption { value: group.name, label: group.label })
 
 live columns = [
-  data_table.column("name", "Part", sortable: false, width: 140, also_shows: ["group"]),
+  data_table.column("name", "Part", sortable: false, width: 140, also_shows: ["group", "found_by"]),
 ]
   + State.all.map(state => data_table.column(state.name, state.label, sortable: false))
   + [data_table.column("group", "Group", options: @groups, hidden: true)]
 
-pub live table = data_table.table(@rows, row => row.name, @columns, is_paged: false)
+pub live table =
+  data_table.table(@rows, row => row.name, @columns, @query, is_paged: false, on.query: ask(value))
+
+fn ask(next: Query) {
+  @query = next
+  @found = Set()
+}
+
+task remember_found {
+  restart on @query, @table.positions
+
+  @found = Set.of(@table.matching_rows().map(row => row.name))
+}
 
 pub live cursor = grid.cursor(
   @table,
@@ -58,7 +76,7 @@ pub action select(cell: Address) {
 
   side_panel.show(:cell)
   if line_of(cell.part) is none {
-    @table.show(data_table.Query {})
+    @table.show(Query {})
     for group in copy @cursor.groups { @cursor.set_folded(group, false) }
 
     // The grid sends its cursor back to the top when the search changes.
@@ -83,6 +101,7 @@ fn row_for(name: Name, group: Group) -> Row {
     pressed: edits.formula_text(studio.theme, Address { part: name, state: :pressed }),
     selected: edits.formula_text(studio.theme, Address { part: name, state: :selected }),
     disabled: edits.formula_text(studio.theme, Address { part: name, state: :disabled }),
+    found_by: if @found.has(name) { @query.search } else { "" },
   }
 }
 

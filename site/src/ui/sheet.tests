@@ -1,5 +1,5 @@
 import test_tabs { BrowserTab, css, role }
-import ./driving { enter, in_cell, open_page, swatch }
+import ./driving { enter, in_cell, open_page, open_sketch, swatch }
 
 with test_tabs
 
@@ -75,7 +75,7 @@ fn change_formula(tab: BrowserTab, way: Way) {
 
 test "however a formula changes, the rows and the cursor stay until the search does" {
   set_time_limit(120s)
-  tab = open_page()
+  tab = open_sketch("primary | surface | | navy\nlabel | text | primary | !white")
   enter(tab, "primary.hover", "lighten(#6a5cf1, 4.5%)")
   tab.type("Find a part or a formula", "#6a5cf1, 4.5%")
   tab.click(in_cell("primary.hover"))
