@@ -49,3 +49,12 @@ test "typing on a cell starts a formula, and Escape leaves the cell as it was" {
   expect tab.count(css(".cells input")) == 0
   expect swatch(tab, "button") == "#343246"
 }
+
+test "an unfinished formula is still there after a look at the help" {
+  tab = open_page()
+  tab.double_click(in_cell("button"))
+  tab.type(field, "mix(accent, ")
+  tab.click("Help")
+  tab.click("Close")
+  expect tab.count(css(".cells input")) == 1 and tab.value(field) == "mix(accent, "
+}
