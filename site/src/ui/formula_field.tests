@@ -1,5 +1,5 @@
-import test_tabs { css, role }
-import ./driving { enter, in_cell, open_page, swatch }
+import test_tabs { BrowserTab, css, role }
+import ./driving { enter, in_cell, open_page, open_sketch, swatch }
 
 with test_tabs
 
@@ -57,4 +57,45 @@ test "an unfinished formula is still there after a look at the help" {
   tab.click("Help")
   tab.click("Close")
   expect tab.count(css(".cells input")) == 1 and tab.value(field) == "mix(accent, "
+}
+
+const small_theme = "accent | palette | | #0000ff\nbutton | surface | | white"
+
+// Returns the label of the field.
+fn begin_formula(tab: BrowserTab, is_in_grid: Bool, text: Str) -> Str {
+  label = if is_in_grid { field } else { "Color or formula" }
+  if is_in_grid { tab.double_click(in_cell("button")) } else { tab.click(in_cell("button")) }
+  tab.type(label, text)
+  label
+}
+
+test "either field keeps an unfinished formula while the focus is away, and it can be finished" {
+  set_time_limit(120s)
+  tab = open_sketch(small_theme)
+  label = begin_formula(tab, each(true, false), "mix(acc")
+  away = each("Export", "Add part", "Theme")
+  tab.click(away)
+  tab.press("escape")
+  expect tab.value(label) == "mix(acc" and tab.attribute(label, "aria-invalid") == "true"
+  expect swatch(tab, "button") == "#ffffff"
+
+  tab.type(label, "mix(accent, black)")
+  tab.press("enter")
+  expect swatch(tab, "button") == "#000080"
+}
+
+test "a formula that was left unfinished doesn't hide or undo a later change to its cell" {
+  tab = open_sketch(small_theme)
+  label = begin_formula(tab, false, "mix(")
+  if each(true, false) {
+    enter(open_page(), "button", "fade(white, 50%)")
+  } else {
+    tab.click("Fade")
+  }
+
+  expect tab.value(label) == "fade(#ffffff, 50%)"
+  tab.type(label, "over(")
+  tab.press("escape")
+  tab.press("escape")
+  expect swatch(tab, "button") == "#ffffff80"
 }
