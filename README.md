@@ -15,7 +15,8 @@ It has only been tried in Chromium.
 
 - **Type in a cell:** a CSS color, another cell such as `accent` or `button.hover`, or a formula made
   of `lighten`, `darken`, `mix`, `fade` and `over`. The Help button explains each. The panel beside
-  the grid has sliders for the same things, and says what the cell **sits on**.
+  the grid has sliders for the same things, and says what the cell **sits on**. An unfinished formula
+  waits in its field while you go to the help or another window, but not if you pick another cell.
 - **The search** finds parts by name, group or formula. A row that it has found stays until the
   search changes, whatever is typed in it.
 - **A red number** is a pair that misses its target, and **≈** marks two states that look alike. The

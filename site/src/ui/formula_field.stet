@@ -6,7 +6,8 @@ import ../edits
 import ./studio
 import ./swatch { Dot }
 
-// Enter and Tab only get past the field while its formula can be read.
+// Enter and Tab only get past the field while its formula can be read. Losing the focus only counts
+// as leaving it then too, since the artist may have gone to the help, or to fetch a color.
 pub view FormulaField(id: HtmlName, cell: Address, text: Str, on.input: Text, on.leave, ...input) {
   var caret = 0
 
@@ -39,7 +40,7 @@ pub view FormulaField(id: HtmlName, cell: Address, text: Str, on.input: Text, on
     autocomplete="off"
     autocapitalize="off"
     spellcheck="false"
-    aria-invalid={@mistake is not none and @offered.is_empty()}
+    aria-invalid={@mistake is not none and not @list.is_showing}
     aria-autocomplete="list"
     aria-controls={@list.id}
     aria-activedescendant={@list.active_id}
@@ -51,7 +52,7 @@ pub view FormulaField(id: HtmlName, cell: Address, text: Str, on.input: Text, on
     on.keydown={press(event)}
     on.blur={
       @list.close()
-      on.leave()
+      if @mistake is none { on.leave() }
     }
     ...
   />

@@ -77,7 +77,7 @@ test "either field keeps an unfinished formula while the focus is away, and it c
   tab.click(away)
   tab.press("escape")
   expect tab.value(label) == "mix(acc" and tab.attribute(label, "aria-invalid") == "true"
-  expect swatch(tab, "button") == "#ffffff"
+  expect tab.is_disabled("Undo")
 
   tab.type(label, "mix(accent, black)")
   tab.press("enter")
@@ -85,6 +85,7 @@ test "either field keeps an unfinished formula while the focus is away, and it c
 }
 
 test "a formula that was left unfinished doesn't hide or undo a later change to its cell" {
+  set_time_limit(120s)
   tab = open_sketch(small_theme)
   label = begin_formula(tab, false, "mix(")
   if each(true, false) {

@@ -9,22 +9,31 @@ import ../edits
 import ../formula { Formula }
 import ../hex { hex }
 import ../notation
+import ../theme { Theme }
 import ./formula_field { FormulaField }
 import ./studio
 import ./swatch { Dot }
 
-data Draft { text: Text, before: Formula? }
+// `theme` is the theme as the typing left it.
+data Draft { text: Text, before: Formula?, theme: Theme }
 
 pub view Recipe(cell: Address) {
   // What's been typed stays as it is, untidy or unfinished, until the field is left.
   var draft: Draft? = none
 
+  // After any other change, the draft might hide the cell's formula, or put an old one back.
+  task drop_stale_draft {
+    restart on studio.theme
+
+    if @draft?.theme != studio.theme { @draft = none }
+  }
+
   // While the text can't be read, the cell has the formula that it had before. Otherwise a mistyped
   // "#12345" would leave it with "#1234", which nobody chose.
   fn type_in(text: Str) {
     before = if @draft is some(draft) { draft.before } else { studio.theme.cell(cell)?.formula }
-    @draft = Draft { text, before }
     show(edits.read_formula(studio.theme, cell, text) catch _ { before })
+    @draft = Draft { text, before, theme: studio.theme }
   }
 
   fn show(formula: Formula?) {
