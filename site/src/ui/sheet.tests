@@ -36,6 +36,15 @@ test "pasted formulas apply to their new row, and a bad one stops the whole past
   expect swatch(tab, "delete.hover") == "#ce3755" and tab.is_disabled("Undo")
 }
 
+test "the grid doesn't say that it has changed cells when a paste was refused" {
+  tab = open_page()
+  tab.click(in_cell("delete.hover"))
+  tab.paste(css(".cells [role=grid]"), "black")
+  expect tab.is_visible("Changed 1 cell")
+  tab.paste(css(".cells [role=grid]"), "nonsense")
+  expect not tab.is_visible("Changed 1 cell")
+}
+
 test "a loop is marked, and takes the color from what depends on it" {
   tab = open_page()
   enter(tab, "primary", "darken(hover, 5%)")
