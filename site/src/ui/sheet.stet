@@ -116,6 +116,7 @@ fn write_edits(changes: [Edit<Row>]) {
         cell,
         @table.cell_text(change.after, state.name),
       ) catch mistake {
+        @cursor.cancel()  // Otherwise the grid goes on saying that the cells were changed.
         return toasts.show(
           "Nothing was changed, because of {cell}. {mistake.message}",
           kind: :error,
