@@ -22,6 +22,14 @@ test "a sample replaces the theme until that's undone, and the page follows its 
   expect swatch(tab, "button") == "#008080" and tab.count(css(".app.dark")) == 1
 }
 
+test "a look at a sample doesn't cost the artist her own theme without a warning" {
+  tab = open_page()
+  enter(tab, "button", "teal")
+  start_over(tab, "Linen")
+  tab.reload()
+  expect swatch(tab, "button") == "#008080"
+}
+
 test "a saved file brings back the formulas, the locks and the name" {
   tab = open_page()
   enter(tab, "button", "darken(success, 2.5%)")
