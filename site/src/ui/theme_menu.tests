@@ -1,4 +1,4 @@
-import test_tabs { BrowserTab, css }
+import test_tabs { BrowserTab, css, role }
 import ./driving { enter, in_cell, open_page, summary, swatch }
 
 with test_tabs
@@ -28,6 +28,29 @@ test "a look at a sample doesn't cost the artist her own theme without a warning
   start_over(tab, "Linen")
   tab.reload()
   expect swatch(tab, "button") == "#008080"
+}
+
+test "no sample or file replaces any work of hers unless she agrees" {
+  set_time_limit(120s)
+  tab = open_page()
+  (work, opened) =
+    each(("Lock", "Dusk"), ("Fade", "Linen"), ("Darken", "Scratch"), ("Lock", "other.json"))
+  tab.click(work)
+  hers = tab.stored(:unsent, "theme")
+  for answer in ["Cancel", "Replace"] {
+    expect tab.stored(:unsent, "theme") == hers
+    tab.click("Theme")
+    if opened.has('.') {
+      open_text(tab, opened, `{"name":"Other","parts":{}}`)
+    } else {
+      tab.click(role(:button, opened))
+    }
+
+    expect tab.stored(:unsent, "theme") == hers
+    tab.click(answer)
+  }
+
+  expect tab.stored(:unsent, "theme") != hers
 }
 
 test "a saved file brings back the formulas, the locks and the name" {
