@@ -27,7 +27,8 @@ It has only been tried in Chromium.
 - **The window above the grid** is drawn in the theme. Point at a control to try its states, and
   click it to find its cell.
 - **Export** writes CSS, Sass or JSON. The theme is kept in the browser, and the menu under its name
-  saves it as a file, formulas and all.
+  saves it as a file, formulas and all. The browser keeps only one, so the page asks before a sample
+  or a file replaces yours.
 
 ## The rules, and how each is checked
 

@@ -1,8 +1,10 @@
-// Names the theme, saves it as a file, and opens another. Opening one is a step that can be undone.
+// Names the theme, saves it as a file, and opens another. Opening one is a step that can be undone,
+// but Undo doesn't outlast a reload, so the artist is asked before her own work is replaced.
 import browser
 import icons { Icon }
 import json
 import uploads
+import widgets/dialog
 import widgets/menus
 import widgets/toasts
 import ../export
@@ -64,9 +66,22 @@ action open_file(file: File) {
   replace_with(theme)
 }
 
-fn replace_with(theme: Theme) {
+action replace_with(theme: Theme) {
+  queue if running
+
   menus.close_popover()
   if theme == studio.theme { return }
+  is_her_own = not [samples.dusk, samples.linen, samples.plain].has(studio.theme)
+  if is_her_own
+      and not await dialog.confirm(
+        "Replace your theme?",
+        detail: "This browser keeps one theme, and Undo only lasts until the page is closed or reloaded. To keep yours, save it as a file first.",
+        accept: "Replace",
+        is_destructive: true,
+      ) {
+    return
+  }
+
   studio.commit(theme)
   toasts.show("Opened {theme.name}. Undo brings back the theme that you had.")
 }

@@ -17,6 +17,7 @@ test "a sample replaces the theme until that's undone, and the page follows its 
   tab = open_page()
   enter(tab, "button", "teal")
   start_over(tab, "Linen")
+  tab.click("Replace")
   expect swatch(tab, "primary") == "#17766f" and tab.count(css(".app.light")) == 1
   tab.click("Undo")
   expect swatch(tab, "button") == "#008080" and tab.count(css(".app.dark")) == 1
@@ -65,6 +66,7 @@ test "a saved file brings back the formulas, the locks and the name" {
   expect file.name == "night-owl.theme.json"
 
   tab.click("Scratch")
+  tab.click("Replace")
   expect summary(tab) == "1 of 1 pair passes"
   tab.click("Theme")
   open_text(tab, file.name, file.text())
