@@ -31,6 +31,18 @@ test "the same color on a different background doesn't look alike, and nor does 
   expect review.twins.map(twins => "{twins.first} {twins.second}") == ["label label.selected"]
 }
 
+test "states that differ only in what they sit on look alike if those do" {
+  var theme = paint("""
+    page  | surface |      | white
+    tint  | surface |      | #d0d0ff
+    shade | surface |      | #d1d1ff
+    label | text    | page | black
+    """).theme
+  theme.change_cell(at("label.hover"), cell => cell.surface = Surface { part: "tint" })
+  theme.change_cell(at("label.pressed"), cell => cell.surface = Surface { part: "shade" })
+  expect names(Review(Painting(theme)).twins_of(at("label.hover"))) == "label.pressed"
+}
+
 test "both kinds of loop are named, even through a blank cell" {
   review = Review(paint("""
     a | surface |   | lighten(hover, 5%)
