@@ -203,14 +203,18 @@ fn distance(a: Color, b: Color) -> F64 {
 
 // Each two states of a part that look alike, with the earlier state first.
 pub fn look_alikes(theme: Theme) -> List<(Address, Address)> {
-  compared =
-    cells(theme).filter(cell => cell.state == :rest or written(theme, cell)?.formula is not none)
+  compared = cells(theme).filter(cell => cell.state == :rest or is_set_apart(theme, cell))
   compared.flat_map(
     second => compared
       .filter(first => first.part == second.part and Int(first.state) < Int(second.state))
       .filter(first => look_alike(theme, first, second))
       .map(first => (first, second))
   )
+}
+
+// Whether the artist has done anything to the cell that bears on its look, which a lock doesn't.
+fn is_set_apart(theme: Theme, cell: Address) -> Bool {
+  written(theme, cell) is some(found) and Cell { ..found, is_locked: false } != Cell {}
 }
 
 fn look_alike(theme: Theme, first: Address, second: Address) -> Bool {
