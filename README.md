@@ -112,8 +112,8 @@ its own sums for all but `lighten`.
 - A ratio is WCAG 2's, rounded down to hundredths. A disabled cell needs the lower of its usual
   target and the one for disabled cells, which starts at 2.
 - Two states of a part look alike if both their colors and their backgrounds are close. The fainter
-  two translucent colors are, the closer they count. A blank cell isn't compared, since it's meant to
-  look like Rest.
+  two translucent colors are, the closer they count. A blank cell is meant to look like Rest, so it's
+  only compared if it has a surface of its own.
 - A lock holds a cell's blended color too, so it also holds whatever shows through it. It stops
   repairs, and not your own edits.
 - A repair moves no cell's lightness by more than 20%, and Repair all counts as one repair. Those at

@@ -3,7 +3,7 @@ import ./address { Address, Name }
 import ./formula { Formula }
 import ./painting { Painting }
 import ./solve { Formulas, is_in_no_loop, is_loop }
-import ./theme { Theme }
+import ./theme { Cell, Theme }
 import ./usage { is_in_use, unused_is_rest, use_follows }
 import ./color
 
@@ -169,12 +169,11 @@ fn find_gaps(theme: Theme, cell: Address) -> List<Gap> {
   gaps
 }
 
-// A blank cell is meant to look like Rest, so only the states that have a formula are compared.
 pub fn find_twins(painting: Painting) -> List<Twins> {
   var twins = List<Twins>()
   for name, part in painting.theme.parts {
-    written = theme.row_of(name)
-      .filter(cell => cell.state == :rest or part.cell(cell.state).formula is not none)
+    written =
+      theme.row_of(name).filter(cell => cell.state == :rest or is_set_apart(part.cell(cell.state)))
     for position, second in written {
       for first in written[..position] {
         difference = seen_difference(painting, first, second) else continue
@@ -187,6 +186,9 @@ pub fn find_twins(painting: Painting) -> List<Twins> {
 
   twins
 }
+
+// Any other cell is meant to look like Rest, so it isn't compared.
+fn is_set_apart(cell: Cell) -> Bool { cell.formula is not none or cell.surface is not none }
 
 // Two states can be told apart by their own colors, or by what's behind them.
 fn seen_difference(painting: Painting, first: Address, second: Address) -> Int? {
