@@ -108,6 +108,11 @@ class Tab:
           return !!found;
         }""", selector, text))
 
+    def press(self, key):
+        """Presses a key that has no text, such as ArrowDown, as a person would."""
+        for type in ["rawKeyDown", "keyUp"]:
+            self.call("Input.dispatchKeyEvent", type=type, key=key)
+
     def count(self, selector):
         return self.run("selector => document.querySelectorAll(selector).length", selector)
 

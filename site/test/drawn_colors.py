@@ -31,6 +31,9 @@ FIND_SWATCHES = """within => [...document.querySelectorAll(`${within} .paint`)].
   };
 })"""
 
+FIND_OUTLINED = """() => [...document.querySelectorAll(".piece")]
+  .filter(piece => getComputedStyle(piece).outlineStyle != "none").map(piece => piece.dataset.part)"""
+
 CHECKERBOARD = [0xcc, 0xff]
 
 
@@ -101,16 +104,32 @@ def check_swatches(tab, within, where):
     return {swatch["name"]: swatch["label"] for swatch in swatches}
 
 
-def check_mock_desktop(tab, labels, where):
-    names = ["primary", "delete", "menu", "titlebar"]
+def check_mock_desktop(tab, labels, where, names=("primary", "delete", "menu", "titlebar")):
+    """Each name is a swatch's, and its part has to be drawn in that color."""
     tab.settle()
     boxes = tab.run("""names => names.map(name => {
       const box = document.querySelector(`[data-part=${name}]`).getBoundingClientRect();
       return [box.x, box.y, box.width, box.height];
-    })""", names)
+    })""", [name.split("--")[0] for name in names])
     for name, counts in zip(names, tab.colors_in(boxes)):
         drawn = code(max(counts, key=counts.get))
         check(drawn == labels[name], f"{where}: the mock desktop's {name} is {drawn}")
+
+
+def check_keys(tab, labels):
+    """The keys show what pointing at the mock desktop does. They start at primary-text.hover."""
+    tab.run("() => document.querySelector('.cells [role=grid]').focus()")
+    for key, part, swatch in [("ArrowRight", "primary-text", "primary--pressed"),
+                              ("ArrowUp", "primary", "primary--pressed"),
+                              ("ArrowLeft", "primary", "primary--hover"),
+                              ("ArrowDown", "primary-text", "primary--hover")]:
+        tab.press(key)
+        check_mock_desktop(tab, labels, f"after {key}", [swatch, "delete"])
+        outlined = tab.run(FIND_OUTLINED)
+        check(outlined == [part], f"after {key}: the mock desktop points out {outlined}")
+    tab.run("() => document.activeElement.blur()")
+    check_mock_desktop(tab, labels, "after leaving the grid")
+    check(not tab.run(FIND_OUTLINED), "a piece is still pointed out after leaving the grid")
 
 
 def download(tab, format, path):
@@ -150,7 +169,9 @@ def open_theme(tab, theme):
 
 
 def check_page(tab, folder):
-    check_mock_desktop(tab, check_exports(tab, "dusk", 126, folder), "dusk")
+    labels = check_exports(tab, "dusk", 126, folder)
+    check_mock_desktop(tab, labels, "dusk")
+    check_keys(tab, labels)
     check_swatches(tab, "aside", "the inspector")
 
     # This repair affects few enough cells that its preview needn't be scrolled.
