@@ -25,7 +25,8 @@ It has only been tried in Chromium.
   after. It also says which changes at a source it ruled out, and why. **Lock** a color to keep
   repairs off it.
 - **The window above the grid** is drawn in the theme. Point at a control to try its states, and
-  click it to find its cell.
+  click it to find its cell. As you move through the grid, it points out each cell's piece, in that
+  state.
 - **Export** writes CSS, Sass or JSON. The theme is kept in the browser, and the menu under its name
   saves it as a file, formulas and all. The browser keeps only one, so the page asks before a sample
   or a file replaces yours.

@@ -127,7 +127,7 @@ def check_keys(tab, labels):
         check_mock_desktop(tab, labels, f"after {key}", [swatch, "delete"])
         outlined = tab.run(FIND_OUTLINED)
         check(outlined == [part], f"after {key}: the mock desktop points out {outlined}")
-    tab.run("() => document.activeElement.blur()")
+    tab.run("() => document.querySelector('input[type=search]').focus()")
     check_mock_desktop(tab, labels, "after leaving the grid")
     check(not tab.run(FIND_OUTLINED), "a piece is still pointed out after leaving the grid")
 

@@ -33,7 +33,7 @@ pub view HelpDialog(on.close) {
       "Each row is a part of the interface, and each column a state. A swatch shows its cell's color blended over all that it sits on, and the number is its contrast there. A blank cell keeps its resting color, and is still checked wherever the surface under it changes."
     </p>
     <p>
-      "The window above the grid is live. Point at a control to try its states, and click it to find its cell."
+      "The window above the grid is live. Point at a control to try its states, and click it to find its cell. As you move through the grid, it points out each cell's piece, in that state."
     </p>
     <h3>"What a cell can hold"</h3>
     <dl>
