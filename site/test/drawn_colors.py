@@ -2,6 +2,7 @@
 """Compares the pixels that Chromium draws for each swatch with the files that the page exports.
 
 A page test can only read the color that a swatch asks for, and a style sheet could still change it.
+For the same reason, this checks the states that the mock desktop is drawn in.
 """
 import functools
 import http.server
