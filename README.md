@@ -11,19 +11,6 @@ It has only been tried in Chromium.
     stet prove           # proves the claims
     stet release         # writes the site to site/dist
 
-## Questions for the owner
-
-The spec doesn't settle these.
-
-- **Should a lock on Rest also hold the row's blank states?** It holds just its own cell, so a repair
-  may give a locked label's blank Hovered cell a shade of its own. Holding them would leave more
-  pairs with no repair.
-- **May a repair wash out a vivid color?** Only lightness is limited, and a screen has no vivid
-  colors near white. So yellow text on #757575 is offered "Lighten by 2.2%", which gives #fdffdd. The
-  preview shows it. The alternative is to limit the loss of colorfulness too.
-- **May a repair make a failing pair worse, or two states alike?** It may, and the preview says so.
-  The alternative is to rule those repairs out.
-
 ## Using it
 
 - **Type in a cell:** a CSS color, another cell such as `accent` or `button.hover`, or a formula made
@@ -130,12 +117,19 @@ its own sums for all but `lighten`.
   only compared if it has a surface of its own.
 - A lock holds a cell's blended color too, so it also holds whatever shows through it. It stops
   repairs, and not your own edits.
+- A lock on Rest also holds each state of its row that has no formula, even one with a surface of
+  its own. A repair leaves that state blank, and keeps its color both alone and blended. A state with
+  a formula is held only by its own lock. Being held doesn't put a cell in use, and isn't saved.
+- A repair never washes out a color. That's when any cell's own color would lose both more than half
+  of its colorfulness and more than 0.05 of it, measured as chroma in Oklab. For Repair all, it's the
+  total that counts.
+- A repair may make a failing pair worse, or two states alike, and its preview then says so.
 - A repair moves no cell's lightness by more than 20%, and Repair all counts as one repair. Those at
   a typed color come first, and after them come changes to the pair's own derived cells. The search
   takes the first amount that works in each direction, so it can miss one further on. It changes the
   amount of an outermost `lighten`, so it can't move a cell that's been taken far past white or black.
-- Repair all takes each failure in turn, with the first offer that keeps within that limit, and goes
-  round again until it can mend no more.
+- Repair all takes each failure in turn, with the first change that keeps the total within the
+  limits on lightness and colorfulness, and goes round again until it can mend no more.
 - A loop is accepted and named, and the cells in it or after it have no color. They're left out of
   an export, which lists them.
 - Exported names have two hyphens before the state, as in `--button--hover`, so they can't clash
