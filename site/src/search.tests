@@ -139,3 +139,15 @@ test "the nearer direction is offered, unless it does harm" {
   mark = "mark | text | hint | !#a8a8a8"
   expect offers_either_way("#808080", more_rows: mark).map(shift => shift > 0) == [false]
 }
+
+const locked_label = """
+  button | surface |        | !#ffffff | !#dddddd
+  label  | text    | button | !#767676
+  """
+
+test "a locked label's blank state isn't given a shade of its own" {
+  painting = paint(locked_label)
+  expect painting.pair(at("label.hover"))?.ratio == 334
+  expect offers(locked_label, "label.hover").is_empty()
+  expect repair_all(painting) is none
+}
