@@ -39,6 +39,39 @@ pub fn any_grays(seed: u64) -> Theme {
   sketch("Grays", rows)
 }
 
+// A label that's often locked, and may be glass, on a button that darkens in some states. Each of
+// the label's states may have a formula, a surface or a lock of its own.
+pub fn any_button(seed: u64) -> Theme {
+  var rng = random.new(seed)
+  var theme = sketch("Button", """
+    card   | surface |
+    button | surface |        | white
+    label  | text    | button
+    """)
+  for state in State.all {
+    for name in [Name("card"), Name("button")] {
+      edit cell = theme.parts[name].cell(state)
+      if cell.formula is none and (state == :rest or rng.below(2) == 0) {
+        cell.formula = :typed(gray(140 + rng.below(100)))
+      }
+
+      cell.is_locked = rng.below(4) == 0
+    }
+
+    edit label = theme.parts["label"].cell(state)
+    if state == :rest {
+      label.formula = :typed([gray(100), gray(0).with_alpha(150)][rng.below(2)])
+      label.is_locked = rng.below(4) > 0
+    } else {
+      if rng.below(4) == 0 { label.formula = :typed(gray(70 + rng.below(60))) }
+      if rng.below(4) == 0 { label.surface = Surface { part: "card" } }
+      label.is_locked = rng.below(8) == 0
+    }
+  }
+
+  theme
+}
+
 fn gray(level: Int) -> Color { colors.rgb(u8(level), u8(level), u8(level)) }
 
 fn any_targets(edit rng: Rng) -> Targets {

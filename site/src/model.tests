@@ -4,7 +4,7 @@ import json
 import ./address { Address }
 import ./change { Change, changed }
 import ./export { Format }
-import ./generated { any_grays, any_theme, part_count }
+import ./generated { any_button, any_grays, any_theme, part_count }
 import ./helpers { read_export }
 import ./painting { Painting }
 import ./plain
@@ -91,7 +91,7 @@ fn repairs_for(painting: Painting) -> List<Repair> {
 
 test "by the model, each repair mends its pair and does no harm" (seed: u64) {
   set_time_limit(120s)
-  theme = any_theme(seed)
+  theme = each(any_theme(seed), any_button(seed))
   for repair in repairs_for(Painting(theme)) {
     // This is the theme as it would be after a reload.
     after = json.decode<Theme>(json.encode(repair.after.theme))
@@ -100,10 +100,7 @@ test "by the model, each repair mends its pair and does no harm" (seed: u64) {
       expect plain.own(after, cell)?.alpha() == plain.own(theme, cell)?.alpha()
       expect plain.lightness_moved(theme, after, cell) <= 200.0
       if plain.passes(theme, cell) { expect plain.passes(after, cell) }
-      if plain.is_locked(theme, cell) {
-        expect plain.own(after, cell) == plain.own(theme, cell)
-        expect plain.blended(after, cell) == plain.blended(theme, cell)
-      }
+      expect not plain.breaks_hold(theme, after, cell)
     }
   }
 }

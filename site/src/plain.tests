@@ -18,6 +18,19 @@ pub fn cells(theme: Theme) -> List<Address> {
 
 pub fn is_locked(theme: Theme, cell: Address) -> Bool { written(theme, cell)?.is_locked else false }
 
+// Whether a repair has to leave the cell alone, for its own lock or, if it's blank, for its Rest's.
+pub fn is_held(theme: Theme, cell: Address) -> Bool {
+  found = written(theme, cell) else return false
+  found.is_locked or (found.formula is none and theme.parts[cell.part].rest.is_locked)
+}
+
+// Whether the second theme has anything else in a held cell, or shows it in another color.
+pub fn breaks_hold(before: Theme, after: Theme, cell: Address) -> Bool {
+  is_held(before, cell)
+    and (written(before, cell), own(before, cell), blended(before, cell))
+      != (written(after, cell), own(after, cell), blended(after, cell))
+}
+
 fn formula_of(theme: Theme, cell: Address) -> Formula? {
   if (try written(theme, cell)).formula is some(formula) { return formula }
   if cell.state == :rest { return :typed(colors.rgb(0, 0, 0).with_alpha(0)) }

@@ -37,6 +37,15 @@ pub type Repair {
         and @after.blended.get(cell) == @before.blended.get(cell)
     }
   }
+  // Where Rest is locked, each blank state stays blank and keeps its color in the same two ways.
+  claim every cell: Address {
+    if @before.theme.is_locked(Address { ..cell, state: :rest })
+        and @before.theme.cell(cell)?.formula is none {
+      @after.theme.cell(cell)?.formula is none
+        and @after.own.get(cell) == @before.own.get(cell)
+        and @after.blended.get(cell) == @before.blended.get(cell)
+    }
+  }
   // It's small for every color, however many of its changes reach that one.
   claim every cell: Address {
     if @before.own.get(cell) is some(was) and @after.own.get(cell) is some(now) {
