@@ -55,7 +55,7 @@ does (site/src/ui) is only tested.
 - *Checked on every repair,* by repainting the whole theme.
 - *Proved:* No repair can exist without passing that check: its pair passes, every pair that passed
   still does with the same target and surface, and each locked cell has the same formula, color and
-  blended color. No cell's own color moves in lightness by more than 20%, however many of the
+  blended color. So has each blank state of a locked Rest, which stays blank. No cell's own color moves in lightness by more than 20%, however many of the
   repair's changes reach it. Changes that pass the check aren't refused. A repair is refused if the
   theme has changed since.
 - *Proved:* The list of affected cells has just those in use whose colors or contrast change, and

@@ -8,7 +8,12 @@ import ./review { Twins }
 import ./theme { Theme }
 import ./usage { has_more_written, is_in_use, stays_in_use, unused_is_rest, use_follows }
 
-pub type Obstacle = locked(Address) | breaks(Address) | too_far(Address) | still_fails(Address)
+pub type Obstacle =
+  | locked(Address)
+  | held_by_rest(Address)
+  | breaks(Address)
+  | too_far(Address)
+  | still_fails(Address)
 
 pub type Repair {
   pub readonly before: Painting,
@@ -94,7 +99,7 @@ pub fn Repair.new(before: Painting, take changes: List<Change>, goal: Address) -
 
   cells = before.theme.addresses()
   if cells.first_where(cell => is_lock_broken(before, after, cell)) is some(cell) {
-    fail Obstacle.locked(cell)
+    fail if before.theme.is_locked(cell) { Obstacle.locked(cell) } else { :held_by_rest(cell) }
   }
 
   if cells.first_where(cell => before.passes(cell) and not after.passes(cell)) is some(cell) {
@@ -123,8 +128,8 @@ fn is_moved_too_far(before: Painting, after: Painting, cell: Address) -> Bool {
 }
 
 fn is_lock_broken(before: Painting, after: Painting, cell: Address) -> Bool {
-  before.theme.is_locked(cell)
-    and (before.theme.formula(cell) != after.theme.formula(cell)
+  (before.theme.is_locked(cell) or before.theme.is_held_by_rest(cell))
+    and (before.theme.cell(cell)?.formula != after.theme.cell(cell)?.formula
       or is_recolored(before, after, cell))
 }
 

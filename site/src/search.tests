@@ -1,6 +1,7 @@
-import ./helpers { at, names, paint }
+import ./helpers { at, names, paint, shown }
 import ./notation { Scope }
 import ./review { Review }
+import ./theme { Surface }
 
 fn described(repair: Repair) -> List<Text> {
   repair.changes.map(change => {
@@ -150,4 +151,30 @@ test "a locked label's blank state isn't given a shade of its own" {
   expect painting.pair(at("label.hover"))?.ratio == 334
   expect offers(locked_label, "label.hover").is_empty()
   expect repair_all(painting) is none
+}
+
+test "a state with a formula of its own isn't held by Rest's lock" {
+  text = "{locked_label} | darken(rest, 3%)"
+  expect paint(text).pair(at("label.hover"))?.ratio == 380
+  expect offers(text, "label.hover") == ["label.hover = darken(rest, 7.2%)"]
+  repair = advise(paint(text), at("label.hover")).suggestions[0].repair
+  expect repair.changes[0].shift == -42
+  expect shown(repair.after.own.get(at("label.hover"))) == "#616161"
+  expect repair.after.pair(at("label.hover"))?.ratio == 455
+}
+
+test "the surface under a held state can still move, if it doesn't show through" {
+  text = locked_label.replace("!#ffffff | !#dddddd", "#ffffff | #dddddd")
+  expect offers(text, "label.hover") == ["button.hover = #fefefe"]
+  repair = advise(paint(text), at("label.hover")).suggestions[0].repair
+  expect repair.changes[0].shift == 98
+  expect repair.new_twins().map(twins => names([twins.first, twins.second]))
+    == ["button button.hover"]
+}
+
+test "Rest's lock holds a state that has a surface of its own" {
+  var theme = paint("{locked_label}\ncard | surface | | !#dddddd").theme
+  theme.parts["label"].pressed.surface = Surface { part: "card" }
+  expect Painting(theme).is_failing(at("label.pressed"))
+  expect repair_all(Painting(theme)) is none
 }

@@ -107,6 +107,13 @@ pub fn Theme.cell(self, address: Address) -> read Cell? {
 
 pub fn Theme.is_locked(self, address: Address) -> Bool { @cell(address)?.is_locked else false }
 
+// A state with no formula keeps Rest's color, so a lock on Rest holds it too.
+pub fn Theme.is_held_by_rest(self, address: Address) -> Bool {
+  address.state != :rest
+    and @cell(address)?.formula is none
+    and @is_locked(Address { ..address, state: :rest })
+}
+
 // The formula that gives a cell its color. A blank cell follows Rest, and a blank Rest is clear.
 pub fn Theme.formula(self, address: Address) -> Formula {
   if @cell(address)?.formula is some(written) { return written }

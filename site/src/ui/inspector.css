@@ -17,6 +17,15 @@ h2 {
 h2 span { font-weight: 400; }
 section { padding-top: 0.8rem; border-top: 1px solid var(--border); }
 
+.held {
+  display: flex;
+  align-items: center;
+  gap: 0.4rem;
+  margin: 0;
+  color: var(--muted-foreground);
+  font-size: 0.9rem;
+}
+
 .large :global(.swatch) { height: 3.4rem; font-size: 1.25rem; }
 .large :global(.score) { display: none; }
 .large :global(.paint) { justify-content: center; }

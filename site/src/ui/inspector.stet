@@ -36,7 +36,12 @@ view CellDetails(cell: Address) {
     <div class="large"><Swatch painting={studio.painting} cell={cell}/></div>
     <Verdict cell={cell}/>
     <section><Recipe cell={cell}/></section>
-    // This comes and goes as a slider is dragged, so it's below, where it can't move the slider.
+    // These come and go as the formula is edited, so they're below, where they can't move it.
+    if studio.theme.is_held_by_rest(cell) {
+      <p class="held">
+        <Icon name={icons.lock}/>"Rest's lock holds this state, since it has no formula."
+      </p>
+    }
     <Likeness cell={cell}/>
     <section><SurfacePicker cell={cell}/></section>
     <Layers cell={cell}/>

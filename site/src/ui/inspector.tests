@@ -1,5 +1,5 @@
 import test_tabs { css }
-import ./driving { enter, in_cell, open_page }
+import ./driving { enter, in_cell, open_page, open_sketch }
 
 with test_tabs
 
@@ -60,4 +60,17 @@ test "Lock can be turned on and off again" {
   tab.click("Lock")
   expect tab.attribute("Lock", "aria-pressed") == "false"
   expect tab.count(in_cell("button", "[aria-label=Locked]")) == 0
+}
+
+test "the panel says that Rest's lock holds a state, for as long as it does" {
+  tab = open_sketch("button | surface | | #ffffff | #dddddd\nlabel | text | button | !#767676")
+  note = "Rest's lock holds this state, since it has no formula."
+  for cell in ["label", "button.pressed", "label.pressed", "label.hover"] {
+    tab.click(in_cell(cell))
+    expect tab.is_visible(note) == cell.starts_with("label.")
+  }
+
+  expect tab.attribute("Lock", "aria-pressed") == "false"
+  tab.click("Darken")
+  expect not tab.is_visible(note)
 }

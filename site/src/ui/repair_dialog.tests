@@ -1,5 +1,5 @@
 import test_tabs { css }
-import ./driving { enter, in_cell, open_page, open_repairs, swatch }
+import ./driving { enter, in_cell, open_page, open_repairs, open_sketch, swatch }
 
 with test_tabs
 
@@ -79,4 +79,27 @@ test "the preview warns of a failure that gets worse, and of states that become 
   expect tab.texts(css("dialog .alert")) == ["primary and primary.selected would then look alike."]
   expect tab.texts(css(".affected li:has(.effect.danger) .name")).has("button-text")
   expect tab.texts(css(".effect.danger"))[0] == "Fails by more"
+}
+
+test "a state that Rest's lock holds gets no repair, and is shown and exported as before" {
+  tab = open_sketch("button | surface | | !#ffffff | !#dddddd\nlabel | text | button | !#767676")
+  open_repairs(tab, "label.hover")
+  expect tab.count(css(".choice")) == 0
+  tab.click("Close")
+  tab.click("Repair all")
+  expect tab.has_text(css("dialog"), "No safe change of lightness up to 20% was found.")
+  tab.click("Close")
+  expect tab.texts(css(".cells .hex")) == ["#ffffff", "#dddddd", "#767676", "#767676"]
+  expect swatch(tab, "label.hover") == "#767676 3.34 fails"
+  tab.click("Export")
+  expect tab.texts(css("dialog h2")) == ["Export 4 colors"]
+}
+
+test "a change that would show through a held state is ruled out, and says whose lock that is" {
+  tab = open_sketch("button | surface | | #ffffff | #999999\nlabel | text | button | !#000000a0")
+  expect swatch(tab, "label.hover") == "#393939 4.05 fails"
+  open_repairs(tab, "label.hover")
+  expect tab.count(css(".choice")) == 0
+  expect tab.texts(css(".refusals li"))
+    .has("Lighten button.hover by 5.4%. That would change label.hover, which Rest's lock holds.")
 }

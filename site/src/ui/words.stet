@@ -31,6 +31,7 @@ pub fn obstacle(found: Obstacle, changed: Address) -> Text {
   match found {
     :locked(cell) if cell == changed => "It's locked."
     :locked(cell) => "That would change {cell}, which is locked."
+    :held_by_rest(cell) => "That would change {cell}, which Rest's lock holds."
     :breaks(cell) => "That would make {cell} fail."
     :too_far(cell) => "That would move {cell} by more than {notation.percent(max_shift)}."
     :still_fails(cell) => "{cell} would still fail."
