@@ -178,3 +178,15 @@ test "Rest's lock holds a state that has a surface of its own" {
   expect Painting(theme).is_failing(at("label.pressed"))
   expect repair_all(Painting(theme)) is none
 }
+
+const yellow_note = """
+  panel | surface |       | #757575
+  note  | text    | panel | #ffff00
+  """
+
+test "a vivid color isn't turned white" {
+  expect paint(yellow_note).pair(at("note"))?.ratio == 429
+  expect offers(yellow_note, "note") == ["panel = #717171"]
+  locked = yellow_note.replace("#757575", "!#757575")
+  expect offers(locked, "note").is_empty() and repair_all(paint(locked)) is none
+}
