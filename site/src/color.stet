@@ -144,6 +144,12 @@ pub fn lightness_gap(first: Color, second: Color) -> Share {
   ((first.to_oklab().0 - second.to_oklab().0).abs() * 1000.0).round().to_int_clamped(0, 1000)
 }
 
+// How colorful a color is, as its chroma in Oklab. A gray has 0, and the most vivid about 0.32.
+pub fn chroma(color: Color) -> F64 {
+  (_, a, b) = color.to_oklab()
+  a.hypot(b)
+}
+
 // How different two colors look, where black is 1000 from white, and 20 is just noticeable.
 pub fn difference(first: Color, second: Color) -> Int {
   (l1, a1, b1) = first.to_oklab()

@@ -72,6 +72,23 @@ pub fn any_button(seed: u64) -> Theme {
   theme
 }
 
+// A light, vivid color and two tints of it, each on a mid gray. Lightening soon washes them out,
+// whether in one step or in several.
+pub fn any_vivid(seed: u64) -> Theme {
+  var rng = random.new(seed)
+  channels = [u8(255), u8(170 + rng.below(86)), u8(rng.below(120))]
+  (red, green, blue) = [(0, 1, 2), (1, 0, 2), (2, 0, 1), (2, 1, 0)][rng.below(4)]
+  var rows = "vivid | palette | | {hex(colors.rgb(channels[red], channels[green], channels[blue]))}"
+  for row in 0..3 {
+    lock = if rng.below(4) > 0 { "!" } else { "" }
+    rows.add("\npanel{row} | surface | | {lock}{hex(gray(85 + rng.below(35)))}")
+    tint = if row == 0 { "vivid" } else { "lighten(vivid, {rng.below(8)}%)" }
+    rows.add("\nnote{row} | text | panel{row} | {tint}")
+  }
+
+  sketch("Vivid", rows)
+}
+
 fn gray(level: Int) -> Color { colors.rgb(u8(level), u8(level), u8(level)) }
 
 fn any_targets(edit rng: Rng) -> Targets {

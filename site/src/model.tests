@@ -4,7 +4,7 @@ import json
 import ./address { Address }
 import ./change { Change, changed }
 import ./export { Format }
-import ./generated { any_button, any_grays, any_theme, part_count }
+import ./generated { any_button, any_grays, any_theme, any_vivid, part_count }
 import ./helpers { read_export }
 import ./painting { Painting }
 import ./plain
@@ -91,7 +91,7 @@ fn repairs_for(painting: Painting) -> List<Repair> {
 
 test "by the model, each repair mends its pair and does no harm" (seed: u64) {
   set_time_limit(120s)
-  theme = each(any_theme(seed), any_button(seed))
+  theme = each(any_theme(seed), any_button(seed), any_vivid(seed))
   for repair in repairs_for(Painting(theme)) {
     // This is the theme as it would be after a reload.
     after = json.decode<Theme>(json.encode(repair.after.theme))
@@ -101,6 +101,7 @@ test "by the model, each repair mends its pair and does no harm" (seed: u64) {
       expect plain.lightness_moved(theme, after, cell) <= 200.0
       if plain.passes(theme, cell) { expect plain.passes(after, cell) }
       expect not plain.breaks_hold(theme, after, cell)
+      expect not plain.is_washed_out(theme, after, cell)
     }
   }
 }

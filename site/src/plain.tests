@@ -207,6 +207,13 @@ pub fn lightness_moved(before: Theme, after: Theme, cell: Address) -> F64 {
   ((oklab(was)[0] - oklab(now)[0]).abs() * 1000.0).round()
 }
 
+// Whether a cell's own color is left with under half of its chroma, having lost more than 0.05.
+pub fn is_washed_out(before: Theme, after: Theme, cell: Address) -> Bool {
+  (some(was), some(now)) = (own(before, cell), own(after, cell)) else return false
+  chromas = [was, now].map(fill => oklab(fill)[1..].sum(axis => axis * axis).sqrt())
+  2.0 * chromas[1] < chromas[0] and chromas[1] + 0.05 < chromas[0]
+}
+
 // In thousandths. Only as much of a color counts as can be seen of the more opaque of the two.
 fn distance(a: Color, b: Color) -> F64 {
   seen = max(opacity(a), opacity(b))

@@ -57,6 +57,13 @@ pub type Repair {
       color.lightness_gap(was, now) <= max_shift
     }
   }
+  // No color loses both more than half of its colorfulness and more than 0.05 of it.
+  claim every cell: Address {
+    if @before.own.get(cell) is some(was) and @after.own.get(cell) is some(now) {
+      not (color.chroma(was) - color.chroma(now) > color.chroma(was) / 2.0
+        and color.chroma(was) - color.chroma(now) > 0.05)
+    }
+  }
 
 spec fn has_same_rules(a: Theme, b: Theme) -> Bool {
   every cell: Address {
