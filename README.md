@@ -55,13 +55,13 @@ does (site/src/ui) is only tested.
 - *Checked on every repair,* by repainting the whole theme.
 - *Proved:* No repair can exist without passing that check: its pair passes, every pair that passed
   still does with the same target and surface, and each locked cell has the same formula, color and
-  blended color. So has each blank state of a locked Rest, which stays blank. No cell's own color moves in lightness by more than 20%, however many of the
-  repair's changes reach it. Changes that pass the check aren't refused. A repair is refused if the
+  blended color. So has each blank state of a locked Rest, which stays blank. No cell's own color moves in lightness by more than 20%, or is washed out,
+  however many of the repair's changes reach it. Changes that pass the check aren't refused. A repair is refused if the
   theme has changed since.
 - *Proved:* The list of affected cells has just those in use whose colors or contrast change, and
   the list of mended ones just those that failed and now pass. If a cell that isn't in use changes,
   its Rest is listed.
-- *Only tested:* Reading a cell's lock, and measuring how far a color has moved. That the search
+- *Only tested:* Reading a cell's lock, and measuring how far a color has moved, and its chroma. That the search
   finds a repair, and goes no further than it has to. That Repair all's steps don't add up to a
   broken pair or lock, which would make it panic.
 

@@ -91,6 +91,12 @@ test "contrast has WCAG's published values, and is never rounded up" {
   expect contrast(css("teal"), css("teal")) == 100
 }
 
+test "chroma has Oklab's values, whatever the opacity" {
+  expect ["#ffff00", "#fdffdd", "#ff0000", "#ff938380", "#ffe0e0", "#fffcfc", "#757575"].map(
+    text => chroma(css(text)).to_fixed(3)
+  ) == ["0.211", "0.044", "0.258", "0.133", "0.034", "0.003", "0.000"]
+}
+
 test "a difference counts lightness, hue and opacity" {
   expect difference(css("black"), css("white")) == 1000
   expect difference(css("#808080"), css("#828282")) == 7

@@ -127,12 +127,36 @@ test "by the model, a repair's preview has all that it affects, mends and makes 
 
 test "Repair all leaves a pair failing only if every offer for it would go too far" (seed: u64) {
   set_time_limit(120s)
-  theme = each(any_theme(seed), any_grays(seed))
+  theme = each(any_theme(seed), any_grays(seed), any_vivid(seed))
   repair = search.repair_all(Painting(theme)) else return
   for goal in Review(repair.after).failing {
     for offer in search.advise(repair.after, goal).suggestions {
       further = offer.repair.after.theme
-      expect plain.cells(theme).any(cell => plain.lightness_moved(theme, further, cell) > 200.0)
+      expect plain.cells(theme).any(
+        cell => plain.lightness_moved(theme, further, cell) > 200.0
+          or plain.is_washed_out(theme, further, cell)
+      )
+    }
+  }
+}
+
+test "by the model, a change is ruled out only for harm that it would do to the cell it names" (
+  seed: u64,
+) {
+  set_time_limit(120s)
+  theme = each(any_theme(seed), any_button(seed), any_vivid(seed))
+  painting = Painting(theme)
+  goal = Review(painting).failing.first() else return
+  for refusal in search.advise(painting, goal).refusals {
+    after = changed(theme, [refusal.change])
+    expect match refusal.obstacle {
+      :locked(cell) => plain.is_locked(theme, cell) and plain.breaks_hold(theme, after, cell)
+      :held_by_rest(cell) =>
+        not plain.is_locked(theme, cell) and plain.breaks_hold(theme, after, cell)
+      :breaks(cell) => plain.passes(theme, cell) and not plain.passes(after, cell)
+      :too_far(cell) => plain.lightness_moved(theme, after, cell) > 200.0
+      :washes_out(cell) => plain.is_washed_out(theme, after, cell)
+      :still_fails(_) => false
     }
   }
 }

@@ -13,6 +13,7 @@ pub type Obstacle =
   | held_by_rest(Address)
   | breaks(Address)
   | too_far(Address)
+  | washes_out(Address)
   | still_fails(Address)
 
 pub type Repair {
@@ -117,6 +118,10 @@ pub fn Repair.new(before: Painting, take changes: List<Change>, goal: Address) -
     fail Obstacle.too_far(cell)
   }
 
+  if cells.first_where(cell => is_washed_out(before, after, cell)) is some(cell) {
+    fail Obstacle.washes_out(cell)
+  }
+
   Repair { before, after, changes, goal }
 }
 
@@ -124,6 +129,7 @@ spec fn is_harmless(before: Painting, after: Painting, goal: Address) -> Bool {
   after.passes(goal) and every cell: Address {
     not is_lock_broken(before, after, cell)
       and not is_moved_too_far(before, after, cell)
+      and not is_washed_out(before, after, cell)
       and if before.passes(cell) { after.passes(cell) }
   }
 }
@@ -132,6 +138,13 @@ fn is_moved_too_far(before: Painting, after: Painting, cell: Address) -> Bool {
   before.own.get(cell) is some(was)
     and after.own.get(cell) is some(now)
     and color.lightness_gap(was, now) > max_shift
+}
+
+fn is_washed_out(before: Painting, after: Painting, cell: Address) -> Bool {
+  (some(was), some(now)) = (before.own.get(cell), after.own.get(cell)) else return false
+  had = color.chroma(was)
+  lost = had - color.chroma(now)
+  lost > had / 2.0 and lost > 0.05
 }
 
 fn is_lock_broken(before: Painting, after: Painting, cell: Address) -> Bool {

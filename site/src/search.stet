@@ -87,7 +87,7 @@ fn extended(painting: Painting, so_far: Repair?, goal: Address) -> Repair? {
   for next in advise(so_far?.after else painting, goal).suggestions {
     changes = (so_far?.changes else []) + next.repair.changes
     return Repair(painting, changes, goal) catch obstacle {
-      if obstacle is :too_far(_) { continue }
+      if obstacle is :too_far(_) | :washes_out(_) { continue }
       panic("safe repairs added up to a harmful one")
     }
   }

@@ -190,3 +190,35 @@ test "a vivid color isn't turned white" {
   locked = yellow_note.replace("#757575", "!#757575")
   expect offers(locked, "note").is_empty() and repair_all(paint(locked)) is none
 }
+
+fn note_on(panel: Str, note: Str) -> Text {
+  "panel | surface | | !{panel}\nnote | text | panel | {note}"
+}
+
+test "a color may lose up to half of its colorfulness, or up to 0.05 of it" {
+  expect offers(note_on("#444444", "#ff0000"), "note") == ["note = #ff9383"]
+  expect offers(note_on("#757575", "#ffe0e0"), "note") == ["note = #fffcfc"]
+}
+
+test "a change is ruled out if it would wash out a cell that derives from it" {
+  text = "{note_on("#444444", "#ff0000")}\nglow | palette | | lighten(note, 15%)"
+  advice = advise(paint(text), at("note"))
+  expect advice.suggestions.is_empty()
+  expect advice.refusals.map(refusal => refusal.obstacle).has(:washes_out(at("glow")))
+}
+
+test "repairing everything passes over a step that would wash a color out in all, and goes on" {
+  painting = paint("""
+    red   | palette |       | #ff0000
+    dark  | surface |       | !#333333
+    light | surface |       | !#4c4c4c
+    hint  | text    | dark  | red
+    note  | text    | light | red
+    title | text    | light | #b0b0b0
+    """)
+  repair = repair_all(painting) else panic("no repair")
+  expect names(repair.mended()) == "hint title"
+
+  // By itself, the step that it passed over is small enough.
+  expect not advise(repair.after, at("note")).suggestions.is_empty()
+}

@@ -103,3 +103,10 @@ test "a change that would show through a held state is ruled out, and says whose
   expect tab.texts(css(".refusals li"))
     .has("Lighten button.hover by 5.4%. That would change label.hover, which Rest's lock holds.")
 }
+
+test "a change that would wash out a color is ruled out, and names the cell" {
+  tab = open_sketch("panel | surface | | #757575\nnote | text | panel | #ffff00")
+  open_repairs(tab, "note")
+  expect tab.texts(css(".choice b")) == ["Darken panel by 1.3%"]
+  expect tab.texts(css(".refusals li")) == ["Lighten note by 2.2%. That would wash out note."]
+}

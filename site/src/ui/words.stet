@@ -34,6 +34,7 @@ pub fn obstacle(found: Obstacle, changed: Address) -> Text {
     :held_by_rest(cell) => "That would change {cell}, which Rest's lock holds."
     :breaks(cell) => "That would make {cell} fail."
     :too_far(cell) => "That would move {cell} by more than {notation.percent(max_shift)}."
+    :washes_out(cell) => "That would wash out {cell}."
     :still_fails(cell) => "{cell} would still fail."
   }
 }
