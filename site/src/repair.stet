@@ -118,6 +118,7 @@ pub fn Repair.new(before: Painting, take changes: List<Change>, goal: Address) -
     fail Obstacle.too_far(cell)
   }
 
+  // This comes last, so that Repair all can tell a step that does no other harm.
   if cells.first_where(cell => is_washed_out(before, after, cell)) is some(cell) {
     fail Obstacle.washes_out(cell)
   }

@@ -15,7 +15,13 @@ pub data Suggestion { repair: Repair, is_at_source: Bool }
 pub data Refusal { change: Change, obstacle: Obstacle }
 
 // Repairs at a source come first, and then the smaller ones.
-pub data Advice { suggestions: List<Suggestion> = [], refusals: List<Refusal> = [] }
+pub data Advice {
+  suggestions: List<Suggestion> = [],
+  refusals: List<Refusal> = [],
+  // What Repair all may try: each suggestion's change, and any whose only harm is to wash out a
+  // color, since that may be colorfulness that an earlier step added.
+  steps: List<Change> = [],
+}
 
 pub fn advise(painting: Painting, goal: Address) -> Advice {
   claim every found in result.suggestions { is_offer_for(found.repair, painting, goal) }
@@ -35,10 +41,13 @@ pub fn advise(painting: Painting, goal: Address) -> Advice {
     advice.add_first_safe(painting, goal, lever, nearest.sorted_by(change => change.shift.abs()))
   }
 
-  advice.suggestions.sort_by(found => (not found.is_at_source, found.repair.changes[0].shift.abs()))
+  advice.suggestions.sort_by(found => rank(found.repair.changes[0]))
+  advice.steps.sort_by(change => rank(change))
   advice.refusals.sort_by(refusal => refusal.change.shift.abs())
   advice
 }
+
+fn rank(change: Change) -> (Bool, Int) { (change.lever == :derived, change.shift.abs()) }
 
 // One small change, which was checked against this very painting.
 spec fn is_offer_for(repair: Repair, painting: Painting, goal: Address) -> Bool {
@@ -56,9 +65,11 @@ fn Advice.add_first_safe(
   for change in changes {
     repair = Repair(painting, [change], goal) catch obstacle {
       if is_at_source { @refusals.push(Refusal { change, obstacle }) }
+      if obstacle is :washes_out(_) { @steps.push(change) }
       continue
     }
 
+    @steps.push(change)
     return @suggestions.push(Suggestion { repair, is_at_source })
   }
 }
@@ -80,12 +91,12 @@ pub fn repair_all(painting: Painting) -> Repair? {
   }
 }
 
-// Adds the first suggestion for this pair with which the whole repair is still a small one.
+// Adds the first step for this pair with which the whole repair is still a small one.
 fn extended(painting: Painting, so_far: Repair?, goal: Address) -> Repair? {
   claim if result is some(repair) { identical(repair.before, painting) }
 
-  for next in advise(so_far?.after else painting, goal).suggestions {
-    changes = (so_far?.changes else []) + next.repair.changes
+  for step in advise(so_far?.after else painting, goal).steps {
+    changes = (so_far?.changes else []) + [step]
     return Repair(painting, changes, goal) catch obstacle {
       if obstacle is :too_far(_) | :washes_out(_) { continue }
       panic("safe repairs added up to a harmful one")

@@ -222,3 +222,19 @@ test "repairing everything passes over a step that would wash a color out in all
   // By itself, the step that it passed over is small enough.
   expect not advise(repair.after, at("note")).suggestions.is_empty()
 }
+
+test "repairing everything may take back colorfulness that one of its own steps added" {
+  // Darkening the gold for the hint makes the pale note vivid, and the next step lightens it again.
+  painting = paint("""
+    gold  | palette |       | #a39500
+    page  | surface |       | !white
+    panel | surface |       | !#757575
+    hint  | text    | page  | gold
+    note  | text    | panel | lighten(gold, 32%)
+    """)
+  repair = repair_all(painting) else panic("no repair")
+  expect described(repair) == ["gold = #837800", "note = lighten(gold.rest, 42.7%)"]
+
+  halfway = Painting(changed(painting.theme, repair.changes[..1]))
+  expect Repair(halfway, repair.changes[1..], at("note")) fails :washes_out(_)
+}
