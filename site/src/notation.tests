@@ -46,6 +46,16 @@ test "each mistake is explained" {
   expect complaint("fade(".repeat(5000)).starts_with("Functions can go 12 deep.")
 }
 
+test "an amount that could be a fraction or a percentage has to say which" {
+  expect complaint("fade(accent, 0.5)") == "That amount could mean two things. Write 50% or 0.5%."
+  expect complaint("fade(accent, 1)").ends_with("Write 100% or 1%.")
+  expect complaint("mix(accent, red, .25)").ends_with("Write 25% or 0.25%.")
+  expect tidied("fade(accent, 0.5%)") == "fade(accent, 0.5%)"
+  expect tidied("fade(accent, 0)") == "fade(accent, 0%)"
+  expect tidied("lighten(accent, 1.5)") == "lighten(accent, 1.5%)"
+  expect tidied("fade(accent, 40)") == "fade(accent, 40%)"
+}
+
 type Step = lighten(Shift) | fade(Share) | mix(u32, Share) | over(State) | under(State)
 
 fn built(steps: [Step]) -> Formula {
