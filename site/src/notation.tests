@@ -56,6 +56,26 @@ test "an amount that could be a fraction or a percentage has to say which" {
   expect tidied("fade(accent, 40)") == "fade(accent, 40%)"
 }
 
+// In ten-thousandths, so that some would round to 0%, and some to 1%.
+type Small = Int where 0 <= it <= 12_000
+
+test "every function refuses just the amounts that have two readings, and gives both" (
+  drawn: Small,
+) {
+  amount = each(drawn, 0, 1, 10_000, 10_001)
+  number = "{amount / 10_000}.{(amount % 10_000).zero_pad(4)}"
+  start = each("lighten(rest", "darken(rest", "fade(rest", "mix(rest, red")
+  expect complaint("{start}, {number}%)") == "none"
+  if amount == 0 or amount > 10_000 {
+    expect tidied("{start}, {number})") == tidied("{start}, {number}%)")
+    return
+  }
+
+  readings =
+    complaint("{start}, {number})").words().list().filter_map(word => word.cut('%').0.to_float())
+  expect readings == [F64(amount) / 100.0, F64(amount) / 10_000.0]
+}
+
 type Step = lighten(Shift) | fade(Share) | mix(u32, Share) | over(State) | under(State)
 
 fn built(steps: [Step]) -> Formula {
