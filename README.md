@@ -17,6 +17,9 @@ It has only been tried in Chromium.
   of `lighten`, `darken`, `mix`, `fade` and `over`. The Help button explains each. The panel beside
   the grid has sliders for the same things, and says what the cell **sits on**. An unfinished formula
   waits in its field while you go to the help or another window, but not if you pick another cell.
+- **An amount** may leave out its percent sign, unless it's above 0 and at most 1. So `fade(ink, 0.5)`
+  is refused, since it could mean 50% or 0.5%. That goes for a theme file that's edited by hand too.
+  The page always saves the sign.
 - **The search** finds parts by name, group or formula. A row that it has found stays until the
   search changes, whatever is typed in it.
 - **A red number** is a pair that misses its target, and **≈** marks two states that look alike. The

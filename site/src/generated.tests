@@ -43,11 +43,14 @@ pub fn any_grays(seed: u64) -> Theme {
 // the label's states may have a formula, a surface or a lock of its own.
 pub fn any_button(seed: u64) -> Theme {
   var rng = random.new(seed)
-  var theme = sketch("Button", """
-    card   | surface |
-    button | surface |        | white
-    label  | text    | button
-    """)
+  var theme = sketch(
+    "Button",
+    """
+      card   | surface |
+      button | surface |        | white
+      label  | text    | button
+      """,
+  )
   for state in State.all {
     for name in [Name("card"), Name("button")] {
       edit cell = theme.parts[name].cell(state)

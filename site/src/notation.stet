@@ -105,15 +105,22 @@ fn parse_css_function(edit input: Scanner, name: Str) -> Formula {
   fail mistake("{name}(…) isn't a CSS color, or lighten, darken, mix, fade or over.")
 }
 
-// The percent sign may be left out.
+// The percent sign may be left out, unless the amount could then be a fraction, as it is in Sass.
 fn parse_percent(edit input: Scanner) -> Share {
-  percent = input.eat_word(number_letters).to_float()
-  _ = input.eat_token("%")
-  if percent is some(number) and 0.0 <= number <= 100.0 {
+  digits = input.eat_word(number_letters)
+  has_sign = input.eat_token("%")
+  if digits.to_float() is some(number) and 0.0 <= number <= 100.0 {
+    if not has_sign and 0.0 < number <= 1.0 { fail two_readings(number, digits) }
     return (number * 10.0).round().to_int_clamped(0, 1000)
   }
 
   fail mistake("An amount has to be from 0% to 100%.")
+}
+
+fn two_readings(number: F64, digits: Str) -> Mistake {
+  places = min(digits.cut('.').1?.size else 0, 100)  // That's the most that `to_fixed` writes.
+  as_fraction = (number * 100.0).to_fixed(max(places - 2, 0))
+  mistake("That amount could mean two things. Write {as_fraction}% or {number.to_fixed(places)}%.")
 }
 
 // Writes a formula so that `parse` reads it back in the same scope, as briefly as that allows.

@@ -50,6 +50,7 @@ test "an amount that could be a fraction or a percentage has to say which" {
   expect complaint("fade(accent, 0.5)") == "That amount could mean two things. Write 50% or 0.5%."
   expect complaint("fade(accent, 1)").ends_with("Write 100% or 1%.")
   expect complaint("mix(accent, red, .25)").ends_with("Write 25% or 0.25%.")
+  expect complaint("fade(accent, 0.5{"0".repeat(500)})").starts_with("That amount could mean")
   expect tidied("fade(accent, 0.5%)") == "fade(accent, 0.5%)"
   expect tidied("fade(accent, 0)") == "fade(accent, 0%)"
   expect tidied("lighten(accent, 1.5)") == "lighten(accent, 1.5%)"

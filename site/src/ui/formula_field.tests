@@ -100,3 +100,31 @@ test "a formula that was left unfinished doesn't hide or undo a later change to 
   tab.press("escape")
   expect swatch(tab, "button") == "#ffffff80"
 }
+
+test "an amount with two readings is refused, typed or pasted, and the cell is as it was" {
+  set_time_limit(120s)
+  tab = open_page()
+  way = each("grid", "panel", "paste")
+  if way == "paste" {
+    tab.click(in_cell("button"))
+    tab.paste(css(".cells [role=grid]"), "fade(ink, 0.5)")
+  } else {
+    _ = begin_formula(tab, way == "grid", "fade(ink, 0.5)")
+    tab.press("enter")
+  }
+
+  expect tab.has_text(css(if way == "paste" { ".toast" } else { ".completions" }), "50% or 0.5%")
+  for _ in 0..2 { tab.press("escape") }
+  expect swatch(tab, "button") == "#343246" and tab.is_disabled("Undo")
+}
+
+test "a theme that was saved with such an amount still opens" {
+  tab = open_page()
+  tab.store(
+    :unsent,
+    "theme",
+    `{"name":"Old","parts":{"a":{"group":"other","role":"text","rest":{"formula":"fade(#ffffff, 0.5%)"},"hover":{"formula":"darken(a.rest, 1%)"}}}}`,
+  )
+  tab.reload()
+  expect tab.texts(css(".cells .formula")) == ["fade(#ffffff, 0.5%)", "darken(rest, 1%)"]
+}
