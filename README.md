@@ -27,6 +27,8 @@ It has only been tried in Chromium.
 - **Find a repair** offers small changes of lightness, and shows every affected cell before and
   after. It also says which changes at a source it ruled out, and why. **Lock** a color to keep
   repairs off it.
+- **Repair all** lists the cells that it changes, and says how much lighter or darker each one's own
+  color ends up in all, to the nearest tenth of a percent.
 - **The window above the grid** is drawn in the theme. Point at a control to try its states, and
   click it to find its cell. As you move through the grid, it points out each cell's piece, in that
   state.

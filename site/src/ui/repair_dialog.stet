@@ -103,6 +103,9 @@ view EveryRepair() {
             if was.is_empty() { "was blank" } else { "was {was}" }
           </small>
           <NewFormula repair={repair} cell={cell}/>
+          if repair.before.own.get(cell) is some(from) and repair.after.own.get(cell) is some(to) {
+            <span class="moved">{words.movement(from, to)}</span>
+          }
         </div>
       }
       left = studio.review.failing.size - repair.mended().size

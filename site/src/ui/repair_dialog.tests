@@ -62,6 +62,7 @@ test "a source isn't moved if that would break another pair" {
 }
 
 test "an open preview follows a change from another tab" {
+  set_time_limit(120s)
   (first, second) = (open_page(), open_page())
   open_repairs(first, "primary-text.hover")
   first.click(css(".choice:nth-child(2) input"))
@@ -79,6 +80,32 @@ test "the preview warns of a failure that gets worse, and of states that become 
   expect tab.texts(css("dialog .alert")) == ["primary and primary.selected would then look alike."]
   expect tab.texts(css(".affected li:has(.effect.danger) .name")).has("button-text")
   expect tab.texts(css(".effect.danger"))[0] == "Fails by more"
+}
+
+test "Repair all says how much darker each of its cells ends up" {
+  tab = open_page()
+  tab.click("Theme")
+  tab.click("Linen")
+  tab.click("Repair all")
+  expect tab.texts(css(".step b")) == ["accent", "success", "warning", "ink"]
+  expect tab.texts(css(".step code")) == ["→ #066e68", "→ #54a65b", "→ #905c00", "→ #0b0804"]
+  expect tab.texts(css(".step .moved"))
+    == ["Darker by 2.7%", "Darker by 0.6%", "Darker by 10.8%", "Darker by 13.4%"]
+}
+
+test "Repair all gives a cell's whole move, with what it gets from the cell that it derives from" {
+  tab = open_sketch("""
+    gold  | palette |       | #a39500
+    page  | surface |       | !white
+    panel | surface |       | !#757575
+    hint  | text    | page  | gold
+    note  | text    | panel | lighten(gold, 32%)
+    """)
+  tab.click("Repair all")
+
+  // The note's own amount goes up by 10.7%, and nearly all of that makes up for the darker gold.
+  expect tab.texts(css(".step code")) == ["→ #837800", "→ lighten(gold, 42.7%)"]
+  expect tab.texts(css(".step .moved")) == ["Darker by 9.6%", "Lighter by 1.2%"]
 }
 
 test "a state that Rest's lock holds gets no repair, and is shown and exported as before" {

@@ -1,4 +1,5 @@
 // How the page puts numbers and findings into words.
+import colors { Color }
 import ../address { Address }
 import ../change { Change, max_shift }
 import ../color { Ratio }
@@ -24,6 +25,15 @@ pub fn loop_title(found: Loop) -> Str {
 pub fn change(made: Change) -> Text {
   verb = if made.shift < 0 { "Darken" } else { "Lighten" }
   "{verb} {made.cell} by {notation.percent(made.shift.abs())}"
+}
+
+// Which way a color's lightness has gone, and how far.
+pub fn movement(was: Color, now: Color) -> Text {
+  (from, to) = (was.to_oklab().0, now.to_oklab().0)
+  if from == to { return "No lighter or darker" }
+  gap = color.lightness_gap(was, now)
+  amount = if gap == 0 { "less than 0.1%" } else { notation.percent(gap) }
+  "{if to < from { "Darker" } else { "Lighter" }} by {amount}"
 }
 
 // Why a change to this cell was ruled out.
@@ -65,3 +75,6 @@ fn lack(painting: Painting, cell: Address) -> Str {
 expect ratio(405) == "4.05" and ratio(2100) == "21.00"
 expect read_ratio(" 4,5") == 450 and read_ratio("4.35") == 435 and read_ratio("21") == 2100
 expect read_ratio(each("", "0.99", "21.01", "high", "1e400", "-5")) is none
+expect movement(colors.rgb(0, 0, 0), colors.rgb(255, 255, 255)) == "Lighter by 100%"
+expect movement(colors.rgb(255, 255, 1), colors.rgb(255, 255, 0)) == "Darker by less than 0.1%"
+expect movement(colors.rgb(9, 9, 9), colors.rgb(9, 9, 9)) == "No lighter or darker"
