@@ -1,5 +1,5 @@
 import test_tabs { css, open_tab }
-import ./ui/driving { enter, in_cell, open_page, summary }
+import ./ui/driving { enter, in_cell, is_under_a_message, open_page, summary }
 
 with test_tabs
 
@@ -37,6 +37,16 @@ test "the page fits a phone, and a repair can be made there" {
   expect not tab.overflows_horizontally(css("dialog"))
   tab.click("Apply repair")
   expect tab.texts(css(".contrast strong")) == ["4.52 : 1"]
+}
+
+test "the news that a sample was opened doesn't cover a repair's buttons" {
+  tab = open_tab("/")
+  tab.resize(1440, 900)
+  tab.click("Theme")
+  tab.click("Linen")
+  expect tab.is_visible("Opened Linen. Undo brings back the theme that you had.")
+  tab.click("Repair all")
+  expect not is_under_a_message(tab, "Cancel") and not is_under_a_message(tab, "Apply repair")
 }
 
 test "nothing panics under random clicks and typing" {

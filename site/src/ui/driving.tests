@@ -43,3 +43,10 @@ pub fn open_repairs(tab: BrowserTab, name: Str) {
 pub fn open_problems(tab: BrowserTab) { tab.click(css(".summary")) }
 
 pub fn summary(tab: BrowserTab) -> Text { tab.texts(css(".summary .status")).join(", ") }
+
+// Whether a toast is drawn over any part of anything that matches the target.
+pub fn is_under_a_message(tab: BrowserTab, target: Str) -> Bool {
+  boxes = tab.bounding_boxes(target)
+  tab.is_visible(css(".toast"))
+    and tab.bounding_boxes(css(".toast")).any(toast => boxes.any(box => box.overlaps(toast)))
+}
