@@ -1,5 +1,5 @@
 import test_tabs { css, open_tab }
-import ./ui/driving { enter, in_cell, is_under_a_message, open_page, summary }
+import ./ui/driving { enter, in_cell, is_under_a_message, open_page, open_sketch, summary }
 
 with test_tabs
 
@@ -47,6 +47,42 @@ test "the news that a sample was opened doesn't cover a repair's buttons" {
   expect tab.is_visible("Opened Linen. Undo brings back the theme that you had.")
   tab.click("Repair all")
   expect not is_under_a_message(tab, "Cancel") and not is_under_a_message(tab, "Apply repair")
+}
+
+// The buttons that open each dialog. The last is a question, in a second dialog on top of the
+// first.
+const ways_to_dialogs = [
+  "Repair all",
+  "Find a repair",
+  "Export",
+  "Help",
+  "Add part",
+  "Edit part, Remove part",
+]
+
+test "no message covers any dialog's buttons, on a desktop or a phone, and each shows afterward" {
+  set_time_limit(180s)
+  tab = open_sketch(
+    "hint | text | page | #888888\npage | surface | | white\ntint | palette | | hint"
+  )
+  (width, height) = each((1440, 900), (390, 800), (800, 390))
+  tab.resize(width, height)
+  tab.set_storage_full(true)
+  tab.click(in_cell("hint"))
+  tab.click("Darken")
+  tab.click(in_cell("hint"))
+
+  // Errors pile up, so these reach well up the window.
+  for _ in 0..4 { tab.paste(css(".cells [role=grid]"), "nonsense") }
+  for way in ways_to_dialogs {
+    for button in way.split_text(", ") {
+      tab.press_in(button, "enter")
+      expect not is_under_a_message(tab, css("dialog button:not(.toast *, #notices *)"))
+    }
+
+    for _ in way.split_text(", ") { tab.press("escape") }
+    expect tab.texts(css(".toast")).size == 4 and tab.has_text(css("#notices"), "couldn't be saved")
+  }
 }
 
 test "nothing panics under random clicks and typing" {

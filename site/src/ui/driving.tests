@@ -44,9 +44,9 @@ pub fn open_problems(tab: BrowserTab) { tab.click(css(".summary")) }
 
 pub fn summary(tab: BrowserTab) -> Text { tab.texts(css(".summary .status")).join(", ") }
 
-// Whether a toast is drawn over any part of anything that matches the target.
+// Whether a toast, or one of Stet's own notices, is over any part of anything that's the target.
 pub fn is_under_a_message(tab: BrowserTab, target: Str) -> Bool {
-  boxes = tab.bounding_boxes(target)
-  tab.is_visible(css(".toast"))
-    and tab.bounding_boxes(css(".toast")).any(toast => boxes.any(box => box.overlaps(toast)))
+  (boxes, messages) = (tab.bounding_boxes(target), css(".toast, #notices"))
+  tab.is_visible(messages)
+    and tab.bounding_boxes(messages).any(message => boxes.any(box => box.overlaps(message)))
 }
