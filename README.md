@@ -135,6 +135,8 @@ its own sums for all but `lighten`.
   amount of an outermost `lighten`, so it can't move a cell that's been taken far past white or black.
 - Repair all takes each failure in turn, with the first change that keeps the total within the
   limits on lightness and colorfulness, and goes round again until it can mend no more.
+- Messages are hidden while a dialog is open, so that they never cover its buttons. One that fades
+  goes on doing so meanwhile, and the notice of a failed save comes back afterward.
 - A loop is accepted and named, and the cells in it or after it have no color. They're left out of
   an export, which lists them.
 - Exported names have two hyphens before the state, as in `--button--hover`, so they can't clash

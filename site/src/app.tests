@@ -65,15 +65,14 @@ test "no message covers any dialog's buttons, on a desktop or a phone, and each 
   tab = open_sketch(
     "hint | text | page | #888888\npage | surface | | white\ntint | palette | | hint"
   )
-  (width, height) = each((1440, 900), (390, 800), (800, 390))
-  tab.resize(width, height)
   tab.set_storage_full(true)
   tab.click(in_cell("hint"))
   tab.click("Darken")
-  tab.click(in_cell("hint"))
 
   // Errors pile up, so these reach well up the window.
   for _ in 0..4 { tab.paste(css(".cells [role=grid]"), "nonsense") }
+  (width, height) = each((1440, 900), (390, 800), (800, 390))
+  tab.resize(width, height)
   for way in ways_to_dialogs {
     for button in way.split_text(", ") {
       tab.press_in(button, "enter")

@@ -34,6 +34,7 @@ footer {
 }
 
 footer p { margin: 0 auto 0 0; color: var(--muted-foreground); }
+footer .alert { width: 100%; color: var(--warning); }
 
 .choices {
   display: grid;

@@ -132,8 +132,24 @@ view NoRepair(is_failing: Bool) {
 }
 
 view Outcome(repair: Repair?) {
+  var was_stale = false
+
+  fn apply(chosen: Repair) {
+    var theme = copy studio.theme
+    @was_stale = not chosen.apply(edit theme)
+    if @was_stale { return }
+    studio.commit(theme)
+    close()
+    toasts.show("Mended {chosen.mended().size.with_noun("pair", "pairs")}.", kind: :success)
+  }
+
   if repair is some(chosen) { <RepairPreview repair={chosen}/> }
   <footer>
+    if @was_stale {
+      <p class="alert warning" role="alert">
+        "The theme has just changed, so look at the repair again."
+      </p>
+    }
     if repair is some(chosen) {
       <p>"Every pair that passes now still will, and no locked color changes."</p>
       <button on.click={close()}>"Cancel"</button>
@@ -142,15 +158,4 @@ view Outcome(repair: Repair?) {
       <button on.click={close()}>"Close"</button>
     }
   </footer>
-}
-
-fn apply(repair: Repair) {
-  var theme = copy studio.theme
-  if not repair.apply(edit theme) {
-    return toasts.show("The theme has just changed, so look at the repair again.", kind: :warning)
-  }
-
-  studio.commit(theme)
-  close()
-  toasts.show("Mended {repair.mended().size.with_noun("pair", "pairs")}.", kind: :success)
 }
