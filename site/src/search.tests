@@ -198,6 +198,10 @@ fn note_on(panel: Str, note: Str) -> Text {
 test "a color may lose up to half of its colorfulness, or up to 0.05 of it" {
   expect offers(note_on("#444444", "#ff0000"), "note") == ["note = #ff9383"]
   expect offers(note_on("#757575", "#ffe0e0"), "note") == ["note = #fffcfc"]
+  for (panel, note, shift) in [("#444444", "#ff0000", 146), ("#757575", "#ffe0e0", 61)] {
+    expect advise(paint(note_on(panel, note)), at("note")).suggestions[0].repair.changes[0].shift
+      == shift
+  }
 }
 
 test "a change is ruled out if it would wash out a cell that derives from it" {

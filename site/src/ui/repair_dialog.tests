@@ -128,7 +128,7 @@ test "a change that would show through a held state is ruled out, and says whose
   open_repairs(tab, "label.hover")
   expect tab.count(css(".choice")) == 0
   expect tab.texts(css(".refusals li"))
-    .has("Lighten button.hover by 5.4%. That would change label.hover, which Rest's lock holds.")
+    == ["Lighten button.hover by 5.4%. That would change label.hover, which Rest's lock holds."]
 }
 
 test "a change that would wash out a color is ruled out, and names the cell" {
