@@ -55,20 +55,22 @@ does (site/src/ui) is only tested.
   mixing and blending over glass give, WCAG's formula for the ratio, and its comparison with the
   target. The claims use those same functions, so the model below is what checks them.
 
-**A repair never breaks a pair that passed, or changes a locked color.**
+**A repair never breaks a pair that passed, changes a locked color, or washes out any color.**
 
 - *Checked on every repair,* by repainting the whole theme.
 - *Proved:* No repair can exist without passing that check: its pair passes, every pair that passed
   still does with the same target and surface, and each locked cell has the same formula, color and
-  blended color. So has each blank state of a locked Rest, which stays blank. No cell's own color moves in lightness by more than 20%, or is washed out,
-  however many of the repair's changes reach it. Changes that pass the check aren't refused. A repair is refused if the
+  blended color. So has each blank state of a locked Rest, which stays blank. No cell's own color
+  moves in lightness by more than 20%, or is washed out as defined below, however many of the
+  repair's changes reach it. Changes that pass the check aren't refused. A repair is refused if the
   theme has changed since.
 - *Proved:* The list of affected cells has just those in use whose colors or contrast change, and
   the list of mended ones just those that failed and now pass. If a cell that isn't in use changes,
   its Rest is listed.
-- *Only tested:* Reading a cell's lock, and measuring how far a color has moved, and its chroma. That the search
-  finds a repair, and goes no further than it has to. That Repair all's steps don't add up to a
-  broken pair or lock, which would make it panic.
+- *Only tested:* Reading a cell's lock, and measuring a color's lightness and chroma. That the check
+  asks no more than these rules do, and names the right reason and cell. That the search finds a
+  repair, and goes no further than it has to. That Repair all's steps don't add up to a broken pair
+  or lock, which would make it panic.
 
 **A repair changes only lightness.**
 
@@ -101,8 +103,9 @@ Also only tested are the marks for look-alikes, reading and writing formulas, re
 Undo.
 
 site/src/model.tests compares the colors, ratios, look-alikes, loops, repairs and exports with a
-plain model (plain.tests), on generated themes of five parts with their own targets. The model has
-its own sums for all but `lighten`.
+plain model (plain.tests), on generated themes of five parts with their own targets. Its repairs
+are also tried on themes of locked labels, and of vivid colors. The model has its own sums for all
+but `lighten`.
 
 ## What the brief left open
 
@@ -135,8 +138,8 @@ its own sums for all but `lighten`.
   amount of an outermost `lighten`, so it can't move a cell that's been taken far past white or black.
 - Repair all takes each failure in turn, with the first change that keeps the total within the
   limits on lightness and colorfulness, and goes round again until it can mend no more.
-- Messages are hidden while a dialog is open, so that they never cover its buttons. One that fades
-  goes on doing so meanwhile, and the notice of a failed save comes back afterward.
+- Pop-up messages are hidden while a dialog is open, so that they never cover its buttons. One that
+  fades by itself may be gone when the dialog closes, but the notice of a failed save comes back.
 - A loop is accepted and named, and the cells in it or after it have no color. They're left out of
   an export, which lists them.
 - Exported names have two hyphens before the state, as in `--button--hover`, so they can't clash
