@@ -24,9 +24,9 @@ input.formula-field { font-family: var(--mono); font-size: 0.9rem; }
 .completions [role="option"] { display: flex; align-items: center; gap: 0.5rem; }
 .completions code { padding: 0; background: none; }
 
-/* A dialog can fill the window, so no corner is clear of its buttons. Messages keep out of sight
-   while one is open, and a dialog that has something to say has to draw it itself. */
-:root:has(dialog:modal) :is(.toasts, #notices) { display: none; }
+/* Stet moves its messages into an open dialog, which can fill the window, so no corner is clear of
+   its buttons. They're hidden there, and a dialog that has something to say has to draw it itself. */
+dialog :is(.toasts, #notices) { display: none; }
 
 /* On a narrow screen the side panel goes under the grid, and the page scrolls. */
 @media (width < 52rem) {
