@@ -28,13 +28,40 @@ It has only been tried in Chromium.
   after. It also says which changes at a source it ruled out, and why. **Lock** a color to keep
   repairs off it.
 - **Repair all** lists the cells that it changes, and says how much lighter or darker each one's own
-  color ends up in all, to the nearest tenth of a percent.
+  color ends up in all, to the nearest tenth of a percent. It opens at its top, on a phone too.
 - **The window above the grid** is drawn in the theme. Point at a control to try its states, and
   click it to find its cell. As you move through the grid, it points out each cell's piece, in that
   state.
 - **Export** writes CSS, Sass or JSON. The theme is kept in the browser, and the menu under its name
   saves it as a file, formulas and all. The browser keeps only one, so the page asks before a sample
   or a file replaces yours.
+
+## Variants
+
+- A theme has one to four variants, such as light and dark, with distinct names that follow the rules
+  for a part's. The samples, and themes that were saved before there were variants, have one, named
+  `default`. Saving and Undo cover them all.
+- **The switch** shows one at a time, throughout the page. It gives each one's number of failing
+  pairs, and marks any that has a loop. A cell's panel has its swatch and ratio in every variant.
+- **Shared** are the parts, groups, roles and surfaces, and a formula for each cell. Each variant has
+  its own locks and targets.
+- **Only in this variant,** in the panel, copies a cell's shared formula as the shown variant's own,
+  and turning it off drops that. An own formula may be blank, and the grid marks it either way. An
+  edit changes the shown variant's own formula if it has one, and otherwise the shared one. When just
+  one variant is left, its own formulas become the shared ones.
+- **Renaming a part** reaches every variant's formulas, and the warning before removing one counts
+  them all.
+- **A new variant** goes last, and is shown. It copies the formulas, locks and targets of the shown
+  variant, a sample, or a theme file of one variant. A sample or a file needs the same parts, roles
+  and surfaces, in any order, or it's refused, naming a part that differs. The new variant owns each
+  formula in its palette rows, and any other that differs from the shared one.
+- **Repairs** work on the shown variant, as if it stood alone. With several variants, each cell that
+  a repair changes becomes that variant's own, and the preview says so.
+- **Export** writes the shown variant as if it stood alone, or all of them in one file, in their
+  order. There CSS has a block for each, under `[data-theme="light"]`, and the first is under `:root`
+  too. Sass has `$light--button--hover`, and JSON an object for each. A name that any variant
+  exports, layers included, is given for every variant. Where its cell has no color, it's `initial`
+  in CSS and absent from Sass and JSON, and the dialog lists it with its variant.
 
 ## The rules, and how each is checked
 
