@@ -16,6 +16,7 @@
 
 .repairs > * { margin: 0; }
 h2, footer { grid-column: 1 / -1; }
+h2 { outline: none; }
 
 h3 {
   margin: 0.6rem 0 0;

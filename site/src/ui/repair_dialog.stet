@@ -92,7 +92,8 @@ view Refusals(advice: Advice) {
 view EveryRepair() {
   live found = search.repair_all(studio.painting)
 
-  <h2 id="repair-title">"Repair all"</h2>
+  // Otherwise the focus would start at the preview, and a phone would scroll down to that.
+  <h2 id="repair-title" tabindex="-1" autofocus>"Repair all"</h2>
   <div class="choices">
     if @found is some(repair) {
       for cell in Set.of(repair.changes.map(change => change.cell)) key "{cell}" {

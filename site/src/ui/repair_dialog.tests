@@ -1,5 +1,7 @@
 import test_tabs { css }
-import ./driving { enter, in_cell, open_page, open_repairs, open_sketch, swatch }
+import ./driving {
+  enter, in_cell, is_in_dialogs_view, open_page, open_repairs, open_sketch, swatch,
+}
 
 with test_tabs
 
@@ -136,4 +138,12 @@ test "a change that would wash out a color is ruled out, and names the cell" {
   open_repairs(tab, "note")
   expect tab.texts(css(".choice b")) == ["Darken panel by 1.3%"]
   expect tab.texts(css(".refusals li")) == ["Lighten note by 2.2%. That would wash out note."]
+}
+
+test "on a phone, Repair all opens at its title and its first change" {
+  tab = open_page()
+  tab.resize(390, 800)
+  tab.click("Repair all")
+  expect is_in_dialogs_view(tab, css("dialog h2"))
+  expect is_in_dialogs_view(tab, css(".step:first-child"))
 }
