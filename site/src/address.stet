@@ -34,5 +34,12 @@ pub Address is Shown {
   }
 }
 
+pub Address is FromText {
+  fn read(text: Str) -> Address? {
+    (part, state) = text.cut('.')
+    Address { part: try Name.of(part), state: try State.from_name(state else "rest") }
+  }
+}
+
 expect is_name("button-text") and is_name("gray-900")
 expect not is_name(each("", "Button", "9", "a--b", "a-", "a b", "a.b", "hover", "é"))

@@ -29,12 +29,9 @@ test "a blank cell keeps its resting color, and is checked on its surface's new 
 
 test "a cell can sit on a surface of its own, in a state of its own" {
   var theme = paint(glass).theme
-  theme.change_cell(at("label.pressed"), cell => cell.surface = Surface {
-    part: "button",
-    state: :hover,
-  })
+  theme.parts["label"].pressed.surface = Surface { part: "button", state: :hover }
 
-  theme.change_cell(at("label.hover"), cell => cell.surface = Surface { part: "desktop" })
+  theme.parts["label"].hover.surface = Surface { part: "desktop" }
   painting = Painting(theme)
   expect shown(painting.pair(at("label.pressed"))?.background) == "#adadad"
   expect shown(painting.pair(at("label.hover"))?.background) == "#000000"
@@ -93,7 +90,7 @@ test "a blank cell is in use however far down the change is, and in whatever ord
 
 test "a lock puts a blank cell in use, and a surface that's held in one state doesn't" {
   var theme = paint("page | surface | | white | gray\nink | text | page | black").theme
-  theme.change_cell(at("ink"), cell => cell.surface = Surface { part: "page", state: :hover })
-  theme.change_cell(at("ink.selected"), cell => cell.is_locked = true)
+  theme.parts["ink"].rest.surface = Surface { part: "page", state: :hover }
+  theme.parts["ink"].selected.is_locked = true
   expect names(theme.used_cells()) == "page page.hover ink ink.selected"
 }

@@ -38,8 +38,8 @@ test "states that differ only in what they sit on look alike if those do" {
     shade | surface |      | #d1d1ff
     label | text    | page | black
     """).theme
-  theme.change_cell(at("label.hover"), cell => cell.surface = Surface { part: "tint" })
-  theme.change_cell(at("label.pressed"), cell => cell.surface = Surface { part: "shade" })
+  theme.parts["label"].hover.surface = Surface { part: "tint" }
+  theme.parts["label"].pressed.surface = Surface { part: "shade" }
   expect names(Review(Painting(theme)).twins_of(at("label.hover"))) == "label.pressed"
 }
 
@@ -65,7 +65,7 @@ test "a theme with no parts has no problems" {
 
 test "a loop of surfaces is named even if it only goes through blank cells" {
   var theme = paint("a | surface | | white\nb | surface | a | black").theme
-  theme.change_cell(at("a"), cell => cell.surface = Surface { part: "b", state: :hover })
+  theme.parts["a"].rest.surface = Surface { part: "b", state: :hover }
   expect Review(Painting(theme)).loops.map(found => "{found}") == ["b.hover → a.hover → b.hover"]
 }
 

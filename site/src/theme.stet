@@ -1,4 +1,4 @@
-// A theme as its artist wrote it: parts, their cells, and the targets that they're held to.
+// A theme, or one variant of it: parts, their cells, and the targets that they're held to.
 import json { Json }
 import ./address { Address, Name, State }
 import ./color { Ratio }
@@ -205,11 +205,6 @@ pub fn Theme.target(self, address: Address) -> Ratio? {
   }
 
   if address.state == :disabled { min(usual, @targets.disabled) } else { usual }
-}
-
-// Does nothing if there's no such part, as when another tab has just removed it.
-pub fn Theme.change_cell(edit self, address: Address, change: fn(edit Cell)) {
-  if edit @parts.get(address.part) is some(part) { change(edit part.cell(address.state)) }
 }
 
 pub fn Theme.set_formula(edit self, address: Address, take formula: Formula?) {

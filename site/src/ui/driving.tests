@@ -51,7 +51,8 @@ pub fn is_under_a_message(tab: BrowserTab, target: Str) -> Bool {
     and tab.bounding_boxes(messages).any(message => boxes.any(box => box.overlaps(message)))
 }
 
-// Whether all of the target is in the open dialog's frame, and clear of the footer that lies over it.
+// Whether all of the target is in the open dialog's frame, and clear of the footer that lies over
+// it.
 pub fn is_in_dialogs_view(tab: BrowserTab, target: Str) -> Bool {
   box = tab.bounding_box(target)
   tab.bounding_box(css("dialog")).y <= box.y

@@ -57,7 +57,7 @@ view Lock(cell: Address) {
     class="small"
     aria-pressed={@is_locked}
     data-tip="A repair never changes a locked color"
-    on.click={studio.change_cell(cell, it => it.is_locked = not it.is_locked)}
+    on.click={studio.change(it => it.set_locked(studio.position, cell, not @is_locked))}
   >
     <Icon name={if @is_locked { icons.lock } else { icons.lock_open }}/>
     "Lock"

@@ -48,15 +48,15 @@ view PartForm(current: Name?, part: Part) {
   var mistake: Text? = none
 
   fn save() {
-    var theme = copy studio.theme
-    name = edits.read_name(theme, @typed, current) catch found {
+    name = edits.read_name(studio.theme, @typed, current) catch found {
       @mistake = found.message
       return
     }
 
-    theme.parts[current else name] = Part { ..part, role: @role, group: @group }
-    edits.rename_part(edit theme, current else name, name)
-    studio.commit(theme)
+    var family = copy studio.family
+    if current is some(was) { family.rename_part(was, name) } else { family.add_part(name, part) }
+    family.classify_part(name, @role, @group)
+    studio.commit(family)
     close()
     sheet.select(Address { part: name, state: :rest })
   }
@@ -108,7 +108,7 @@ view PartForm(current: Name?, part: Part) {
 action remove(name: Name) {
   skip if running
 
-  needed_by = edits.dependents(studio.theme, name)
+  needed_by = studio.family.dependents(name)
   detail = "These parts derive from it or sit on it, and will lose colors: {needed_by.join(", ")}."
   if needed_by.is_empty()
       or await dialog.confirm(
@@ -117,9 +117,7 @@ action remove(name: Name) {
         accept: "Remove",
         is_destructive: true,
       ) {
-    var theme = copy studio.theme
-    theme.parts.retain((other, _) => other != name)
-    studio.commit(theme)
+    studio.change(it => it.remove_part(name))
     close()
   }
 }

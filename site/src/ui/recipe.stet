@@ -37,7 +37,7 @@ pub view Recipe(cell: Address) {
   }
 
   fn show(formula: Formula?) {
-    studio.change_cell(cell, it => it.formula = copy formula, gesture: "typing in {cell}")
+    studio.set_formula(cell, formula, gesture: "typing in {cell}")
   }
 
   fn give_up() {
@@ -70,7 +70,7 @@ pub view Recipe(cell: Address) {
 
 fn turn(cell: Address, position: Int, dial: Dial) {
   formula = dials.turned(studio.theme.formula(cell), position, dial)
-  studio.change_cell(cell, it => it.formula = copy formula, gesture: "dial {position} of {cell}")
+  studio.set_formula(cell, formula, gesture: "dial {position} of {cell}")
 }
 
 view DialControl(dial: Dial, on.turn: Dial) {
@@ -130,7 +130,7 @@ view DeriveButtons(cell: Address) {
   live is_full = not @formula.has_room_to_grow()
   live others = studio.theme.palette().filter(other => other != cell)
 
-  fn derive(next: Formula) { studio.change_cell(cell, it => it.formula = copy next) }
+  fn derive(next: Formula) { studio.set_formula(cell, copy next) }
 
   <div class="derive" role="group" aria-label="Derive">
     <button class="small" disabled={@is_full} on.click={derive(@formula.lightened(30))}>

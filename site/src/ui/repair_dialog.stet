@@ -136,10 +136,10 @@ view Outcome(repair: Repair?) {
   var was_stale = false
 
   fn apply(chosen: Repair) {
-    var theme = copy studio.theme
-    @was_stale = not chosen.apply(edit theme)
+    var family = copy studio.family
+    @was_stale = not family.apply(studio.position, chosen)
     if @was_stale { return }
-    studio.commit(theme)
+    studio.commit(family)
     close()
     toasts.show("Mended {chosen.mended().size.with_noun("pair", "pairs")}.", kind: :success)
   }

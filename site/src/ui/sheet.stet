@@ -107,12 +107,12 @@ fn row_for(name: Name, group: Group) -> Row {
 
 // A paste is one step, and goes in whole or not at all.
 fn write_edits(changes: [Edit<Row>]) {
-  var theme = copy studio.theme
+  var family = copy studio.family
   for change in changes {
     for state in change.fields.filter_map(field => State.from_name(field)) {
       cell = Address { part: change.after.name, state }
       formula = edits.read_formula(
-        theme,
+        studio.theme,
         cell,
         @table.cell_text(change.after, state.name),
       ) catch mistake {
@@ -123,9 +123,9 @@ fn write_edits(changes: [Edit<Row>]) {
         )
       }
 
-      theme.set_formula(cell, formula)
+      family.set_formula(studio.position, cell, formula)
     }
   }
 
-  studio.commit(theme)
+  studio.commit(family)
 }

@@ -2,49 +2,59 @@
 import storage
 import extra/undo
 import ../address { Address }
+import ../family { Family }
+import ../formula { Formula }
 import ../painting { Painting }
 import ../review { Review }
 import ../samples
-import ../theme { Cell, Theme }
 
-data Gesture { name: Text, before: Theme }
+data Gesture { name: Text, before: Family }
 
-var history = undo.History<Theme>.new(max_steps: 200)
+var history = undo.History<Family>.new(max_steps: 200)
 var under_way: Gesture? = none
 
 // An Undo here mustn't erase what was done in another tab.
-live saved = storage.slot("theme", samples.dusk, area: :unsent, on.outside_change: forget_history())
+live saved =
+  storage.slot("theme", Family(samples.dusk), area: :unsent, on.outside_change: forget_history())
 
-pub live theme = @saved.value
+pub live family = @saved.value
+
+// The variant that's shown.
+pub live position: Size = 0
+pub live theme = @family.theme(@position)
 pub live painting = Painting(@theme)
 pub live review = Review(@painting)
-live is_mid_change = @under_way is some(gesture) and gesture.before != @theme
+live is_mid_change = @under_way is some(gesture) and gesture.before != @family
 pub live can_undo = @is_mid_change or @history.can_undo()
 pub live can_redo = not @is_mid_change and @history.can_redo()
 pub live is_unreadable = @saved.is_unreadable
 
 // Makes this the theme, as one step that can be undone. Changes that are part of the same gesture,
 // such as the drag of a slider, share a step until `end_gesture` is called.
-pub fn commit(next: Theme, gesture: Str? = none) {
+pub fn commit(next: Family, gesture: Str? = none) {
   if @under_way?.name != gesture { end_gesture() }
   if @under_way is none {
-    @under_way = Gesture { name: gesture else "", before: @theme }
+    @under_way = Gesture { name: gesture else "", before: @family }
   }
 
-  if next != @theme { @saved.set(next) }
+  if next != @family { @saved.set(next) }
   if gesture is none { end_gesture() }
 }
 
 // A gesture that ends where it began leaves nothing to undo.
 pub fn end_gesture() {
   gesture = replace(edit @under_way, none) else return
-  if gesture.before != @theme { @history.record(gesture.before) }
+  if gesture.before != @family { @history.record(gesture.before) }
 }
 
-pub fn change_cell(cell: Address, change: fn(edit Cell), gesture: Str? = none) {
-  var next = copy @theme
-  next.change_cell(cell, change)
+pub fn change(make_change: fn(edit Family), gesture: Str? = none) {
+  var next = copy @family
+  make_change(edit next)
   commit(next, gesture: gesture)
+}
+
+pub fn set_formula(cell: Address, formula: Formula?, gesture: Str? = none) {
+  change(it => it.set_formula(@position, cell, formula), gesture: gesture)
 }
 
 fn forget_history() {
@@ -54,12 +64,12 @@ fn forget_history() {
 
 pub fn undo() {
   end_gesture()
-  var earlier = copy @theme
+  var earlier = copy @family
   if @history.undo(edit earlier) { @saved.set(earlier) }
 }
 
 pub fn redo() {
   end_gesture()
-  var later = copy @theme
+  var later = copy @family
   if @history.redo(edit later) { @saved.set(later) }
 }

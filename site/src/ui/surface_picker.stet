@@ -6,7 +6,7 @@ import ./studio
 pub view SurfacePicker(cell: Address) {
   live chosen = studio.theme.cell(cell)?.surface
 
-  fn choose(surface: Surface?) { studio.change_cell(cell, it => it.surface = copy surface) }
+  fn choose(surface: Surface?) { studio.change(it => it.set_surface(cell, surface)) }
 
   <div class="columns" style.--column-width="8rem" style.--gap="0.5rem">
     <label>

@@ -1,6 +1,6 @@
 // The contrast that each kind of part needs, and how different two states have to be.
 import ../color { Ratio }
-import ../theme { Difference, Targets, Theme }
+import ../theme { Difference, Targets }
 import ./studio
 import ./words
 
@@ -61,7 +61,7 @@ fn at_level(targets: Targets, level: Level) -> Targets {
 }
 
 fn set(targets: Targets, gesture: Str? = none) {
-  studio.commit(Theme { ..studio.theme, targets }, gesture: gesture)
+  studio.change(it => it.set_targets(studio.position, targets), gesture: gesture)
 }
 
 view RatioField(label: Str, ratio: Ratio, on.set: Ratio) {

@@ -8,8 +8,8 @@ import widgets/dialog
 import widgets/menus
 import widgets/toasts
 import ../export
+import ../family { Family }
 import ../samples
-import ../theme { Theme }
 import ./studio
 
 pub view ThemeMenu() {
@@ -25,7 +25,7 @@ pub view ThemeMenu() {
         "Theme's name"
         <input
           value={studio.theme.name}
-          on.input={studio.commit(Theme { ..studio.theme, name: value }, gesture: "naming")}
+          on.input={studio.change(it => it.name = copy value, gesture: "naming")}
           on.change={studio.end_gesture()}
         />
       </label>
@@ -42,9 +42,9 @@ pub view ThemeMenu() {
       </div>
       <div class="buttons" role="group" aria-labelledby="start-over">
         <span id="start-over">"Start over from"</span>
-        <button on.click={replace_with(samples.dusk)}>"Dusk"</button>
-        <button on.click={replace_with(samples.linen)}>"Linen"</button>
-        <button on.click={replace_with(samples.plain)}>"Scratch"</button>
+        <button on.click={replace_with(Family(samples.dusk))}>"Dusk"</button>
+        <button on.click={replace_with(Family(samples.linen))}>"Linen"</button>
+        <button on.click={replace_with(Family(samples.plain))}>"Scratch"</button>
       </div>
     </div>
   </menus.Popover>
@@ -52,26 +52,27 @@ pub view ThemeMenu() {
 
 fn save_file() {
   name = "{export.file_stem(studio.theme.name)}.theme.json"
-  Files.download(File([json.pretty(json.encode(studio.theme))], name))
+  Files.download(File([json.pretty(json.encode(studio.family))], name))
 }
 
 action open_file(file: File) {
   queue if running
 
   text = await Files.read_text(file) else ""
-  theme = json.decode<Theme>(text) catch problem {
+  family = json.decode<Family>(text) catch problem {
     return toasts.show("That isn't a theme file from this page: {problem}", kind: :error)
   }
 
-  replace_with(theme)
+  replace_with(family)
 }
 
-action replace_with(theme: Theme) {
+action replace_with(family: Family) {
   queue if running
 
   menus.close_popover()
-  if theme == studio.theme { return }
-  is_her_own = not [samples.dusk, samples.linen, samples.plain].has(studio.theme)
+  if family == studio.family { return }
+  is_her_own =
+    not [samples.dusk, samples.linen, samples.plain].any(sample => Family(sample) == studio.family)
   if is_her_own
       and not await dialog.confirm(
         "Replace your theme?",
@@ -82,6 +83,6 @@ action replace_with(theme: Theme) {
     return
   }
 
-  studio.commit(theme)
-  toasts.show("Opened {theme.name}. Undo brings back the theme that you had.")
+  studio.commit(family)
+  toasts.show("Opened {family.name}. Undo brings back the theme that you had.")
 }
