@@ -22,17 +22,21 @@ pub fn read_formula(theme: Theme, cell: Address, text: Str) -> Formula? {
   formula
 }
 
-// Reads a part's new name, in which capitals and spaces are put right. `current` is its name now.
-pub fn read_name(theme: Theme, text: Str, current: Name?) -> Name {
+// Reads a name for a part or a variant, in which capitals and spaces are put right.
+pub fn tidy_name(text: Str) -> Name {
   tidied = text.lower_ascii().words().list().join("-")
   if State.from_name(tidied) is not none {
     fail Mistake { message: "“{tidied}” is the name of a state." }
   }
 
-  name = Name.of(tidied) else fail Mistake {
+  Name.of(tidied) else fail Mistake {
     message: "Use up to {address.max_name_size} letters, digits and single hyphens, beginning with a letter.",
   }
+}
 
+// Reads a part's new name. `current` is its name now.
+pub fn read_name(theme: Theme, text: Str, current: Name?) -> Name {
+  name = tidy_name(text)
   if name != current and theme.parts.has(name) {
     fail Mistake { message: "There's a part named “{name}” already." }
   }

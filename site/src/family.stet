@@ -4,6 +4,7 @@ import json { Json }
 import ./address { Address, Name, State }
 import ./edits
 import ./formula { Formula }
+import ./notation { Mistake }
 import ./repair { Repair }
 import ./theme { Cell, Group, Part, Role, Surface, Targets, Theme }
 import ./variant { Variant }
@@ -36,8 +37,8 @@ pub Family is Json {
 
 fn has_lock(part: Part) -> Bool { State.all.any(state => part.cell(state).is_locked) }
 
-// Only a variant has locks, and this one has none.
-fn unlocked(name: Name, part: Part) -> Part { Variant { name: "default" }.part(name, part) }
+// The parts as they are in a variant that has no locks, and no formulas of its own.
+fn unlocked(parts: Map<Name, Part>) -> Map<Name, Part> { Variant { name: "default" }.parts(parts) }
 
 fn locks_in(theme: Theme) -> Set<Address> {
   Set.of(theme.addresses().filter(cell => theme.is_locked(cell)))
@@ -47,7 +48,7 @@ fn locks_in(theme: Theme) -> Set<Address> {
 pub fn Family.new(theme: Theme) -> Family {
   Family {
     name: theme.name,
-    parts: Map.of(theme.parts.keys(), name => (name, unlocked(name, theme.parts[name]))),
+    parts: unlocked(theme.parts),
     variants: [Variant { name: "default", locks: locks_in(theme), targets: theme.targets }],
   }
 }
@@ -57,11 +58,7 @@ pub fn Family.theme(self, position: Size) -> Theme {
   require position < @variants.size
 
   variant = @variants[position]
-  Theme {
-    name: @name,
-    parts: Map.of(@parts.keys(), name => (name, variant.part(name, @parts[name]))),
-    targets: variant.targets,
-  }
+  Theme { name: @name, parts: variant.parts(@parts), targets: variant.targets }
 }
 
 pub fn Family.themes(self) -> List<Theme> {
@@ -83,6 +80,24 @@ pub fn Family.set_formula(edit self, position: Size, cell: Address, take formula
   }
 }
 
+pub fn Family.is_own(self, position: Size, cell: Address) -> Bool {
+  require position < @variants.size
+
+  @variants[position].own.has(cell)
+}
+
+// Gives the variant a copy of the shared formula, or drops its own. A lone variant has none.
+pub fn Family.set_own(edit self, position: Size, cell: Address, is_own: Bool) {
+  require position < @variants.size
+
+  if not is_own {
+    @variants[position].own.swap_remove(cell)
+  } else if @variants.size > 1 and not @is_own(position, cell) {
+    part = @parts.get(cell.part) else return
+    @variants[position].own[cell] = part.cell(cell.state).formula
+  }
+}
+
 pub fn Family.set_locked(edit self, position: Size, cell: Address, is_locked: Bool) {
   require position < @variants.size
 
@@ -99,13 +114,15 @@ pub fn Family.set_targets(edit self, position: Size, targets: Targets) {
   @variants[position].targets = targets
 }
 
-// Returns false if the variant has changed since the repair was checked.
+// Each cell that's changed becomes the variant's own, since the repair wasn't checked for any
+// other. Returns false if the variant has changed since it was checked.
 pub fn Family.apply(edit self, position: Size, repair: Repair) -> Bool {
   require position < @variants.size
 
   var theme = @theme(position)
   if not repair.apply(edit theme) { return false }
   for change in repair.changes {
+    @set_own(position, change.cell, true)
     @set_formula(position, change.cell, theme.cell(change.cell)?.formula)
   }
 
@@ -147,4 +164,69 @@ pub fn Family.remove_part(edit self, name: Name) {
 pub fn Family.dependents(self, name: Name) -> List<Name> {
   found = (@themes() + [@shared()]).flat_map(theme => edits.dependents(theme, name))
   @parts.keys().filter(other => found.has(other))
+}
+
+pub fn Family.position_of(self, name: Str) -> Size? {
+  @variants.find_where(variant => variant.name == name)
+}
+
+// Why there can't be another variant, if there can't.
+pub fn Family.why_full(self) -> Text? {
+  if @variants.size < max_variants { return none }
+  "A theme can have up to {max_variants} variants, so remove one first."
+}
+
+// Adds a last variant, which has the source's formulas, locks and targets.
+pub fn Family.add_variant(edit self, name: Name, source: Theme) {
+  if @why_full() is some(message) { fail Mistake { message } }
+  if @position_of(name) is not none { fail name_is_taken(name) }
+  if mismatch(@parts, source.parts) is some(message) { fail Mistake { message } }
+
+  shared = @shared()
+  owned = source.addresses().filter(cell => starts_as_own(source, shared, cell))
+  own = Map.of(owned, cell => (cell, source.cell(cell)?.formula))
+  @variants.push(Variant { name, own, locks: locks_in(source), targets: source.targets })
+}
+
+fn name_is_taken(name: Name) -> Mistake {
+  Mistake { message: "There's a variant named “{name}” already." }
+}
+
+// Names a part that keeps one theme from being a variant of the other.
+fn mismatch(ours: Map<Name, Part>, theirs: Map<Name, Part>) -> Text? {
+  for name, part in ours {
+    other = theirs.get(name) else return "That theme has no part named “{name}”, and yours does."
+    if other.role != part.role { return "In that theme, “{name}” is another kind of part." }
+    if State.all.any(state => other.cell(state).surface != part.cell(state).surface) {
+      return "In that theme, “{name}” doesn't sit on the same surfaces."
+    }
+  }
+
+  extra = try theirs.keys().first_where(name => not ours.has(name))
+  "That theme has a part named “{extra}”, and yours doesn't."
+}
+
+// A palette is what sets variants apart, so a new one owns its colors even where they're the same.
+fn starts_as_own(source: Theme, shared: Theme, cell: Address) -> Bool {
+  formula = source.cell(cell)?.formula
+  formula != shared.cell(cell)?.formula
+    or (formula is not none and source.parts.get(cell.part)?.role == :palette)
+}
+
+pub fn Family.rename_variant(edit self, position: Size, name: Name) {
+  require position < @variants.size
+
+  if @position_of(name) is some(other) and other != position { fail name_is_taken(name) }
+  @variants[position].name = name
+}
+
+// If that leaves just one, its own formulas become the shared ones.
+pub fn Family.remove_variant(edit self, position: Size) {
+  require position < @variants.size, @variants.size > 1
+
+  _ = @variants.remove(position)
+  if @variants.size == 1 {
+    @parts = unlocked(@variants[0].parts(@parts))
+    @variants[0].own.clear()
+  }
 }

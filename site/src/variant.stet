@@ -11,8 +11,12 @@ pub data Variant {
   targets: Targets = Targets {},
 }
 
-// A shared part, as this variant has it.
-pub fn Variant.part(self, name: Name, shared: Part) -> Part {
+// The shared parts, as this variant has them.
+pub fn Variant.parts(self, shared: Map<Name, Part>) -> Map<Name, Part> {
+  Map.of(shared.keys(), name => (name, @part(name, shared[name])))
+}
+
+fn Variant.part(self, name: Name, shared: Part) -> Part {
   Part {
     ..shared,
     rest: @cell(Address { part: name, state: :rest }, shared.rest),
