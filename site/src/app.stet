@@ -12,6 +12,8 @@ import ./ui/sheet
 import ./ui/side_panel { SidePanel }
 import ./ui/studio
 import ./ui/top_bar { TopBar }
+import ./ui/variant_bar { VariantBar }
+import ./ui/variant_dialog { VariantDialog }
 
 type Shortcut = undo | redo
 
@@ -49,6 +51,7 @@ view Page() {
     on.keydown={if @listener.press(event, commands) is some(shortcut) { run(shortcut) }}
   >
     <TopBar/>
+    <VariantBar/>
     if studio.is_unreadable {
       <p class="alert warning" role="alert">
         "The theme that was saved in this browser couldn't be read, so here's a sample instead."
@@ -68,6 +71,7 @@ view Page() {
     </main>
     <RepairDialog/>
     <PartDialog/>
+    <VariantDialog/>
     <dialog.ConfirmDialog/>
     <toasts.ToastList/>
     <tooltips.Tooltips/>

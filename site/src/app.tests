@@ -57,6 +57,8 @@ const ways_to_dialogs = [
   "Export",
   "Help",
   "Add part",
+  "Add variant",
+  "Edit variant",
   "Edit part, Remove part",
 ]
 

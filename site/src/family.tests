@@ -1,6 +1,6 @@
 import json
 import ./generated { any_theme }
-import ./helpers { at, names }
+import ./helpers { at, dark_and_light, names }
 import ./painting { Painting }
 import ./samples
 import ./search
@@ -41,13 +41,6 @@ test "a file that was edited by hand is refused if it breaks a rule of variants"
     file_with(`{"name":"day"}`, rest: `{"is_locked":true}`),
   )
   expect json.decode<Family>(file) fails json.Error { .. }
-}
-
-fn dark_and_light() -> Family {
-  var family = Family(samples.dusk)
-  family.rename_variant(0, "dark")
-  family.add_variant("light", samples.linen)
-  family
 }
 
 fn owned(family: Family, position: Size) -> Text {

@@ -2,8 +2,10 @@ import colors { Color }
 import json
 import ./address { Address, Name, State }
 import ./export { Format }
+import ./family { Family }
 import ./hex { hex }
 import ./painting { Painting }
+import ./samples
 import ./sketch { sketch }
 
 // Reads an address such as "button" or "button.hover".
@@ -16,6 +18,13 @@ pub fn at(text: Str) -> Address {
 }
 
 pub fn paint(text: Str) -> Painting { Painting(sketch("Test", text)) }
+
+pub fn dark_and_light() -> Family {
+  var family = Family(samples.dusk)
+  family.rename_variant(0, "dark")
+  family.add_variant("light", samples.linen)
+  family
+}
 
 pub fn shown(color: Color?) -> Text { color.map(found => hex(found)) else "none" }
 

@@ -1,7 +1,7 @@
 // Steps and readings that the page tests share.
 import json
 import test_tabs { BrowserTab, css, open_tab }
-import ../helpers { at }
+import ../helpers { at, dark_and_light }
 import ../sketch { sketch }
 
 pub fn open_page() -> BrowserTab {
@@ -15,6 +15,45 @@ pub fn open_sketch(text: Str) -> BrowserTab {
   tab = open_page()
   tab.store(:unsent, "theme", json.encode(sketch("Test", text)))
   tab
+}
+
+// Dusk as dark and Linen as light, with dark shown.
+pub fn open_dark_and_light() -> BrowserTab {
+  tab = open_page()
+  tab.store(:unsent, "theme", json.encode(dark_and_light()))
+  tab
+}
+
+pub fn show_variant(tab: BrowserTab, name: Str) { tab.click(css(".variant b", text: name)) }
+
+pub fn shown_variant(tab: BrowserTab) -> Text {
+  tab.texts(css(".variant[aria-pressed=true] b")).join(" ")
+}
+
+pub fn switch(tab: BrowserTab) -> Text { tab.texts(css(".variant")).join(", ") }
+
+pub fn add_variant(tab: BrowserTab, name: Str, source: Str = "The shown variant") {
+  tab.click("Add variant")
+  tab.type("Name", name)
+  tab.type("Copy from", source)
+  tab.click("Add")
+}
+
+pub fn rename_variant(tab: BrowserTab, name: Str) {
+  tab.click("Edit variant")
+  tab.type("Name", name)
+  tab.click("Save")
+}
+
+pub fn remove_variant(tab: BrowserTab) {
+  tab.click("Edit variant")
+  tab.click("Remove variant")
+}
+
+// Gives a file to the one field that takes any.
+pub fn open_text(tab: BrowserTab, name: Str, text: Str) {
+  tab.add_file(name, "application/json", text.bytes)
+  tab.type(css("input[type=file]"), name)
 }
 
 // Finds something in a cell of the grid, such as "button.hover".

@@ -35,7 +35,7 @@ view CellDetails(cell: Address) {
     </header>
     <div class="large"><Swatch painting={studio.painting} cell={cell}/></div>
     <Verdict cell={cell}/>
-    <section><Recipe cell={cell}/></section>
+    <section><Recipe key={studio.variant} cell={cell}/></section>
     // These come and go as the formula is edited, so they're below, where they can't move it.
     if studio.theme.is_held_by_rest(cell) {
       <p class="held">

@@ -62,6 +62,13 @@ pub live cursor = grid.cursor(
   on.open: part_dialog.open(value.name),
 )
 
+// A formula that was left unfinished was meant for the variant that was shown then.
+task drop_unfinished {
+  restart on studio.variant
+
+  if @cursor.editing is not none { @cursor.cancel() }
+}
+
 // The cell under the cursor. A part's name stands for its resting cell.
 pub live selected = if @cursor.cell is some(cell) { address_at(cell) } else { none }
 

@@ -37,7 +37,7 @@ pub view SidePanel() {
       match @current {
         :cell => <Inspector/>
         :problems => <Problems/>
-        :targets => <TargetsForm/>
+        :targets => <TargetsForm key={studio.variant}/>
       }
     </tabs.Panel>
   </aside>

@@ -1,7 +1,7 @@
 // The theme that's open, its history, and all that's worked out from it.
 import storage
 import extra/undo
-import ../address { Address }
+import ../address { Address, Name }
 import ../family { Family }
 import ../formula { Formula }
 import ../painting { Painting }
@@ -9,7 +9,9 @@ import ../review { Review }
 import ../samples
 
 data Gesture { name: Text, before: Family }
+data Place { name: Text = "", position: Size = 0 }
 
+var last_shown = Place {}
 var history = undo.History<Family>.new(max_steps: 200)
 var under_way: Gesture? = none
 
@@ -18,16 +20,33 @@ live saved =
   storage.slot("theme", Family(samples.dusk), area: :unsent, on.outside_change: forget_history())
 
 pub live family = @saved.value
+pub live paintings = @family.themes().map(each_theme => Painting(each_theme))
+pub live reviews = @paintings.map(each_painting => Review(each_painting))
 
-// The variant that's shown.
-pub live position: Size = 0
-pub live theme = @family.theme(@position)
-pub live painting = Painting(@theme)
-pub live review = Review(@painting)
+// The shown variant is followed by its name. If that goes, whichever is in its place is shown.
+pub live position: Size =
+  @family.position_of(@last_shown.name) else min(@last_shown.position, @family.variants.size - 1)
+
+pub live variant = @family.variants[@position].name
+pub live has_several = @family.variants.size > 1
+pub live painting = @paintings[@position]
+pub live theme = @painting.theme
+pub live review = @reviews[@position]
 live is_mid_change = @under_way is some(gesture) and gesture.before != @family
 pub live can_undo = @is_mid_change or @history.can_undo()
 pub live can_redo = not @is_mid_change and @history.can_redo()
 pub live is_unreadable = @saved.is_unreadable
+
+task remember_shown {
+  restart on @variant, @position
+
+  @last_shown = Place { name: @variant, position: @position }
+}
+
+pub fn show(name: Name) {
+  end_gesture()
+  @last_shown = Place { name, position: @family.position_of(name) else @position }
+}
 
 // Makes this the theme, as one step that can be undone. Changes that are part of the same gesture,
 // such as the drag of a slider, share a step until `end_gesture` is called.

@@ -13,6 +13,7 @@ pub view TargetsForm() {
   now = studio.theme.targets
 
   <div class="stack">
+    if studio.has_several { <p class="muted">"These are for {studio.variant} alone."</p> }
     <div class="segmented" role="group" aria-label="Standard">
       for level in Level.all {
         <button aria-pressed={at_level(now, level) == now} on.click={set(at_level(now, level))}>

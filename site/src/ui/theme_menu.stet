@@ -9,6 +9,7 @@ import widgets/menus
 import widgets/toasts
 import ../export
 import ../family { Family }
+import ../notation { Mistake }
 import ../samples
 import ./studio
 
@@ -59,11 +60,14 @@ action open_file(file: File) {
   queue if running
 
   text = await Files.read_text(file) else ""
-  family = json.decode<Family>(text) catch problem {
-    return toasts.show("That isn't a theme file from this page: {problem}", kind: :error)
-  }
-
+  family = read_theme_file(text) catch mistake { return toasts.show(mistake.message, kind: :error) }
   replace_with(family)
+}
+
+pub fn read_theme_file(text: Str) -> Family {
+  json.decode<Family>(text) catch problem {
+    fail Mistake { message: "That isn't a theme file from this page: {problem}" }
+  }
 }
 
 action replace_with(family: Family) {
@@ -84,5 +88,6 @@ action replace_with(family: Family) {
   }
 
   studio.commit(family)
+  studio.show(family.variants[0].name)
   toasts.show("Opened {family.name}. Undo brings back the theme that you had.")
 }

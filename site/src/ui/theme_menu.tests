@@ -1,16 +1,11 @@
 import test_tabs { BrowserTab, css, role }
-import ./driving { enter, in_cell, open_page, summary, swatch }
+import ./driving { enter, in_cell, open_page, open_text, summary, swatch }
 
 with test_tabs
 
 fn start_over(tab: BrowserTab, sample: Str) {
   tab.click("Theme")
   tab.click(sample)
-}
-
-fn open_text(tab: BrowserTab, name: Str, text: Str) {
-  tab.add_file(name, "application/json", text.bytes)
-  tab.type(css("input[type=file]"), name)
 }
 
 test "a sample replaces the theme until that's undone, and the page follows its brightness" {

@@ -1,0 +1,1 @@
+.alert, .muted { overflow-wrap: anywhere; }
