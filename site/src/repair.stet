@@ -158,6 +158,9 @@ fn is_recolored(before: Painting, after: Painting, cell: Address) -> Bool {
   before.own.get(cell) != after.own.get(cell) or before.blended.get(cell) != after.blended.get(cell)
 }
 
+// The cells whose formulas it changes, each once.
+pub fn Repair.changed_cells(self) -> Set<Address> { Set.of(@changes.map(change => change.cell)) }
+
 // The cells in use whose color or contrast the repair changes.
 pub fn Repair.affected(self) -> List<Address> {
   claim every cell: Address {

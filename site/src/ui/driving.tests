@@ -32,6 +32,9 @@ pub fn shown_variant(tab: BrowserTab) -> Text {
 
 pub fn switch(tab: BrowserTab) -> Text { tab.texts(css(".variant")).join(", ") }
 
+// The parts that have a cell which is marked as the shown variant's own.
+pub fn marked_parts(tab: BrowserTab) -> Text { tab.texts(css("tr:has(.own) .part b")).join(" ") }
+
 pub fn add_variant(tab: BrowserTab, name: Str, source: Str = "The shown variant") {
   tab.click("Add variant")
   tab.type("Name", name)

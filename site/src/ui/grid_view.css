@@ -46,6 +46,7 @@
 .caption :global(svg) { width: 0.7rem; height: 0.7rem; color: var(--foreground); }
 .mark { padding-inline: 0.3rem; border-radius: 4px; font-weight: 600; }
 .mark.warning { background: var(--warning-soft); }
+.mark.own { background: color-mix(in srgb, var(--ring) 25%, transparent); color: var(--foreground); }
 .mark.danger { background: var(--destructive-soft); }
 
 .unused {

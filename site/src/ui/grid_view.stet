@@ -82,6 +82,7 @@ view PartName(name: Name) {
 
 view StateCell(cell: Address, formula: Str) {
   live twins = studio.review.twins_of(cell)
+  live is_own = studio.is_own(cell)
 
   <div
     class="cell"
@@ -96,6 +97,7 @@ view StateCell(cell: Address, formula: Str) {
         if studio.theme.is_locked(cell) {
           <span role="img" aria-label="Locked"><Icon name={icons.lock}/></span>
         }
+        if @is_own { <OwnMark/> }
         if not studio.review.loops_through(cell).is_empty() {
           <span class="mark danger">"↻ loop"</span>
         }
@@ -114,6 +116,11 @@ view StateCell(cell: Address, formula: Str) {
       </small>
     } else {
       <span class="unused"><span class="sr-only">"Same as Rest"</span></span>
+      if @is_own { <small class="caption"><OwnMark/></small> }
     }
   </div>
+}
+
+view OwnMark() {
+  <span class="mark own" data-tip="Only in {studio.variant}">"own"</span>
 }

@@ -35,6 +35,9 @@ pub view HelpDialog(on.close) {
     <p>
       "The window above the grid is live. Point at a control to try its states, and click it to find its cell. As you move through the grid, it points out each cell's piece, in that state."
     </p>
+    <p>
+      "A theme can have up to four variants, such as light and dark, each with its own locks and targets. A formula is shared among them, unless you turn on “Only in this variant” for its cell, which the grid then marks “own”."
+    </p>
     <h3>"What a cell can hold"</h3>
     <dl>
       for (formula, meaning) in formulas key formula {

@@ -30,6 +30,19 @@ section { padding-top: 0.8rem; border-top: 1px solid var(--border); }
 .large :global(.score) { display: none; }
 .large :global(.paint) { justify-content: center; }
 
+.in-variants {
+  display: grid;
+  grid-template-columns: repeat(2, minmax(0, 1fr));
+  gap: 0.4rem 0.6rem;
+  margin: 0;
+  padding: 0;
+  list-style: none;
+}
+
+.in-variants li { margin: 0; color: var(--muted-foreground); }
+.in-variants [aria-current="true"] { color: var(--foreground); font-weight: 600; }
+.in-variants small { display: block; overflow: hidden; text-overflow: ellipsis; white-space: nowrap; }
+
 .layers { margin: 0; padding: 0; list-style: none; }
 
 .layers li {

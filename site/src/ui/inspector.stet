@@ -35,6 +35,7 @@ view CellDetails(cell: Address) {
     </header>
     <div class="large"><Swatch painting={studio.painting} cell={cell}/></div>
     <Verdict cell={cell}/>
+    if studio.has_several { <EveryVariant cell={cell}/> }
     <section><Recipe key={studio.variant} cell={cell}/></section>
     // These come and go as the formula is edited, so they're below, where they can't move it.
     if studio.theme.is_held_by_rest(cell) {
@@ -48,6 +49,17 @@ view CellDetails(cell: Address) {
     <Relatives title="Derives from" cells={studio.theme.formula(cell).inputs()}/>
     <Relatives title="Used by" cells={studio.theme.readers(cell)}/>
   </div>
+}
+
+view EveryVariant(cell: Address) {
+  <ul class="in-variants" aria-label="In every variant">
+    for position, variant in studio.family.variants key position {
+      <li aria-current={position == studio.position}>
+        <small>{variant.name}</small>
+        <Swatch painting={studio.paintings[position]} cell={cell}/>
+      </li>
+    }
+  </ul>
 }
 
 view Lock(cell: Address) {

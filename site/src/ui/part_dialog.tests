@@ -1,5 +1,7 @@
 import test_tabs { css }
-import ./driving { in_cell, open_page, open_problems, summary, swatch }
+import ./driving {
+  enter, in_cell, open_dark_and_light, open_page, open_problems, show_variant, summary, swatch,
+}
 
 with test_tabs
 
@@ -52,4 +54,36 @@ test "removing a part that's needed asks first, and what needed it is then liste
   expect tab.texts(css(".gap > *")) == ["delete-text", "needs delete"]
   tab.click("Undo")
   expect summary(tab) == "66 of 71 pairs pass, 1 look-alike"
+}
+
+test "a rename, and the warning before a removal, reach a variant that isn't shown" {
+  set_time_limit(120s)
+  tab = open_dark_and_light()
+  show_variant(tab, "light")
+  enter(tab, "accent", "primary")
+  show_variant(tab, "dark")
+  tab.double_click(css(".part b", text: "primary"))
+  tab.type("Name", "main")
+  tab.click("Save")
+  tab.click("Edit part")
+  tab.click("Remove part")
+  expect tab.is_visible(
+    "These parts derive from it or sit on it, and will lose colors: primary-text, accent."
+  )
+  for _ in 0..2 { tab.press("escape") }
+  show_variant(tab, "light")
+  expect tab.texts(in_cell("accent", ".formula")) == ["main"]
+}
+
+test "editing a part doesn't share the shown variant's own formulas or locks" {
+  tab = open_dark_and_light()
+  show_variant(tab, "light")
+  tab.double_click(css(".part b", text: "danger"))
+  tab.type("Name", "alarm")
+  tab.click("Save")
+  expect tab.texts(in_cell("alarm", ":is(.hex, .own)")) == ["#c2402f", "own"]
+  expect tab.count(in_cell("alarm", "[aria-label=Locked]")) == 0
+  show_variant(tab, "dark")
+  expect tab.texts(in_cell("alarm", ":is(.hex, .own)")) == ["#dc4560"]
+  expect tab.count(in_cell("alarm", "[aria-label=Locked]")) == 1
 }

@@ -6,16 +6,16 @@ import ../address { Address }
 import ../color { Share, Shift }
 import ../dials { Dial }
 import ../edits
+import ../family { Family }
 import ../formula { Formula }
 import ../hex { hex }
 import ../notation
-import ../theme { Theme }
 import ./formula_field { FormulaField }
 import ./studio
 import ./swatch { Dot }
 
-// `theme` is the theme as the typing left it.
-data Draft { text: Text, before: Formula?, theme: Theme }
+// `family` is the whole theme as the typing left it.
+data Draft { text: Text, before: Formula?, family: Family }
 
 pub view Recipe(cell: Address) {
   // What's been typed stays as it is, untidy or unfinished, until the field is left.
@@ -23,9 +23,9 @@ pub view Recipe(cell: Address) {
 
   // After any other change, the draft might hide the cell's formula, or put an old one back.
   task drop_stale_draft {
-    restart on studio.theme
+    restart on studio.family
 
-    if @draft?.theme != studio.theme { @draft = none }
+    if @draft?.family != studio.family { @draft = none }
   }
 
   // While the text can't be read, the cell has the formula that it had before. Otherwise a mistyped
@@ -33,7 +33,7 @@ pub view Recipe(cell: Address) {
   fn type_in(text: Str) {
     before = if @draft is some(draft) { draft.before } else { studio.theme.cell(cell)?.formula }
     show(edits.read_formula(studio.theme, cell, text) catch _ { before })
-    @draft = Draft { text, before, theme: studio.theme }
+    @draft = Draft { text, before, family: studio.family }
   }
 
   fn show(formula: Formula?) {
@@ -61,11 +61,24 @@ pub view Recipe(cell: Address) {
         on.leave={finish()}
       />
     </div>
+    if studio.has_several { <Ownership cell={cell}/> }
     for position, dial in dials.dials(studio.theme.formula(cell)) key position {
       <DialControl dial={dial} on.turn={turn(cell, position, value)}/>
     }
     <DeriveButtons cell={cell}/>
   </div>
+}
+
+view Ownership(cell: Address) {
+  <label>
+    <input
+      type="checkbox"
+      role="switch"
+      checked={studio.is_own(cell)}
+      on.change={studio.change(it => it.set_own(studio.position, cell, checked))}
+    />
+    "Only in this variant"
+  </label>
 }
 
 fn turn(cell: Address, position: Int, dial: Dial) {

@@ -1,5 +1,8 @@
-import test_tabs { css, role }
-import ./driving { enter, in_cell, open_page, swatch }
+import test_tabs { BrowserTab, css, role }
+import ./driving {
+  add_variant, enter, in_cell, open_dark_and_light, open_page, open_sketch, remove_variant,
+  show_variant, swatch, switch,
+}
 
 with test_tabs
 
@@ -80,4 +83,74 @@ test "a formula can't be wrapped until it's too deep to save" {
   expect tab.is_disabled("Fade") and tab.is_disabled("Lighten")
   tab.reload()
   expect tab.texts(in_cell("primary", ".formula"))[0].starts_with("fade(".repeat(12))
+}
+
+const only_here = "Only in this variant"
+
+fn in_every_variant(tab: BrowserTab) -> Text {
+  tab.texts(css(".in-variants :is(small, .hex, .score, .colorless)")).join(" ")
+}
+
+test "a formula is shared until it's only in this variant, and again once that's turned off" {
+  tab = open_dark_and_light()
+  tab.click(in_cell("caption"))
+  tab.type(field, "fade(ink, 55%)")
+  shared = "dark #918fa0 5.18 light #88837c 3.46 fails"
+  expect in_every_variant(tab) == shared and switch(tab) == "dark 5 failing, light 6 failing"
+
+  show_variant(tab, "light")
+  tab.click(only_here)
+  expect tab.value(field) == "fade(ink, 55%)" and tab.texts(in_cell("caption", ".own")) == ["own"]
+  tab.type(field, "muted")
+  expect in_every_variant(tab) == "dark #918fa0 5.18 light #6e6659 5.22"
+  show_variant(tab, "dark")
+  expect not tab.is_checked(only_here) and tab.count(in_cell("caption", ".own")) == 0
+
+  show_variant(tab, "light")
+  tab.click(only_here)
+  expect in_every_variant(tab) == shared and tab.count(in_cell("caption", ".own")) == 0
+  tab.click("Undo")
+  expect tab.is_checked(only_here) and tab.value(field) == "muted"
+}
+
+test "every way of editing changes the variant's own formula if it has one, or else the shared one" {
+  set_time_limit(180s)
+  tab = open_sketch("page | surface | | white | fade(black, 40%)")
+  add_variant(tab, "night")
+  tab.click(in_cell("page.hover"))
+  is_own = each(true, false)
+  if is_own { tab.click(only_here) }
+  ways = [
+    ("typing", "#008080"), ("grid", "#000080"), ("paste", "#ff000080"), ("slider", "#ff0000"),
+    ("button", "#ff000080"), ("clear", "#ffffff"),
+  ]
+  for (way, night) in ways {
+    tab.click(in_cell("page.hover"))
+    match way {
+      "typing" => tab.type(field, "teal")
+      "grid" => enter(tab, "page.hover", "navy")
+      "paste" => tab.paste(css(".cells [role=grid]"), "fade(red, 50%)")
+      "slider" => tab.type(css("input[type=range]"), "1000")
+      "button" => tab.click("Fade")
+      else => tab.press("delete")
+    }
+
+    expect in_every_variant(tab)
+      == "default {if is_own { "#00000066" } else { night }} night {night}"
+  }
+
+  // A blank of its own is marked too, though the cell has no swatch.
+  expect tab.count(in_cell("page.hover", ".swatch")) == 0
+  expect tab.count(in_cell("page.hover", ".own")) == if is_own { 1 } else { 0 }
+}
+
+test "a lone variant has no formulas of its own, and nothing to compare" {
+  tab = open_sketch("ink | palette | | white")
+  add_variant(tab, "night")
+  enter(tab, "ink", "navy")
+  expect tab.is_checked(only_here) and in_every_variant(tab) == "default #ffffff night #000080"
+  show_variant(tab, "default")
+  remove_variant(tab)
+  expect swatch(tab, "ink") == "#000080" and tab.count(css(".own")) == 0
+  expect not tab.is_visible(only_here) and in_every_variant(tab) == ""
 }

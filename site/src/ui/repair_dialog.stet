@@ -96,7 +96,7 @@ view EveryRepair() {
   <h2 id="repair-title" tabindex="-1" autofocus>"Repair all"</h2>
   <div class="choices">
     if @found is some(repair) {
-      for cell in Set.of(repair.changes.map(change => change.cell)) key "{cell}" {
+      for cell in repair.changed_cells() key "{cell}" {
         was = edits.formula_text(repair.before.theme, cell)
         <div class="step">
           <b>"{cell}"</b>

@@ -1,6 +1,7 @@
 import test_tabs { css }
 import ./driving {
-  enter, in_cell, is_in_dialogs_view, open_page, open_repairs, open_sketch, swatch,
+  enter, in_cell, is_in_dialogs_view, marked_parts, open_dark_and_light, open_page, remove_variant,
+  show_variant, summary, switch, open_repairs, open_sketch, swatch,
 }
 
 with test_tabs
@@ -146,4 +147,43 @@ test "on a phone, Repair all opens at its title and its first change" {
   tab.click("Repair all")
   expect is_in_dialogs_view(tab, css("dialog h2"))
   expect is_in_dialogs_view(tab, css(".step:first-child"))
+}
+
+test "a repair's cells become the shown variant's own, and no other variant changes" {
+  set_time_limit(180s)
+  tab = open_dark_and_light()
+  tab.resize(1440, 4000)
+  show_variant(tab, "light")
+  light = tab.texts(css(".cells .swatch"))
+  show_variant(tab, "dark")
+  tab.click("Repair all")
+  expect tab.texts(css(".ownership")) == [
+    "Each cell that this changes becomes dark's own: accent, delete, muted. No other variant changes.",
+  ]
+  tab.click("Apply repair")
+  expect ["accent", "muted", "delete"].map(cell => tab.texts(in_cell(cell, ".formula"))[0])
+    == ["#5c49dd", "#928fb0", "darken(danger, 2%)"]
+  expect marked_parts(tab) == "delete accent muted" and tab.count(css(".own")) == 3
+  expect switch(tab) == "dark 0 failing, light 5 failing"
+
+  show_variant(tab, "light")
+  expect tab.texts(in_cell("delete", ":is(.hex, .formula)")) == ["#c2402f", "danger"]
+  expect light.size == 126 and tab.texts(css(".cells .swatch")) == light
+
+  remove_variant(tab)
+  expect summary(tab).starts_with("71 of 71 pairs pass") and tab.count(css(".own")) == 0
+  tab.click("Undo")
+  expect switch(tab) == "dark 0 failing, light 5 failing"
+  expect marked_parts(tab) == "delete accent muted"
+}
+
+test "the preview only speaks of own cells if there are several variants" {
+  tab = open_dark_and_light()
+  open_repairs(tab, "delete-text")
+  expect tab.has_text(css(".ownership"), "becomes dark's own: delete.")
+  tab.click("Cancel")
+  remove_variant(tab)
+  tab.click("Repair all")
+  expect tab.texts(css(".step b")) == ["accent", "success", "warning", "ink"]
+  expect tab.count(css(".ownership")) == 0
 }

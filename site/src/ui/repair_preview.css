@@ -7,6 +7,7 @@
 }
 
 .preview > * { margin: 0; }
+.ownership { overflow-wrap: anywhere; }
 h3 { margin: 0; font-size: 1rem; }
 header { display: flex; align-items: center; justify-content: space-between; }
 .scene { height: min(15rem, 24vw); overflow: hidden; border-radius: 8px; }

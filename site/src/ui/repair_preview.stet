@@ -4,6 +4,7 @@ import ../address { Address }
 import ../repair { Repair }
 
 import ./mock_desktop { MockDesktop }
+import ./studio
 import ./swatch { Swatch }
 
 pub view RepairPreview(repair: Repair) {
@@ -12,9 +13,15 @@ pub view RepairPreview(repair: Repair) {
   // The pairs that failed come first, beginning with those that it mends.
   live affected = repair.affected()
     .sorted_by(cell => (not repair.before.is_failing(cell), repair.after.is_failing(cell)))
+  live changed = repair.changed_cells().map(cell => "{cell}")
   live new_twins = repair.new_twins()
 
   <div class="preview" tabindex="0" role="group" aria-label="Preview of the repair">
+    if studio.has_several {
+      <p class="alert ownership">
+        "Each cell that this changes becomes {studio.variant}'s own: {@changed.join(", ")}. No other variant changes."
+      </p>
+    }
     for twins in @new_twins key "{twins.first} {twins.second}" {
       <p class="alert warning">"{twins.first} and {twins.second} would then look alike."</p>
     }

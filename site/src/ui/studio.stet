@@ -72,6 +72,8 @@ pub fn change(make_change: fn(edit Family), gesture: Str? = none) {
   commit(next, gesture: gesture)
 }
 
+pub fn is_own(cell: Address) -> Bool { @family.is_own(@position, cell) }
+
 pub fn set_formula(cell: Address, formula: Formula?, gesture: Str? = none) {
   change(it => it.set_formula(@position, cell, formula), gesture: gesture)
 }

@@ -2,14 +2,15 @@ import json
 import test_tabs { BrowserTab, css }
 import ../helpers { dark_and_light }
 import ./driving {
-  add_variant, in_cell, open_dark_and_light, open_page, open_sketch, open_text, remove_variant,
-  rename_variant, show_variant, shown_variant, swatch, switch,
+  add_variant, in_cell, marked_parts, open_dark_and_light, open_page, open_sketch, open_text,
+  remove_variant, rename_variant, show_variant, shown_variant, swatch, switch,
 }
 
 with test_tabs
 
 test "Dusk's variant becomes dark, and light is added from Linen" {
   tab = open_page()
+  tab.resize(1440, 4000)
   expect switch(tab) == "default 5 failing"
   rename_variant(tab, "dark")
   add_variant(tab, "light", source: "Linen")
@@ -18,13 +19,14 @@ test "Dusk's variant becomes dark, and light is added from Linen" {
   expect swatch(tab, "primary.hover") == "#28827b"
   expect swatch(tab, "primary-text.hover") == "#ffffff 4.59"
   expect tab.count(in_cell("danger", "[aria-label=Locked]")) == 0
-  expect tab.count(css(".app.light")) == 1
+  expect tab.count(css(".app.light")) == 1 and tab.count(css(".own")) == 9
+  expect marked_parts(tab) == "accent base ink muted on-accent wallpaper danger success warning"
 
   show_variant(tab, "dark")
   expect swatch(tab, "primary.hover") == "#7569fe"
   expect swatch(tab, "primary-text.hover") == "#ffffff 4.03 fails"
   expect tab.count(in_cell("danger", "[aria-label=Locked]")) == 1
-  expect tab.count(css(".app.dark")) == 1
+  expect tab.count(css(".app.dark")) == 1 and tab.count(css(".own")) == 0
 }
 
 fn add_from_file(tab: BrowserTab, name: Str, text: Str?) {
