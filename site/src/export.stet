@@ -8,10 +8,12 @@ import ./usage { is_in_use }
 // blended to make that swatch.
 pub data Token { cell: Address, value: Text, is_layer: Bool = false }
 
+pub fn Token.name(self) -> Text { token_name(@cell, @is_layer) }
+
 // No part's name has two hyphens in a row, so no two tokens have the same name.
-pub fn Token.name(self) -> Text {
-  state = if @cell.state == :rest { "" } else { "--{@cell.state.name}" }
-  "{@cell.part}{state}{if @is_layer { "--layer" } else { "" }}"
+pub fn token_name(cell: Address, is_layer: Bool) -> Text {
+  state = if cell.state == :rest { "" } else { "--{cell.state.name}" }
+  "{cell.part}{state}{if is_layer { "--layer" } else { "" }}"
 }
 
 pub fn tokens(painting: Painting, with_layers: Bool) -> List<Token> {

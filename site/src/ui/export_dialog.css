@@ -6,5 +6,7 @@
 }
 
 .export > * { margin: 0; }
-.alert { max-height: 6rem; overflow-y: auto; }
+.alert { flex: none; max-height: 6rem; overflow-y: auto; overflow-wrap: anywhere; }
+.scope { flex: none; flex-wrap: nowrap; max-width: 100%; }
+.scope :first-child { flex: 0 1 auto; min-width: 0; overflow: hidden; text-overflow: ellipsis; }
 footer { display: flex; justify-content: end; gap: 0.5rem; }

@@ -3,33 +3,71 @@ import browser
 import icons { Icon }
 import extra/code_view
 import widgets/dialog
+import ../address { Address }
 import ../export { Format }
+import ../joint_export
 import ./studio
 
 // These outlast the dialog, since the next export is usually like the last.
 var format = Format.css
 var with_layers = false
+var wants_all = false
+
+// `missing` has a sentence for each variant that has cells with no color.
+data Output { stem: Text, text: Text, color_count: Int, missing: List<Text>, failing: Int }
+
+fn shown_variant() -> Output {
+  tokens = export.tokens(studio.painting, @with_layers)
+  stem = export.file_stem(studio.theme.name)
+  Output {
+    stem: if studio.has_several { "{stem}-{studio.variant}" } else { stem },
+    text: export.write(tokens, @format),
+    color_count: tokens.size,
+    missing: [export.left_out(studio.painting)].filter_map(cells => lack(cells, "")),
+    failing: studio.review.failing.size,
+  }
+}
+
+fn all_variants() -> Output {
+  sections = joint_export.sections(studio.family, @with_layers)
+  Output {
+    stem: export.file_stem(studio.theme.name),
+    text: joint_export.write(sections, @format),
+    color_count: sections.sum(section => section.colors().size),
+    missing: sections.filter_map(section => lack(section.left_out, " in {section.variant}")),
+    failing: studio.reviews.sum(review => review.failing.size),
+  }
+}
+
+fn lack(cells: [Address], place: Str) -> Text? {
+  if cells.is_empty() { return none }
+  "These have no color{place}, so they're missing: {cells.map(cell => "{cell}").join(", ")}."
+}
 
 pub view ExportDialog(on.close) {
-  live tokens = export.tokens(studio.painting, @with_layers)
-  live text = export.write(@tokens, @format)
-  live file_name = "{export.file_stem(studio.theme.name)}.{@format.name}"
-  live left_out = export.left_out(studio.painting)
-  live failing = studio.review.failing.size
+  live is_all = @wants_all and studio.has_several
+  live output = if @is_all { all_variants() } else { shown_variant() }
+  live text = @output.text
+  live file_name = "{@output.stem}.{@format.name}"
+  live failing = @output.failing
 
   <dialog.Dialog class="export stack" aria-labelledby="export-title" on.close={on.close()}>
-    <h2 id="export-title">"Export {@tokens.size.with_noun("color", "colors")}"</h2>
+    <h2 id="export-title">"Export {@output.color_count.with_noun("color", "colors")}"</h2>
+    if studio.has_several {
+      <div class="segmented scope" role="group" aria-label="Variants to export">
+        <button aria-pressed={not @is_all} on.click={@wants_all = false}>
+          <span>"Only {studio.variant}"</span>
+        </button>
+        <button aria-pressed={@is_all} on.click={@wants_all = true}>"All variants"</button>
+      </div>
+    }
     <p class="muted">
       "Each is the blended color that its swatch shows. A state that's left out is the same as Rest."
       if @with_layers {
         " A name that ends in --layer has that cell's own color, before blending."
       }
     </p>
-    if not @left_out.is_empty() {
-      <p class="alert danger">
-        "These have no color, so they're missing: {@left_out.map(cell => "{cell}").join(", ")}."
-      </p>
-    }
+    for sentence in @output.missing { <p class="alert danger">{sentence}</p> }
     if @failing > 0 {
       <p class="alert warning">
         "{@failing.with_noun("pair still misses its target", "pairs still miss their targets")}."

@@ -1,9 +1,15 @@
 import colors
+import json
 import test_tabs { BrowserTab, css }
 import ../export { Format }
 import ../helpers { read_export }
 import ../hex
-import ./driving { enter, in_cell, open_page }
+import ../painting { Painting }
+import ../samples
+import ./driving {
+  add_variant, enter, in_cell, open_dark_and_light, open_page, open_sketch, remove_variant,
+  rename_variant, show_variant,
+}
 
 with test_tabs
 
@@ -59,4 +65,96 @@ test "cells with no color are named, and aren't exported" {
   expect tab.is_visible("Export 125 colors")
   file = download(tab)
   expect file.contains("--row-text--hover") and not file.contains("--row-text--selected")
+}
+
+test "the shown variant alone is exported just as it would be as a theme by itself" {
+  set_time_limit(120s)
+  tab = open_dark_and_light()
+  show_variant(tab, "light")
+  tab.click("Export")
+  for with_layers in [false, true] {
+    for format in Format.all {
+      tab.click(format.label)
+      expect download(tab)
+        == export.write(export.tokens(Painting(samples.linen), with_layers), format)
+    }
+
+    tab.click("Add the translucent layers too")
+  }
+
+  expect tab.downloads()[0].name == "dusk-light.css"
+}
+
+test "a name that only one variant has in use is given for both" {
+  set_time_limit(120s)
+  tab = open_sketch("panel | surface | | #ffffff\nnote | text | panel | #000000")
+  rename_variant(tab, "day")
+  add_variant(tab, "night")
+  for (cell, formula) in [
+    ("panel", "#000000"), ("note", "#ffffff"), ("note.hover", "fade(rest, 50%)"),
+  ] {
+    tab.click(in_cell(cell))
+    tab.click("Only in this variant")
+    tab.type("Color or formula", formula)
+  }
+
+  expect tab.count(css(".cells .swatch")) == 3
+  show_variant(tab, "day")
+  expect tab.count(css(".cells .swatch")) == 2
+  tab.click("Export")
+  expect download(tab) == ":root \{\n  --panel: #ffffff;\n  --note: #000000;\n}\n"
+
+  tab.click("All variants")
+  expect tab.is_visible("Export 6 colors") and download(tab) == """
+    :root, [data-theme="day"] \{
+      --panel: #ffffff;
+      --note: #000000;
+      --note--hover: #000000;
+    }
+
+    [data-theme="night"] \{
+      --panel: #000000;
+      --note: #ffffff;
+      --note--hover: #808080;
+    }
+
+    """
+  tab.click("JSON")
+  plain = json.decode<Map<Text, Map<Text, Text>>>(download(tab))
+  expect plain.keys() == ["day", "night"] and plain["night"]["note--hover"] == "#808080"
+  tab.click("Add the translucent layers too")
+  layered = json.decode<Map<Text, Map<Text, Text>>>(download(tab))
+  expect layered.map((_, values) => values["note--hover--layer"]) == ["#000000", "#ffffff80"]
+
+  // The choice is remembered, but means nothing once there's only one.
+  tab.click("Close")
+  remove_variant(tab)
+  tab.click("Export")
+  expect read_export(download(tab), :json)[0] == ("panel", "#000000")
+  expect not tab.is_visible("All variants")
+  expect tab.downloads().map(file => file.name)
+    == ["test-day.css", "test.css", "test.json", "test.json", "test.json"]
+}
+
+test "where a variant has no color, no other variant's shows through, and the dialog says so" {
+  set_time_limit(120s)
+  tab = open_dark_and_light()
+  tab.click("Export")
+  tab.click("All variants")
+  expect tab.texts(css("dialog .alert")) == ["10 pairs still miss their targets."]
+  tab.click("Close")
+
+  show_variant(tab, "light")
+  enter(tab, "accent", "primary")
+  tab.click("Export")
+  (dark, light) = download(tab).cut_text(`[data-theme="light"]`)
+  expect dark.contains("  --primary: #6a5cf0;\n") and not dark.contains("initial")
+  expect light?.contains("  --primary: initial;\n") == true
+  [listed] = tab.texts(css("dialog .alert.danger")) else panic("not one list")
+  expect listed.starts_with("These have no color in light, so they're missing: button.selected, ")
+  expect listed.contains(" primary, ")
+
+  tab.click("Sass")
+  sass = download(tab)
+  expect sass.contains("$dark--primary: #6a5cf0;") and not sass.contains("$light--primary:")
 }

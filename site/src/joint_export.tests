@@ -1,0 +1,56 @@
+import json
+import ./helpers { names }
+import ./sketch { sketch }
+
+fn day_and_night(day: Str, night: Str) -> Family {
+  var family = Family(sketch("Test", day))
+  family.rename_variant(0, "day")
+  family.add_variant("night", sketch("Test", night))
+  family
+}
+
+test "a layer that one variant exports is given for both" {
+  family = day_and_night(
+    "panel | surface | | white\nnote | text | panel | black",
+    "panel | surface | | black\nnote | text | panel | white | fade(rest, 50%)",
+  )
+  expect write(sections(family, true), :scss) == """
+    $day--panel: #ffffff;
+    $day--note: #000000;
+    $day--note--hover: #000000;
+    $day--note--hover--layer: #000000;
+    $night--panel: #000000;
+    $night--note: #ffffff;
+    $night--note--hover: #808080;
+    $night--note--hover--layer: #ffffff80;
+
+    """
+}
+
+test "a cell with no color has no layer either, and is listed even where it isn't in use" {
+  family = day_and_night(
+    "panel | surface | | white | | pressed\nnote | text | panel | black | #00000080",
+    "panel | surface | | rest | | pressed\nnote | text | panel | white",
+  )
+  found = sections(family, true)
+  expect write(found, :css) == """
+    :root, [data-theme="day"] \{
+      --panel: #ffffff;
+      --note: #000000;
+      --note--hover: #7f7f7f;
+      --note--hover--layer: #00000080;
+    }
+
+    [data-theme="night"] \{
+      --panel: initial;
+      --note: initial;
+      --note--hover: initial;
+      --note--hover--layer: initial;
+    }
+
+    """
+  expect found.map(one => names(one.left_out))
+    == ["panel.pressed note.pressed", "panel panel.pressed note note.hover note.pressed"]
+  expect json.decode<Map<Text, Map<Text, Text>>>(write(found, :json)).map((_, one) => one.size)
+    == [4, 0]
+}
