@@ -39,6 +39,22 @@ pub fn read_export(file: Str, format: Format) -> List<(Text, Text)> {
   }
 }
 
+// The same, for one variant in a file of them all.
+pub fn read_joint_export(file: Str, format: Format, variant: Str) -> List<(Text, Text)> {
+  match format {
+    :css => {
+      rest = file.cut_text("[data-theme=\"{variant}\"]").1 else panic("no such block")
+      read_export(":root{rest.cut('}').0}}\n", :css)
+    }
+    :scss => read_export(file, :scss)
+      .filter_map(((name, value)) => (Text(try name.strip_prefix("{variant}--")), value))
+    :json => {
+      all = json.decode<Map<Text, Map<Text, Text>>>(file) catch _ { panic("not JSON") }
+      all[variant].map((name, value) => (name, value))
+    }
+  }
+}
+
 fn inside(text: Str, start: Str, end: Str) -> Text {
   text.strip_prefix(start)?.strip_suffix(end) else panic("not a line of the format")
 }
