@@ -48,6 +48,12 @@ pub fn read_name(theme: Theme, text: Str, current: Name?) -> Name {
 pub fn rename_part(edit theme: Theme, from: Name, to: Name) {
   require from == to or not theme.parts.has(to)
 
+  claim every name: Name {
+    if (old theme).parts.has(name) {
+      theme.parts.has(if name == from { to } else { name })
+    }
+  }
+
   var renamed = Map<Name, Part>()
   for name, edit part in theme.parts {
     for state in State.all {

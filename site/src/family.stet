@@ -46,6 +46,8 @@ fn locks_in(theme: Theme) -> Set<Address> {
 
 // The theme as the only variant.
 pub fn Family.new(theme: Theme) -> Family {
+  claim result.variants.size == 1 and has_same_colors(result.theme(0), theme)
+
   Family {
     name: theme.name,
     parts: unlocked(theme.parts),
@@ -57,8 +59,42 @@ pub fn Family.new(theme: Theme) -> Family {
 pub fn Family.theme(self, position: Size) -> Theme {
   require position < @variants.size
 
+  claim result.parts.keys() == @parts.keys() and result.targets == @variants[position].targets
+  claim every name: Name { result.parts.get(name)?.role == @parts.get(name)?.role }
+  claim every cell: Address { result.cell(cell) == @cell_in(position, cell) }
+
   variant = @variants[position]
   Theme { name: @name, parts: variant.parts(@parts), targets: variant.targets }
+}
+
+// A variant's cell has its own formula or else the shared one, the shared surface, and its own
+// lock.
+spec fn Family.cell_in(self, position: Size, cell: Address) -> Cell? {
+  require position < @variants.size
+
+  shared = (try @parts.get(cell.part)).cell(cell.state)
+  variant = @variants[position]
+  Cell {
+    formula: if variant.own.has(cell) { variant.own[cell] } else { shared.formula },
+    surface: shared.surface,
+    is_locked: variant.locks.has(cell),
+  }
+}
+
+// Whether two themes agree in all that their colors, ratios and repairs are worked out from.
+spec fn has_same_colors(a: Theme, b: Theme) -> Bool {
+  a.targets == b.targets
+    and (every name: Name { a.parts.get(name)?.role == b.parts.get(name)?.role })
+    and every cell: Address { a.cell(cell) == b.cell(cell) }
+}
+
+// Whether all that's shared, and every variant but this one, is just as it was.
+spec fn spares_others(before: Family, after: Family, position: Size) -> Bool {
+  identical(after.parts, before.parts)
+    and after.variants.size == before.variants.size
+    and every other in 0..before.variants.size {
+      other == position or identical(after.variants[other], before.variants[other])
+    }
 }
 
 pub fn Family.themes(self) -> List<Theme> {
@@ -72,6 +108,15 @@ fn Family.shared(self) -> Theme { Theme { name: @name, parts: @parts } }
 // changes to a cell, it does nothing if there's no such part, as when another tab has removed it.
 pub fn Family.set_formula(edit self, position: Size, cell: Address, take formula: Formula?) {
   require position < @variants.size
+
+  claim if (old self).is_own(position, cell) { spares_others(old self, self, position) }
+  claim @variants.size == old @variants.size
+  claim @variants[position].targets == old @variants[position].targets
+  claim every name: Name { @parts.get(name)?.role == (old @parts).get(name)?.role }
+  claim every other: Address {
+    was = (old self).cell_in(position, other)
+    @cell_in(position, other) == if other == cell { with_formula(was, old formula) } else { was }
+  }
 
   if @variants[position].own.has(cell) {
     @variants[position].own[cell] = formula
@@ -90,6 +135,17 @@ pub fn Family.is_own(self, position: Size, cell: Address) -> Bool {
 pub fn Family.set_own(edit self, position: Size, cell: Address, is_own: Bool) {
   require position < @variants.size
 
+  claim spares_others(old self, self, position)
+  claim @variants[position].targets == old @variants[position].targets
+  claim if @variants.size > 1 and @parts.has(cell.part) { @is_own(position, cell) == is_own }
+
+  // Turning it on changes no color.
+  claim every other: Address {
+    if is_own or other != cell {
+      @cell_in(position, other) == (old self).cell_in(position, other)
+    }
+  }
+
   if not is_own {
     @variants[position].own.swap_remove(cell)
   } else if @variants.size > 1 and not @is_own(position, cell) {
@@ -101,6 +157,8 @@ pub fn Family.set_own(edit self, position: Size, cell: Address, is_own: Bool) {
 pub fn Family.set_locked(edit self, position: Size, cell: Address, is_locked: Bool) {
   require position < @variants.size
 
+  claim spares_others(old self, self, position)
+
   if not is_locked {
     @variants[position].locks.swap_remove(cell)
   } else if @parts.has(cell.part) {
@@ -111,6 +169,8 @@ pub fn Family.set_locked(edit self, position: Size, cell: Address, is_locked: Bo
 pub fn Family.set_targets(edit self, position: Size, targets: Targets) {
   require position < @variants.size
 
+  claim spares_others(old self, self, position)
+
   @variants[position].targets = targets
 }
 
@@ -119,15 +179,69 @@ pub fn Family.set_targets(edit self, position: Size, targets: Targets) {
 pub fn Family.apply(edit self, position: Size, repair: Repair) -> Bool {
   require position < @variants.size
 
+  claim if old @variants.size > 1 { spares_others(old self, self, position) }
+  claim @variants.size == old @variants.size
+  claim result == ((old self).theme(position) == repair.before.theme)
+  claim if @theme(position) returns now {
+    if result { has_same_colors(now, repair.after.theme) }
+  }
+
+  claim if not result { identical(self, old self) }
+
   var theme = @theme(position)
   if not repair.apply(edit theme) { return false }
-  for change in repair.changes {
-    @set_own(position, change.cell, true)
-    @set_formula(position, change.cell, theme.cell(change.cell)?.formula)
+  cells = repair.changes.map(change => change.cell)
+  proof repair.only_sets_formulas()
+  prove every cell: Address {
+    (old self).cell_in(position, cell) == repair.before.theme.cell(cell)
+  }
+
+  @adopt_formulas(position, cells, theme)
+  prove every cell: Address { @cell_in(position, cell) == repair.after.theme.cell(cell) }
+  prove @variants[position].targets == repair.after.theme.targets
+  prove every name: Name {
+    @parts.get(name)?.role == repair.after.theme.parts.get(name)?.role
   }
 
   true
 }
+
+fn Family.adopt_formulas(edit self, position: Size, cells: [Address], source: Theme) {
+  require position < @variants.size
+
+  claim has_adopted(old self, self, position, cells, source)
+
+  for at, cell in cells {
+    invariant has_adopted(old self, self, position, cells[..at], source)
+
+    @set_own(position, cell, true)
+    @set_formula(position, cell, source.cell(cell)?.formula)
+  }
+}
+
+// Whether the variant has taken the source's formulas for these cells, and nothing else has
+// changed.
+spec fn has_adopted(
+  before: Family,
+  after: Family,
+  position: Size,
+  cells: [Address],
+  source: Theme,
+) -> Bool {
+  require position < before.variants.size
+
+  after.variants.size == before.variants.size
+    and (before.variants.size == 1 or spares_others(before, after, position))
+    and after.variants[position].targets == before.variants[position].targets
+    and (every name: Name { after.parts.get(name)?.role == before.parts.get(name)?.role })
+    and every cell: Address {
+      was = before.cell_in(position, cell)
+      after.cell_in(position, cell)
+        == if cells.has(cell) { with_formula(was, source.cell(cell)?.formula) } else { was }
+    }
+}
+
+spec fn with_formula(cell: Cell?, formula: Formula?) -> Cell? { Cell { ..(try cell), formula } }
 
 pub fn Family.set_surface(edit self, cell: Address, take surface: Surface?) {
   if edit @parts.get(cell.part) is some(part) { part.cell(cell.state).surface = surface }
@@ -152,12 +266,17 @@ pub fn Family.rename_part(edit self, from: Name, to: Name) {
   var shared = @shared()
   edits.rename_part(edit shared, from, to)
   @parts = shared.parts
-  for edit variant in @variants { variant.rename_part(from, to) }
+  @variants = @variants.map(variant => variant.with_part_renamed(from, to))
 }
 
 pub fn Family.remove_part(edit self, name: Name) {
   @parts.retain((other, _) => other != name)
-  for edit variant in @variants { variant.forget_part(name) }
+  @variants = @variants.map(variant => variant.without_part(name))
+  prove every other: Name {
+    @parts.has(other) == (other != name and (old @parts).has(other))
+  }
+
+  prove every at in 0..@variants.size { @variants[at].is_within(@parts) }
 }
 
 // The other parts that sit on this one, or derive from it by a shared formula or any variant's own.
@@ -165,6 +284,8 @@ pub fn Family.dependents(self, name: Name) -> List<Name> {
   found = (@themes() + [@shared()]).flat_map(theme => edits.dependents(theme, name))
   @parts.keys().filter(other => found.has(other))
 }
+
+pub fn Family.names(self) -> List<Name> { @variants.map(variant => variant.name) }
 
 pub fn Family.position_of(self, name: Str) -> Size? {
   @variants.find_where(variant => variant.name == name)
@@ -178,6 +299,18 @@ pub fn Family.why_full(self) -> Text? {
 
 // Adds a last variant, which has the source's formulas, locks and targets.
 pub fn Family.add_variant(edit self, name: Name, source: Theme) {
+  spec count = old @variants.size
+  claim succeeds
+    == (count < max_variants
+      and (every variant in old @variants { variant.name != name })
+      and every part: Name { is_same_part((old @parts).get(part), source.parts.get(part)) })
+  claim if fails { identical(self, old self) }
+  claim if succeeds {
+    @variants.size == count + 1 and has_same_colors(@theme(count), source)
+  }
+
+  claim every other in 0..count { identical(@theme(other), (old self).theme(other)) }
+
   if @why_full() is some(message) { fail Mistake { message } }
   if @position_of(name) is not none { fail name_is_taken(name) }
   if mismatch(@parts, source.parts) is some(message) { fail Mistake { message } }
@@ -194,16 +327,27 @@ fn name_is_taken(name: Name) -> Mistake {
 
 // Names a part that keeps one theme from being a variant of the other.
 fn mismatch(ours: Map<Name, Part>, theirs: Map<Name, Part>) -> Text? {
+  claim (result is none) == every name: Name { is_same_part(ours.get(name), theirs.get(name)) }
+
   for name, part in ours {
+    invariant every done, _ in ours {
+      _rest.has(done) or is_same_part(ours.get(done), theirs.get(done))
+    }
+
     other = theirs.get(name) else return "That theme has no part named “{name}”, and yours does."
     if other.role != part.role { return "In that theme, “{name}” is another kind of part." }
-    if State.all.any(state => other.cell(state).surface != part.cell(state).surface) {
+    if theme.row_of(name)
+        .any(cell => other.cell(cell.state).surface != part.cell(cell.state).surface) {
       return "In that theme, “{name}” doesn't sit on the same surfaces."
     }
   }
 
   extra = try theirs.keys().first_where(name => not ours.has(name))
   "That theme has a part named “{extra}”, and yours doesn't."
+}
+
+spec fn is_same_part(a: Part?, b: Part?) -> Bool {
+  a?.role == b?.role and every state: State { a?.cell(state).surface == b?.cell(state).surface }
 }
 
 // A palette is what sets variants apart, so a new one owns its colors even where they're the same.
@@ -223,6 +367,11 @@ pub fn Family.rename_variant(edit self, position: Size, name: Name) {
 // If that leaves just one, its own formulas become the shared ones.
 pub fn Family.remove_variant(edit self, position: Size) {
   require position < @variants.size, @variants.size > 1
+
+  claim @variants.size == old @variants.size - 1
+  claim every left in 0..@variants.size {
+    has_same_colors(@theme(left), (old self).theme(if left < position { left } else { left + 1 }))
+  }
 
   _ = @variants.remove(position)
   if @variants.size == 1 {

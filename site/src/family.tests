@@ -9,7 +9,7 @@ import ./sketch { sketch }
 test "a theme that was saved before there were variants opens as one, named default" (seed: u64) {
   theme = each(any_theme(seed), samples.dusk)
   family = json.decode<Family>(json.encode(theme))
-  expect family.variants.map(variant => variant.name) == ["default"]
+  expect family.names() == ["default"]
   expect family.theme(0) == theme and family.parts.keys() == theme.parts.keys()
   expect json.decode<Family>(json.encode(family)) == family
 }
@@ -110,7 +110,7 @@ test "a name can't be used twice, and there's no fifth variant" {
 
   for name in [Name("third"), Name("fourth")] { family.add_variant(name, samples.dusk) }
   expect family.add_variant("fifth", samples.dusk) fails Mistake { .. }
-  expect family.variants.map(variant => variant.name) == ["dark", "light", "third", "fourth"]
+  expect family.names() == ["dark", "light", "third", "fourth"]
 }
 
 test "a repair's cells become its variant's own, and are shared again once that's alone" {

@@ -200,7 +200,7 @@ fn after_steps(seed: u64, check: fn(Family, Model)) -> (Family, Model) {
 }
 
 fn expect_same(family: Family, model: Model) {
-  expect family.variants.map(variant => variant.name) == model.all.map(one => one.name)
+  expect family.names() == model.all.map(one => one.name)
   for position, one in model.all {
     theme = family.theme(position)
     expect theme == one.theme and theme.parts.keys() == one.theme.parts.keys()
@@ -231,7 +231,8 @@ test "each kind of file of all the variants reads back as the model's colors" (s
   set_time_limit(120s)
   (family, model) = after_steps(seed, (_, _) => {})
   with_layers = each(false, true)
-  sections = joint_export.sections(family, with_layers)
+  paintings = family.themes().map(theme => Painting(theme))
+  sections = joint_export.sections(family.names(), paintings, with_layers)
   for position, one in model.all {
     var wanted = List<(Text, Color?)>(), colorless = List<Address>()
     for cell in plain.cells(one.theme) {

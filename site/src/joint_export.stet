@@ -1,10 +1,10 @@
 // Writes the colors of all a theme's variants in one file. Each variant is given every name, since
 // in CSS a name that one left out would have another's color.
 import ./address { Address, Name }
-import ./export { Format, token_name }
-import ./family { Family }
-import ./hex { hex }
+import ./export { Format, Token, token_name }
+import ./hex { hex, spells }
 import ./painting { Painting }
+import ./theme { Theme }
 
 // What a name in the file stands for: a cell's swatch, or its layer.
 pub data Label { cell: Address, is_layer: Bool }
@@ -16,27 +16,84 @@ pub data Entry { label: Label, value: Text? }
 // exports.
 pub data Section { variant: Name, entries: List<Entry>, left_out: List<Address> }
 
-pub fn sections(family: Family, with_layers: Bool) -> List<Section> {
-  paintings = family.themes().map(theme => Painting(theme))
+// The paintings are those of the variants with these names, so they all have the same parts.
+pub fn sections(names: [Name], paintings: [Painting], with_layers: Bool) -> List<Section> {
+  require names.size == paintings.size, paintings.size > 0
+
+  claim result.size == paintings.size
+  claim every position, found in result {
+    found.variant == names[position] and is_faithful(found, paintings[position])
+  }
+
+  // Whatever one variant exports by itself is given for every variant, so none can show through.
+  claim every painting in paintings {
+    every token in export.tokens(painting, with_layers) {
+      if paintings[0].theme.parts.has(token.cell.part) {
+        every found in result { found.gives(label_of(token)) }
+      }
+    }
+  }
+
   labels = labels_of(paintings, with_layers)
-  List.filled_by(
-    paintings.size,
-    position => section(family.variants[position].name, paintings[position], labels),
-  )
+  List.filled_by(paintings.size, position => section(names[position], paintings[position], labels))
+}
+
+spec fn Section.gives(self, label: Label) -> Bool {
+  any entry in @entries { entry.label == label }
+}
+
+// Each value spells this variant's color. There's none just where the cell's swatch has none.
+spec fn is_faithful(found: Section, painting: Painting) -> Bool {
+  every entry in found.entries {
+    cell = entry.label.cell
+    wanted = if entry.label.is_layer { painting.own.get(cell) } else { painting.blended.get(cell) }
+    (entry.value is none) == (not painting.blended.has(cell))
+      and if entry.value is some(value) { wanted is some(color) and spells(value, color) }
+  }
 }
 
 // All that any variant exports by itself, in the same order.
 fn labels_of(paintings: [Painting], with_layers: Bool) -> List<Label> {
   require paintings.size > 0
 
-  tokens = paintings.flat_map(painting => export.tokens(painting, with_layers))
-  exported = Set.of(tokens.map(token => Label { cell: token.cell, is_layer: token.is_layer }))
-  paintings[0].theme.addresses()
-    .flat_map(cell => [Label { cell, is_layer: false }, Label { cell, is_layer: true }])
-    .filter(label => exported.has(label))
+  claim every painting in paintings {
+    every token in export.tokens(painting, with_layers) {
+      if paintings[0].theme.parts.has(token.cell.part) { result.has(label_of(token)) }
+    }
+  }
+
+  var exported = Set<Label>()
+  for at, painting in paintings {
+    invariant every done in paintings[..at] {
+      every token in export.tokens(done, with_layers) { exported.has(label_of(token)) }
+    }
+
+    for token in export.tokens(painting, with_layers) { exported.add(label_of(token)) }
+  }
+
+  every_label(paintings[0].theme).filter(label => exported.has(label))
 }
 
+fn every_label(theme: Theme) -> List<Label> {
+  claim every label: Label { result.has(label) == theme.parts.has(label.cell.part) }
+
+  var labels = List<Label>()
+  cells = theme.addresses()
+  for at, cell in cells {
+    invariant every label: Label { labels.has(label) == cells[..at].has(label.cell) }
+
+    labels.push(Label { cell, is_layer: false })
+    labels.push(Label { cell, is_layer: true })
+  }
+
+  labels
+}
+
+fn label_of(token: Token) -> Label { Label { cell: token.cell, is_layer: token.is_layer } }
+
 fn section(variant: Name, painting: Painting, labels: [Label]) -> Section {
+  claim every label in labels { result.gives(label) }
+
   colorless = painting.theme.addresses().filter(cell => not painting.blended.has(cell))
   Section {
     variant,

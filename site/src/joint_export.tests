@@ -1,20 +1,17 @@
 import json
-import ./helpers { names }
-import ./sketch { sketch }
+import ./helpers { names, paint }
 
-fn day_and_night(day: Str, night: Str) -> Family {
-  var family = Family(sketch("Test", day))
-  family.rename_variant(0, "day")
-  family.add_variant("night", sketch("Test", night))
-  family
+// The sections of two variants, with their layers.
+fn day_and_night(day: Str, night: Str) -> List<Section> {
+  sections(["day", "night"], [paint(day), paint(night)], true)
 }
 
 test "a layer that one variant exports is given for both" {
-  family = day_and_night(
+  found = day_and_night(
     "panel | surface | | white\nnote | text | panel | black",
     "panel | surface | | black\nnote | text | panel | white | fade(rest, 50%)",
   )
-  expect write(sections(family, true), :scss) == """
+  expect write(found, :scss) == """
     $day--panel: #ffffff;
     $day--note: #000000;
     $day--note--hover: #000000;
@@ -28,11 +25,10 @@ test "a layer that one variant exports is given for both" {
 }
 
 test "a cell with no color has no layer either, and is listed even where it isn't in use" {
-  family = day_and_night(
+  found = day_and_night(
     "panel | surface | | white | | pressed\nnote | text | panel | black | #00000080",
     "panel | surface | | rest | | pressed\nnote | text | panel | white",
   )
-  found = sections(family, true)
   expect write(found, :css) == """
     :root, [data-theme="day"] \{
       --panel: #ffffff;

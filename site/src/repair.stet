@@ -158,6 +158,18 @@ fn is_recolored(before: Painting, after: Painting, cell: Address) -> Bool {
   before.own.get(cell) != after.own.get(cell) or before.blended.get(cell) != after.blended.get(cell)
 }
 
+pub proof fn Repair.only_sets_formulas(self) {
+  claim @after.theme.targets == @before.theme.targets
+  claim every name: Name {
+    @after.theme.parts.get(name)?.role == @before.theme.parts.get(name)?.role
+  }
+
+  claim every cell: Address {
+    @after.theme.cell(cell)?.surface == @before.theme.cell(cell)?.surface
+      and @after.theme.cell(cell)?.is_locked == @before.theme.cell(cell)?.is_locked
+  }
+}
+
 // The cells whose formulas it changes, each once.
 pub fn Repair.changed_cells(self) -> Set<Address> { Set.of(@changes.map(change => change.cell)) }
 

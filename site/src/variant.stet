@@ -13,6 +13,10 @@ pub data Variant {
 
 // The shared parts, as this variant has them.
 pub fn Variant.parts(self, shared: Map<Name, Part>) -> Map<Name, Part> {
+  claim result.keys() == shared.keys()
+  claim every name: Name { result.has(name) == shared.has(name) }
+  claim every name, part in shared { result.get(name) == @part(name, part) }
+
   Map.of(shared.keys(), name => (name, @part(name, shared[name])))
 }
 
@@ -40,23 +44,36 @@ pub fn Variant.is_within(self, parts: Map<Name, Part>) -> Bool {
   @own.all((cell, _) => parts.has(cell.part)) and @locks.all(cell => parts.has(cell.part))
 }
 
-pub fn Variant.rename_part(edit self, from: Name, to: Name) {
+pub fn Variant.with_part_renamed(self, from: Name, to: Name) -> Variant {
+  claim result.name == @name and (if @own.is_empty() { result.own.is_empty() })
+  claim every cell, _ in result.own {
+    any was, _ in @own { cell == renamed(was, from, to) }
+  }
+
+  claim every cell in result.locks {
+    any was in @locks { cell == renamed(was, from, to) }
+  }
+
   var own = Map<Address, Formula?>(), locks = Set<Address>()
-  for cell, edit written in @own {
-    if edit written is some(formula) { formula.rename(from, to) }
-    own[renamed(cell, from, to)] = written
+  for cell, written in @own {
+    var formula = copy written
+    if edit formula is some(found) { found.rename(from, to) }
+    own[renamed(cell, from, to)] = formula
   }
 
   for cell in @locks { locks.add(renamed(cell, from, to)) }
-  @own = own
-  @locks = locks
+  Variant { ..self, own, locks }
 }
 
 fn renamed(cell: Address, from: Name, to: Name) -> Address {
   if cell.part == from { Address { ..cell, part: to } } else { cell }
 }
 
-pub fn Variant.forget_part(edit self, name: Name) {
+pub fn Variant.without_part(take self, name: Name) -> Variant {
+  claim every cell, _ in result.own { cell.part != name and (old @own).has(cell) }
+  claim every cell in result.locks { cell.part != name and (old @locks).has(cell) }
+
   @own.retain((cell, _) => cell.part != name)
   @locks.retain(cell => cell.part != name)
+  self
 }

@@ -29,7 +29,7 @@ fn shown_variant() -> Output {
 }
 
 fn all_variants() -> Output {
-  sections = joint_export.sections(studio.family, @with_layers)
+  sections = joint_export.sections(studio.family.names(), studio.paintings, @with_layers)
   Output {
     stem: export.file_stem(studio.theme.name),
     text: joint_export.write(sections, @format),
