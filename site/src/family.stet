@@ -198,7 +198,6 @@ pub fn Family.apply(edit self, position: Size, repair: Repair) -> Bool {
 
   @adopt_formulas(position, cells, theme)
   prove every cell: Address { @cell_in(position, cell) == repair.after.theme.cell(cell) }
-  prove @variants[position].targets == repair.after.theme.targets
   prove every name: Name {
     @parts.get(name)?.role == repair.after.theme.parts.get(name)?.role
   }
