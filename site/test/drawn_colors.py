@@ -53,6 +53,29 @@ GLASS = {"name": "Glass", "parts": {
     "words": part("text", "solid", rest="#000000b0", pressed="#ffffffc0"),
 }}
 
+# Only night has note.hover in use, and dusk has no color for note.
+VARIANTS = {"stet_version": 2, "name": "Sky", "parts": {
+    "panel": part("surface", rest="#ffffff"),
+    "note": part("text", "panel", rest="#000000"),
+}, "variants": [
+    {"name": "night", "own": {"panel": "#000000", "note": "#ffffff", "note.hover": "#ffffff80"}},
+    {"name": "day"},
+    {"name": "dusk", "own": {"panel": "#806090", "note": "note.rest"}},
+]}
+
+# What a style sheet gives each name, on a page of its own whose root is in that variant.
+APPLY_CSS = """(css, variant, names) => {
+  const frame = document.body.appendChild(document.createElement("iframe"));
+  const { document: page, CSSStyleSheet } = frame.contentWindow, sheet = new CSSStyleSheet();
+  sheet.replaceSync(css);
+  page.adoptedStyleSheets = [sheet];
+  page.documentElement.dataset.theme = variant;
+  const style = getComputedStyle(page.documentElement);
+  const values = names.map(name => style.getPropertyValue(`--${name}`));
+  frame.remove();
+  return values;
+}"""
+
 
 def check(is_true, complaint):
     if not is_true:
@@ -157,7 +180,7 @@ def check_exports(tab, theme, count, folder):
     return drawn
 
 
-def open_theme(tab, theme):
+def open_theme(tab, theme, is_asked=False):
     tab.click(".theme-button")
     wait_for("the menu", lambda: tab.count("input[type=file]"))
     tab.run("""text => {
@@ -166,7 +189,26 @@ def open_theme(tab, theme):
       input.files = chosen.files;
       input.dispatchEvent(new Event("change", { bubbles: true }));
     }""", json.dumps(theme))
+    if is_asked:
+        tab.click("dialog button", "Replace")
     wait_for("the theme", lambda: tab.count(".part") == len(theme["parts"]))
+
+
+def check_variants(tab, folder):
+    """Has the browser apply the CSS of all the variants, to see that none shows through another."""
+    open_theme(tab, VARIANTS, is_asked=True)
+    tab.click("header button", "Export")
+    tab.click("dialog button", "All variants")
+    css = download(tab, "CSS", folder / "sky.css")
+    tab.click("dialog button", "Close")
+    for variant in ["night", "day", "dusk"]:
+        tab.click(".variant", variant)
+        drawn = check_swatches(tab, ".cells", variant)
+        drawn.setdefault("note--hover", drawn.get("note", ""))
+        names = ["panel", "note", "note--hover"]
+        applied = tab.run(APPLY_CSS, css, variant, names)
+        check(applied == [drawn.get(name, "") for name in names], f"{variant}'s CSS gives {applied}")
+    check_swatches(tab, "aside", "the inspector's variants")
 
 
 def check_page(tab, folder):
@@ -195,6 +237,7 @@ def check_page(tab, folder):
 
     open_theme(tab, GLASS)
     check_exports(tab, "glass", 10, folder)
+    check_variants(tab, folder)
 
 
 class Quiet(http.server.SimpleHTTPRequestHandler):
