@@ -126,13 +126,42 @@ does (site/src/ui) is only tested.
   ratio from the pixels, and looks again in high-contrast mode. An opaque swatch has to match
   exactly, and a translucent one to within 1 in 255 on its checkerboard.
 
+**Each variant is what it would be as a theme by itself.**
+
+- *Proved:* A variant is handed to the rules above as a plain theme. In it, each cell has the
+  variant's own formula or else the shared one, the shared role and surface, and the variant's lock
+  and targets. A new variant has the same cells, roles and targets as its source, as has the one
+  variant of an older theme. Adding or removing a variant changes none of those in any other.
+- *Proved:* There are always one to four, with distinct names, and a lone one has no formulas of its
+  own. A new one is refused just if it's a fifth, its name is taken, or its parts, roles or surfaces
+  differ.
+- *Only tested:* Which formulas a new variant owns, which part a refusal names, and renaming or
+  removing a part in every variant.
+
+**A repair, or a change to a variant's own formula, lock or target, never alters another variant.**
+
+- *Proved:* With several variants, each of those leaves all that's shared, and every other variant,
+  just as it was. So does turning "Only in this variant" on or off. After a repair, the variant has
+  the cells, roles and targets of the theme that was checked.
+- *Only tested:* That the page makes each change in the variant that it's showing.
+
+**In an export of all the variants, no color shows through from another.**
+
+- *Proved:* Each value is a hex code that spells that variant's own swatch or layer, and there's no
+  value just where the swatch has no color. Given that the variants have the same parts, whatever one
+  exports by itself is given for them all.
+- *Only tested:* That nothing else is given, the list of cells with no color, and laying out the
+  files. site/test/drawn_colors.py has Chromium apply the CSS of three variants, and compares what
+  each then gets with the pixels of its swatches.
+
 Also only tested are the marks for look-alikes, reading and writing formulas, renaming, saving and
 Undo.
 
 site/src/model.tests compares the colors, ratios, look-alikes, loops, repairs and exports with a
 plain model (plain.tests), on generated themes of five parts with their own targets. Its repairs
 are also tried on themes of locked labels, and of vivid colors. The model has its own sums for all
-but `lighten`.
+but `lighten`. site/src/family_model.tests makes random edits to up to four variants, and compares
+them and their export with a model that keeps a whole theme for each.
 
 ## What the brief left open
 
@@ -171,6 +200,20 @@ but `lighten`.
   an export, which lists them.
 - Exported names have two hyphens before the state, as in `--button--hover`, so they can't clash
   with a part named `button-hover`. Translucent layers can be added, under names of their own.
+- Which variant is shown belongs to the tab, and isn't saved or undone, so a reload or an opened file
+  shows the first. Undo may take back a change to a variant that isn't shown. If the shown one goes,
+  whichever is then in its place is shown, or else the last.
+- An unfinished formula is dropped when another variant is shown.
+- A palette row is one whose kind is "Palette color". A new variant doesn't own its blank cells,
+  unless the shared ones have formulas. A source's groups don't matter, but each cell's surface has
+  to be chosen in the same way as in your theme.
+- The warning before removing a part also counts a shared formula that no variant is using, since
+  turning off "Only in this variant" would bring it back.
+- With several variants, the file of the shown one has its name, as in dusk-light.css. In the file of
+  them all, a cell whose swatch has no color has no layer either.
+- A theme file that's edited by hand is refused if it breaks a rule of variants, gives a lone one
+  formulas of its own, or has a lock or an own formula for a missing part, or a lock outside its
+  variants. A page from before there were variants can't read what this one saves.
 
 ## The code
 
@@ -178,12 +221,13 @@ but `lighten`.
 |-|-|
 | color, hex | Blending, lightening, contrast and hex codes |
 | address, formula, notation, dials, completion | Cells' names, and formulas |
-| theme, edits, samples, sketch | What the artist writes |
+| theme, edits, samples, sketch | What the artist writes, for one variant |
+| family, variant | A theme with all its variants, which is what's saved |
 | solve, painting, review | Working out the colors, and what's wrong with them |
 | change, search, repair | What a repair may do, proposing one, and checking it |
 | usage, opacity | Proofs about the cells in use, and about a repair's opacities. None of it runs |
-| export | The files that go out |
-| app, ui/ | The page. ui/studio has the theme and its history, and ui/sheet the grid's cursor |
+| export, joint_export | The files that go out |
+| app, ui/ | The page. ui/studio has the theme, its history and the shown variant, and ui/sheet the grid's cursor |
 
 The page uses Stet's look, data_table's grid, panes, code_view, undo, uploads, icons, dialog, toasts,
 tabs, menus, tooltips, shortcuts and combobox. It leaves these parts, which might have fitted:
@@ -195,4 +239,6 @@ tabs, menus, tooltips, shortcuts and combobox. It leaves these parts, which migh
   combobox's list of names.
 - **extra/themed** works out a palette from one color, whereas the mock desktop needs the artist's.
 - **palette.contrast** can round a ratio up by a hundredth, which could pass a pair that just fails.
+- **widgets/tabs** controls one panel, whereas the switch of variants changes the whole page, so that's
+  the look's segmented buttons.
 - **shortcuts.Sheet** lists only the page's commands, and the help lists the grid's keys too.
