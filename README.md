@@ -29,6 +29,11 @@ It has only been tried in Chromium.
   repairs off it.
 - **Repair all** lists the cells that it changes, and says how much lighter or darker each one's own
   color ends up in all, to the nearest tenth of a percent. It opens at its top, on a phone too.
+- **Untick a change** in Repair all to leave it out. That cell keeps its formula, or stays blank, and
+  the others keep the formulas that are listed. The preview follows the ticks, and says how many
+  pairs would still fail. All are ticked when the dialog opens, and again if another tab changes the
+  theme. **Apply repair** makes just the ticked changes, as one step of Undo. It's disabled, with the
+  reason, if they mend no pair, or if without the others they'd break one of a repair's rules below.
 - **The window above the grid** is drawn in the theme. Point at a control to try its states, and
   click it to find its cell. As you move through the grid, it points out each cell's piece, in that
   state.
@@ -61,7 +66,8 @@ It has only been tried in Chromium.
   order. There CSS has a block for each, under `[data-theme="light"]`, and the first is under `:root`
   too. Sass has `$light--button--hover`, and JSON an object for each. A name that any variant
   exports, layers included, is given for every variant. Where its cell has no color, it's `initial`
-  in CSS and absent from Sass and JSON, and the dialog lists it with its variant.
+  in CSS and absent from Sass and JSON, and the dialog lists it with its variant. Pairs that miss
+  their targets are counted there for each variant that has any.
 
 ## The rules, and how each is checked
 
