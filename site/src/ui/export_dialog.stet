@@ -13,8 +13,9 @@ var format = Format.css
 var with_layers = false
 var wants_all = false
 
-// `missing` has a sentence for each variant that has cells with no color.
-data Output { stem: Text, text: Text, color_count: Int, missing: List<Text>, failing: Int }
+// `missing` has a sentence for each variant that has cells with no color, and `failing` for each
+// that has failing pairs.
+data Output { stem: Text, text: Text, color_count: Int, missing: List<Text>, failing: List<Text> }
 
 fn shown_variant() -> Output {
   tokens = export.tokens(studio.painting, @with_layers)
@@ -24,18 +25,20 @@ fn shown_variant() -> Output {
     text: export.write(tokens, @format),
     color_count: tokens.size,
     missing: [export.left_out(studio.painting)].filter_map(cells => lack(cells, "")),
-    failing: studio.review.failing.size,
+    failing: [studio.review.failing].filter_map(cells => misses(cells, "")),
   }
 }
 
 fn all_variants() -> Output {
-  sections = joint_export.sections(studio.family.names(), studio.paintings, @with_layers)
+  names = studio.family.names()
+  sections = joint_export.sections(names, studio.paintings, @with_layers)
+  failing = List.filled_by(names.size, at => misses(studio.reviews[at].failing, " in {names[at]}"))
   Output {
     stem: export.file_stem(studio.theme.name),
     text: joint_export.write(sections, @format),
     color_count: sections.sum(section => section.colors().size),
     missing: sections.filter_map(section => lack(section.left_out, " in {section.variant}")),
-    failing: studio.reviews.sum(review => review.failing.size),
+    failing: failing.filter_map(sentence => sentence),
   }
 }
 
@@ -44,12 +47,16 @@ fn lack(cells: [Address], place: Str) -> Text? {
   "These have no color{place}, so they're missing: {cells.map(cell => "{cell}").join(", ")}."
 }
 
+fn misses(pairs: [Address], place: Str) -> Text? {
+  if pairs.is_empty() { return none }
+  "{pairs.size.with_noun("pair still misses its target", "pairs still miss their targets")}{place}."
+}
+
 pub view ExportDialog(on.close) {
   live is_all = @wants_all and studio.has_several
   live output = if @is_all { all_variants() } else { shown_variant() }
   live text = @output.text
   live file_name = "{@output.stem}.{@format.name}"
-  live failing = @output.failing
 
   <dialog.Dialog class="export stack" aria-labelledby="export-title" on.close={on.close()}>
     <h2 id="export-title">"Export {@output.color_count.with_noun("color", "colors")}"</h2>
@@ -68,11 +75,7 @@ pub view ExportDialog(on.close) {
       }
     </p>
     for sentence in @output.missing { <p class="alert danger">{sentence}</p> }
-    if @failing > 0 {
-      <p class="alert warning">
-        "{@failing.with_noun("pair still misses its target", "pairs still miss their targets")}."
-      </p>
-    }
+    for sentence in @output.failing { <p class="alert warning">{sentence}</p> }
     <div class="row">
       <div class="segmented" role="group" aria-label="Format">
         for choice in Format.all {

@@ -141,7 +141,8 @@ test "where a variant has no color, no other variant's shows through, and the di
   tab = open_dark_and_light()
   tab.click("Export")
   tab.click("All variants")
-  expect tab.texts(css("dialog .alert")) == ["10 pairs still miss their targets."]
+  expect tab.texts(css("dialog .alert"))
+    == ["5 pairs still miss their targets in dark.", "5 pairs still miss their targets in light."]
   tab.click("Close")
 
   show_variant(tab, "light")
@@ -157,4 +158,21 @@ test "where a variant has no color, no other variant's shows through, and the di
   tab.click("Sass")
   sass = download(tab)
   expect sass.contains("$dark--primary: #6a5cf0;") and not sass.contains("$light--primary:")
+}
+
+test "failing pairs are counted for each variant that has any, and for no other" {
+  set_time_limit(120s)
+  tab = open_dark_and_light()
+  tab.click("Repair all")
+  tab.click("Apply repair")
+  tab.click("Export")
+  expect tab.count(css("dialog .alert")) == 0
+  tab.click("All variants")
+  expect tab.texts(css("dialog .alert")) == ["5 pairs still miss their targets in light."]
+  tab.click("Close")
+
+  show_variant(tab, "light")
+  tab.click("Export")
+  tab.click("Only light")
+  expect tab.texts(css("dialog .alert")) == ["5 pairs still miss their targets."]
 }
