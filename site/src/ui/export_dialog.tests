@@ -176,3 +176,19 @@ test "failing pairs are counted for each variant that has any, and for no other"
   tab.click("Only light")
   expect tab.texts(css("dialog .alert")) == ["5 pairs still miss their targets."]
 }
+
+test "the two choices of variants are equally wide, and four warnings leave Download in view" {
+  set_time_limit(120s)
+  tab = open_sketch("page | surface | | white\nhint | text | page | #888888")
+  name = each("dark", "a-very-long-name-for-a-variant")
+  for added in ["second", "third", name] { add_variant(tab, added) }
+  (width, height) = each((1440, 900), (390, 800))
+  tab.resize(width, height)
+  tab.click("Export")
+  tab.click("All variants")
+  expect tab.count(css("dialog .alert")) == 4
+  expect tab.bounding_box("Only {name}").width == tab.bounding_box("All variants").width
+  expect not tab.overflows_horizontally(css("dialog"))
+  (frame, button) = (tab.bounding_box(css("dialog")), tab.bounding_box("Download"))
+  expect button.y + button.height <= frame.y + frame.height
+}
