@@ -112,15 +112,15 @@ test "by the model, a repair's preview has all that it affects, mends and makes 
   used = plain.cells(before).filter(cell => plain.is_in_use(before, cell))
   for repair in repairs_for(Painting(before)) {
     after = repair.after.theme
-    expect repair.affected() == used.filter(
+    expect repair.draft().affected() == used.filter(
       cell => plain.own(before, cell) != plain.own(after, cell)
         or plain.blended(before, cell) != plain.blended(after, cell)
         or (plain.ratio(before, cell) is not none
           and plain.background(before, cell) != plain.background(after, cell))
     )
-    expect repair.mended()
+    expect repair.draft().mended()
       == used.filter(cell => plain.fails_target(before, cell) and plain.passes(after, cell))
-    expect repair.new_twins().map(twins => (twins.first, twins.second))
+    expect repair.draft().new_twins().map(twins => (twins.first, twins.second))
       == plain.look_alikes(after).filter(pair => not plain.look_alikes(before).has(pair))
   }
 }

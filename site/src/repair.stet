@@ -170,11 +170,32 @@ pub proof fn Repair.only_sets_formulas(self) {
   }
 }
 
-// The cells whose formulas it changes, each once.
-pub fn Repair.changed_cells(self) -> Set<Address> { Set.of(@changes.map(change => change.cell)) }
+// Returns false if the theme has changed since the repair was checked, as it may no longer be safe.
+pub fn Repair.apply(self, edit theme: Theme) -> Bool {
+  claim result == (old theme == @before.theme)
+  claim identical(theme, if result { @after.theme } else { old theme })
 
-// The cells in use whose color or contrast the repair changes.
-pub fn Repair.affected(self) -> List<Address> {
+  if theme != @before.theme { return false }
+  theme = @after.theme
+  true
+}
+
+// Some changes and what they'd do, whether or not that's safe. It can be previewed, but only a
+// Repair can be applied.
+pub type Draft {
+  pub readonly before: Painting,
+  pub readonly after: Painting,
+  pub readonly changes: List<Change>,
+}
+  claim is_made_by(@before.theme, @changes, @after.theme)
+
+pub fn Repair.draft(self) -> Draft { Draft { before: @before, after: @after, changes: @changes } }
+
+// The cells whose formulas it changes, each once.
+pub fn Draft.changed_cells(self) -> Set<Address> { Set.of(@changes.map(change => change.cell)) }
+
+// The cells in use whose color or contrast it changes.
+pub fn Draft.affected(self) -> List<Address> {
   claim every cell: Address {
     result.has(cell) == (is_in_use(@after.theme, cell) and @alters(cell))
   }
@@ -192,23 +213,24 @@ pub fn Repair.affected(self) -> List<Address> {
     .filter(cell => is_recolored(@before, @after, cell) or @before.pair(cell) != @after.pair(cell))
 }
 
-spec fn Repair.alters(self, cell: Address) -> Bool {
+spec fn Draft.alters(self, cell: Address) -> Bool {
   @before.own.get(cell) != @after.own.get(cell)
     or @before.blended.get(cell) != @after.blended.get(cell)
     or @before.pair(cell) != @after.pair(cell)
 }
 
-proof fn unused_alters_rest(repair: Repair, cell: Address) {
+proof fn unused_alters_rest(draft: Draft, cell: Address) {
   spec rest = Address { ..cell, state: :rest }
-  claim if repair.alters(cell) and not is_in_use(repair.after.theme, cell) {
-    repair.alters(rest) and is_in_use(repair.after.theme, rest)
+  claim if draft.alters(cell) and not is_in_use(draft.after.theme, cell) {
+    draft.alters(rest) and is_in_use(draft.after.theme, rest)
   }
 
-  only_adds_formulas(repair.before.theme, repair.changes, repair.after.theme)
-  stays_in_use(repair.before.theme, repair.after.theme, cell)
-  unused_is_rest(repair.before, cell)
-  unused_is_rest(repair.after, cell)
-  use_follows(repair.after.theme, rest)
+  only_formulas_change(draft.before.theme, draft.changes, draft.after.theme)
+  only_adds_formulas(draft.before.theme, draft.changes, draft.after.theme)
+  stays_in_use(draft.before.theme, draft.after.theme, cell)
+  unused_is_rest(draft.before, cell)
+  unused_is_rest(draft.after, cell)
+  use_follows(draft.after.theme, rest)
 }
 
 proof fn only_adds_formulas(before: Theme, changes: [Change], after: Theme) {
@@ -218,7 +240,7 @@ proof fn only_adds_formulas(before: Theme, changes: [Change], after: Theme) {
 }
 
 // The pairs in use that failed, and now pass.
-pub fn Repair.mended(self) -> List<Address> {
+pub fn Draft.mended(self) -> List<Address> {
   claim every cell: Address {
     result.has(cell)
       == (is_in_use(@before.theme, cell) and @before.is_failing(cell) and @after.passes(cell))
@@ -228,17 +250,7 @@ pub fn Repair.mended(self) -> List<Address> {
 }
 
 // The states that could be told apart before, and no longer can.
-pub fn Repair.new_twins(self) -> List<Twins> {
+pub fn Draft.new_twins(self) -> List<Twins> {
   earlier = review.find_twins(@before).map(twins => (twins.first, twins.second))
   review.find_twins(@after).filter(twins => not earlier.has((twins.first, twins.second)))
-}
-
-// Returns false if the theme has changed since the repair was checked, as it may no longer be safe.
-pub fn Repair.apply(self, edit theme: Theme) -> Bool {
-  claim result == (old theme == @before.theme)
-  claim identical(theme, if result { @after.theme } else { old theme })
-
-  if theme != @before.theme { return false }
-  theme = @after.theme
-  true
 }

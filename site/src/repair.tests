@@ -24,8 +24,8 @@ test "a repair has to mend its pair, and break no other" {
   expect set_brand(paint(shared), 0x74) fails :breaks(Address { part: "link", state: :rest })
 
   repair = set_brand(paint(shared), 0x76)
-  expect names(repair.affected()) == "brand button label link"
-  expect names(repair.mended()) == "label"
+  expect names(repair.draft().affected()) == "brand button label link"
+  expect names(repair.draft().mended()) == "label"
 }
 
 test "a lock holds on the source, and on what derives from it" {
@@ -52,6 +52,7 @@ test "a repair isn't applied to a theme that has changed since" {
 
 test "a repair tells of the states that it would make alike" {
   painting = paint(shared.replace("brand\nlabel", "brand | #737373\nlabel"))
-  expect set_brand(painting, 0x76).new_twins().map(twins => twins.second) == [at("button.hover")]
-  expect set_brand(paint(shared), 0x76).new_twins().is_empty()
+  expect set_brand(painting, 0x76).draft().new_twins().map(twins => twins.second)
+    == [at("button.hover")]
+  expect set_brand(paint(shared), 0x76).draft().new_twins().is_empty()
 }

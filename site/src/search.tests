@@ -115,7 +115,7 @@ test "repairing everything comes back to a pair that a later change has brought 
     """)
   expect advise(painting, at("hint")).suggestions.is_empty()
   repair = repair_all(painting) else panic("no repair")
-  expect names(repair.mended()) == "hint title"
+  expect names(repair.draft().mended()) == "hint title"
 }
 
 test "a small change is ruled out if it would move a cell that derives from it too far" {
@@ -168,7 +168,7 @@ test "the surface under a held state can still move, if it doesn't show through"
   expect offers(text, "label.hover") == ["button.hover = #fefefe"]
   repair = advise(paint(text), at("label.hover")).suggestions[0].repair
   expect repair.changes[0].shift == 98
-  expect repair.new_twins().map(twins => names([twins.first, twins.second]))
+  expect repair.draft().new_twins().map(twins => names([twins.first, twins.second]))
     == ["button button.hover"]
 }
 
@@ -221,7 +221,7 @@ test "repairing everything passes over a step that would wash a color out in all
     title | text    | light | #b0b0b0
     """)
   repair = repair_all(painting) else panic("no repair")
-  expect names(repair.mended()) == "hint title"
+  expect names(repair.draft().mended()) == "hint title"
 
   // By itself, the step that it passed over is small enough.
   expect not advise(repair.after, at("note")).suggestions.is_empty()

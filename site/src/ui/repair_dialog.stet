@@ -52,6 +52,7 @@ view OneRepair(cell: Address) {
 view Choice(suggestion: Suggestion, is_chosen: Bool, on.choose) {
   repair = suggestion.repair
   change = repair.changes[0]
+  draft = repair.draft()
 
   <label class="choice">
     <input type="radio" name="repair" checked={is_chosen} on.change={on.choose()}/>
@@ -59,7 +60,7 @@ view Choice(suggestion: Suggestion, is_chosen: Bool, on.choose) {
       <b>{words.change(change)}</b>
       <small>
         "{if suggestion.is_at_source { "At the source" } else { "Derived color" }} · "
-        "affects {repair.affected().size.with_noun("cell", "cells")} · mends {repair.mended().size}"
+        "affects {draft.affected().size.with_noun("cell", "cells")} · mends {draft.mended().size}"
       </small>
       <NewFormula repair={repair} cell={change.cell}/>
     </span>
@@ -96,7 +97,7 @@ view EveryRepair() {
   <h2 id="repair-title" tabindex="-1" autofocus>"Repair all"</h2>
   <div class="choices">
     if @found is some(repair) {
-      for cell in repair.changed_cells() key "{cell}" {
+      for cell in repair.draft().changed_cells() key "{cell}" {
         was = edits.formula_text(repair.before.theme, cell)
         <div class="step">
           <b>"{cell}"</b>
@@ -109,7 +110,7 @@ view EveryRepair() {
           }
         </div>
       }
-      left = studio.review.failing.size - repair.mended().size
+      left = studio.review.failing.size - repair.draft().mended().size
       if left > 0 {
         <p class="alert warning">
           "No safe repair was found for {left.with_noun("pair", "pairs")}."
@@ -141,10 +142,10 @@ view Outcome(repair: Repair?) {
     if @was_stale { return }
     studio.commit(family)
     close()
-    toasts.show("Mended {chosen.mended().size.with_noun("pair", "pairs")}.", kind: :success)
+    toasts.show("Mended {chosen.draft().mended().size.with_noun("pair", "pairs")}.", kind: :success)
   }
 
-  if repair is some(chosen) { <RepairPreview repair={chosen}/> }
+  if repair is some(chosen) { <RepairPreview draft={chosen.draft()}/> }
   <footer>
     if @was_stale {
       <p class="alert warning" role="alert">

@@ -1,20 +1,20 @@
 // Everything that a repair would change, before and after.
 import icons { Icon }
 import ../address { Address }
-import ../repair { Repair }
+import ../repair { Draft }
 
 import ./mock_desktop { MockDesktop }
 import ./studio
 import ./swatch { Swatch }
 
-pub view RepairPreview(repair: Repair) {
+pub view RepairPreview(draft: Draft) {
   var shows_after = true
 
   // The pairs that failed come first, beginning with those that it mends.
-  live affected = repair.affected()
-    .sorted_by(cell => (not repair.before.is_failing(cell), repair.after.is_failing(cell)))
-  live changed = repair.changed_cells().map(cell => "{cell}")
-  live new_twins = repair.new_twins()
+  live affected = draft.affected()
+    .sorted_by(cell => (not draft.before.is_failing(cell), draft.after.is_failing(cell)))
+  live changed = draft.changed_cells().map(cell => "{cell}")
+  live new_twins = draft.new_twins()
 
   <div class="preview" tabindex="0" role="group" aria-label="Preview of the repair">
     if studio.has_several {
@@ -26,7 +26,7 @@ pub view RepairPreview(repair: Repair) {
       <p class="alert warning">"{twins.first} and {twins.second} would then look alike."</p>
     }
     <div class="scene">
-      <MockDesktop painting={if @shows_after { repair.after } else { repair.before }}/>
+      <MockDesktop painting={if @shows_after { draft.after } else { draft.before }}/>
     </div>
     <header>
       <h3>"{@affected.size.with_noun("cell is", "cells are")} affected"</h3>
@@ -39,19 +39,19 @@ pub view RepairPreview(repair: Repair) {
       for cell in @affected key "{cell}" {
         <li>
           <span class="name">"{cell}"</span>
-          <Effect repair={repair} cell={cell}/>
-          <Swatch painting={repair.before} cell={cell}/>
+          <Effect draft={draft} cell={cell}/>
+          <Swatch painting={draft.before} cell={cell}/>
           <Icon name={icons.arrow_right}/>
-          <Swatch painting={repair.after} cell={cell}/>
+          <Swatch painting={draft.after} cell={cell}/>
         </li>
       }
     </ul>
   </div>
 }
 
-view Effect(repair: Repair, cell: Address) {
-  before = repair.before.pair(cell) else return
-  after = repair.after.pair(cell) else return
+view Effect(draft: Draft, cell: Address) {
+  before = draft.before.pair(cell) else return
+  after = draft.after.pair(cell) else return
 
   if before.passes() { return }
   if after.passes() {
