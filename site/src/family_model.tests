@@ -13,6 +13,7 @@ import ./helpers { read_joint_export }
 import ./joint_export
 import ./painting { Painting }
 import ./plain
+import ./plan
 import ./review { Review }
 import ./search
 import ./theme { Group, Part, Role, Theme }
@@ -78,6 +79,7 @@ type Kind =
   | rename_part
   | toggle_part
   | repair
+  | partial_repair
   | add_copy
   | add_other
   | rename
@@ -150,6 +152,15 @@ fn take_step(edit family: Family, edit model: Model, edit rng: Rng) {
       expect family.apply(position, repair)
       model.all[position].theme = repair.after.theme
       for change in repair.changes { model.all[position].owned.add(change.cell) }
+    }
+    :partial_repair => if search.repair_all(Painting(shown)) is some(offer) {
+      left_out = offer.changes[rng.below(offer.changes.size)].cell
+      :ready(repair) = plan.without(offer, Set.of([left_out])) else return
+      expect family.apply(position, repair)
+      model.all[position].theme = plain.with_formulas(shown, offer.after.theme, [left_out])
+      for change in offer.changes {
+        if change.cell != left_out { model.all[position].owned.add(change.cell) }
+      }
     }
     :add_copy => if model.all.size < 4 {
       family.add_variant(fresh, family.theme(position))

@@ -92,6 +92,23 @@ pub fn any_vivid(seed: u64) -> Theme {
   sketch("Vivid", rows)
 }
 
+// An icon and a label that each need a darker color, and a mark of the one color on the other. It
+// may go on passing only if both are darkened.
+pub fn any_leaning(seed: u64) -> Theme {
+  var rng = random.new(seed)
+  sketch(
+    "Leaning",
+    """
+      ink   | palette |       | {hex(gray(35 + rng.below(25)))}
+      panel | surface |       | !{hex(gray(98 + rng.below(20)))}
+      card  | surface |       | {hex(gray(118 + rng.below(20)))}
+      icon  | graphic | panel | ink
+      label | text    | card  | !white
+      mark  | graphic | card  | ink
+      """,
+  )
+}
+
 fn gray(level: Int) -> Color { colors.rgb(u8(level), u8(level), u8(level)) }
 
 fn any_targets(edit rng: Rng) -> Targets {

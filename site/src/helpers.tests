@@ -19,6 +19,17 @@ pub fn at(text: Str) -> Address {
 
 pub fn paint(text: Str) -> Painting { Painting(sketch("Test", text)) }
 
+// Repair all darkens the ink for the icon, and then the card for the label. The mark passes, and
+// still does on the darker card, but only with the darker ink.
+pub const leaning: Str = """
+  ink   | palette |       | #333333
+  panel | surface |       | !#666666
+  card  | surface |       | #808080
+  icon  | graphic | panel | ink
+  label | text    | card  | !white
+  mark  | graphic | card  | ink
+  """
+
 pub fn dark_and_light() -> Family {
   var family = Family(samples.dusk)
   family.rename_variant(0, "dark")

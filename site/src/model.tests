@@ -4,10 +4,11 @@ import json
 import ./address { Address }
 import ./change { Change, changed }
 import ./export { Format }
-import ./generated { any_button, any_grays, any_theme, any_vivid, part_count }
+import ./generated { any_button, any_grays, any_leaning, any_theme, any_vivid, part_count }
 import ./helpers { read_export }
 import ./painting { Painting }
 import ./plain
+import ./plan { Plan }
 import ./repair { Repair }
 import ./review { Review }
 import ./search
@@ -140,6 +141,37 @@ test "Repair all leaves a pair failing only if every offer for it would go too f
   }
 }
 
+// Each way to leave out some of Repair all's cells, or of its first five.
+fn plans_for(offer: Repair) -> List<(List<Address>, Plan)> {
+  var choices: List<List<Address>> = [[]]
+  for cell in offer.draft().changed_cells() {
+    if choices.size < 32 { choices.extend(choices.map(others => others + [cell])) }
+  }
+
+  choices.map(left_out => (left_out, plan.without(offer, Set.of(left_out))))
+}
+
+test "by the model, what's left of Repair all can be applied just if it mends and does no harm" (
+  seed: u64,
+) {
+  set_time_limit(120s)
+  before =
+    each(any_theme(seed), any_grays(seed), any_button(seed), any_vivid(seed), any_leaning(seed))
+  offer = search.repair_all(Painting(before)) else return
+  cells = plain.cells(before)
+  used = cells.filter(cell => plain.is_in_use(before, cell))
+  for (left_out, found) in plans_for(offer) {
+    after = plain.with_formulas(before, offer.after.theme, left_out)
+    mends = used.any(cell => plain.fails_target(before, cell) and plain.passes(after, cell))
+    expect found.draft().after.theme == after
+    expect match found {
+      :ready(_) => mends and not cells.any(cell => plain.is_harmed(before, after, cell))
+      :mends_nothing(_) => not mends
+      :harmful(_, _) => mends and cells.any(cell => plain.is_harmed(before, after, cell))
+    }
+  }
+}
+
 test "by the model, a change is ruled out only for harm that it would do to the cell it names" (
   seed: u64,
 ) {
@@ -230,4 +262,9 @@ test "the generated themes have enough in them for those tests to mean something
   expect reviews.count(review => not review.twins.is_empty()) >= 20
   expect reviews.count(review => not review.unmeasured.is_empty()) >= 20
   expect paintings.count(painting => search.repair_all(painting) is not none) >= 20
+
+  offers = List.filled_by(100, seed => search.repair_all(Painting(any_leaning(u64(seed)))))
+  plans = offers.filter_map(offer => offer).flat_map(offer => plans_for(offer))
+  expect plans.count(((left_out, found)) => not left_out.is_empty() and found is :ready(_)) >= 20
+  expect plans.count(((_, found)) => found is :harmful(_, _)) >= 20
 }

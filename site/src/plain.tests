@@ -207,6 +207,24 @@ pub fn lightness_moved(before: Theme, after: Theme, cell: Address) -> F64 {
   ((oklab(was)[0] - oklab(now)[0]).abs() * 1000.0).round()
 }
 
+// The first theme with the second's formulas, apart from those of the cells that are left out.
+pub fn with_formulas(before: Theme, offered: Theme, left_out: [Address]) -> Theme {
+  var after = copy before
+  for cell in cells(before).filter(cell => not left_out.has(cell)) {
+    after.parts[cell.part].cell(cell.state).formula = written(offered, cell)?.formula
+  }
+
+  after
+}
+
+// Whether going from one theme to the other does anything to the cell that no repair may.
+pub fn is_harmed(before: Theme, after: Theme, cell: Address) -> Bool {
+  (passes(before, cell) and not passes(after, cell))
+    or breaks_hold(before, after, cell)
+    or lightness_moved(before, after, cell) > 200.0
+    or is_washed_out(before, after, cell)
+}
+
 // Whether a cell's own color is left with under half of its chroma, having lost more than 0.05.
 pub fn is_washed_out(before: Theme, after: Theme, cell: Address) -> Bool {
   (some(was), some(now)) = (own(before, cell), own(after, cell)) else return false

@@ -189,6 +189,10 @@ pub type Draft {
 }
   claim is_made_by(@before.theme, @changes, @after.theme)
 
+pub fn Draft.new(before: Painting, take changes: List<Change>) -> Draft {
+  Draft { before, after: Painting(changed(before.theme, changes)), changes }
+}
+
 pub fn Repair.draft(self) -> Draft { Draft { before: @before, after: @after, changes: @changes } }
 
 // The cells whose formulas it changes, each once.
