@@ -253,6 +253,15 @@ pub fn Draft.mended(self) -> List<Address> {
   @before.theme.used_cells().filter(cell => @before.is_failing(cell) and @after.passes(cell))
 }
 
+// The pairs in use that would fail afterward.
+pub fn Draft.failing(self) -> List<Address> {
+  claim every cell: Address {
+    result.has(cell) == (is_in_use(@after.theme, cell) and @after.is_failing(cell))
+  }
+
+  @after.theme.used_cells().filter(cell => @after.is_failing(cell))
+}
+
 // The states that could be told apart before, and no longer can.
 pub fn Draft.new_twins(self) -> List<Twins> {
   earlier = review.find_twins(@before).map(twins => (twins.first, twins.second))

@@ -1,6 +1,6 @@
 // Steps and readings that the page tests share.
 import json
-import test_tabs { BrowserTab, css, open_tab }
+import test_tabs { BrowserTab, css, open_tab, role }
 import ../helpers { at, dark_and_light }
 import ../sketch { sketch }
 
@@ -81,6 +81,9 @@ pub fn open_repairs(tab: BrowserTab, name: Str) {
   tab.click(in_cell(name))
   tab.click("Find a repair")
 }
+
+// Ticks or unticks one of Repair all's changes.
+pub fn toggle(tab: BrowserTab, name: Str) { tab.click(role(:checkbox, name)) }
 
 pub fn open_problems(tab: BrowserTab) { tab.click(css(".summary")) }
 

@@ -35,6 +35,7 @@ footer {
 }
 
 footer p { margin: 0 auto 0 0; color: var(--muted-foreground); }
+footer .refused { color: var(--warning); }
 footer .alert { width: 100%; color: var(--warning); }
 
 .choices {
@@ -42,6 +43,7 @@ footer .alert { width: 100%; color: var(--warning); }
   align-content: start;
   gap: 0.5rem;
   overflow-y: auto;
+  scroll-padding-bottom: 4rem;
 }
 
 .choice {
@@ -84,9 +86,19 @@ code {
   border-radius: 8px;
 }
 
+.step label { display: flex; align-items: center; gap: 0.5rem; cursor: pointer; }
+.step input { flex: none; }
+.step b { min-width: 0; overflow-wrap: anywhere; }
+.left-out { border-style: dashed; }
+.left-out code { color: var(--muted-foreground); text-decoration: line-through; }
+
+/* The count follows the ticks, so it stays in view however long the list is. */
+.remaining { position: sticky; bottom: 0; }
+
 @media (width < 52rem) {
-  .repairs { display: flex; flex-direction: column; }
+  .repairs { display: flex; flex-direction: column; scroll-padding-bottom: 9rem; }
   .choices { overflow: visible; }
+  .remaining { position: static; }
   .repairs:has(.primary) { padding: 1rem 1rem 0; }
 
   .repairs:has(.primary) footer {

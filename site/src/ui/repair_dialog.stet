@@ -1,10 +1,12 @@
 // Offers repairs, and previews each before anything is changed.
+import colors { Color }
 import widgets/dialog
 import widgets/toasts
 import ../address { Address }
 import ../change { max_shift }
 import ../edits
-import ../repair { Repair }
+import ../plan { Plan }
+import ../repair { Draft, Repair }
 import ../search { Advice, Suggestion }
 import ./repair_preview { RepairPreview }
 import ./studio
@@ -36,7 +38,7 @@ view OneRepair(cell: Address) {
   // The search runs again if another tab changes the theme, and may then find fewer repairs.
   live advice = search.advise(studio.painting, cell)
   live position = min(@picked, @advice.suggestions.size - 1)
-  live chosen = @advice.suggestions.get(@position)?.repair
+  live chosen = @advice.suggestions.get(@position).map(found => Plan.ready(found.repair))
 
   <h2 id="repair-title">"Repair {cell}"</h2>
   <div class="choices">
@@ -46,7 +48,7 @@ view OneRepair(cell: Address) {
     if @advice.suggestions.is_empty() { <NoRepair is_failing={studio.painting.is_failing(cell)}/> }
     <Refusals advice={@advice}/>
   </div>
-  <Outcome repair={@chosen}/>
+  <Outcome chosen={@chosen}/>
 }
 
 view Choice(suggestion: Suggestion, is_chosen: Bool, on.choose) {
@@ -62,16 +64,16 @@ view Choice(suggestion: Suggestion, is_chosen: Bool, on.choose) {
         "{if suggestion.is_at_source { "At the source" } else { "Derived color" }} · "
         "affects {draft.affected().size.with_noun("cell", "cells")} · mends {draft.mended().size}"
       </small>
-      <NewFormula repair={repair} cell={change.cell}/>
+      <NewFormula repair={repair} cell={change.cell} color={repair.after.own.get(change.cell)}/>
     </span>
   </label>
 }
 
-view NewFormula(repair: Repair, cell: Address) {
+view NewFormula(repair: Repair, cell: Address, color: Color?) {
   <code>
     <Dot fill={repair.before.own.get(cell)}/>
     " → "
-    <Dot fill={repair.after.own.get(cell)}/>
+    <Dot fill={color}/>
     " {edits.formula_text(repair.after.theme, cell)}"
   </code>
 }
@@ -91,36 +93,72 @@ view Refusals(advice: Advice) {
 }
 
 view EveryRepair() {
+  var left_out = Set<Address>()
+
   live found = search.repair_all(studio.painting)
+  live chosen = @found.map(offer => plan.without(offer, @left_out))
+  live previewed = @chosen?.draft()
+
+  // The ticks were chosen for the list as it was before another tab changed the theme.
+  task tick_all {
+    restart on studio.family
+
+    @left_out.clear()
+  }
 
   // Otherwise the focus would start at the preview, and a phone would scroll down to that.
   <h2 id="repair-title" tabindex="-1" autofocus>"Repair all"</h2>
   <div class="choices">
-    if @found is some(repair) {
-      for cell in repair.draft().changed_cells() key "{cell}" {
-        was = edits.formula_text(repair.before.theme, cell)
-        <div class="step">
-          <b>"{cell}"</b>
-          <small>
-            if was.is_empty() { "was blank" } else { "was {was}" }
-          </small>
-          <NewFormula repair={repair} cell={cell}/>
-          if repair.before.own.get(cell) is some(from) and repair.after.own.get(cell) is some(to) {
-            <span class="moved">{words.movement(from, to)}</span>
-          }
-        </div>
+    if @found is some(offer) and @previewed is some(draft) {
+      for cell in offer.draft().changed_cells() key "{cell}" {
+        <Step
+          offer={offer}
+          draft={draft}
+          cell={cell}
+          is_ticked={not @left_out.has(cell)}
+          on.tick={if value { @left_out.swap_remove(cell) } else { @left_out.add(cell) }}
+        />
       }
-      left = studio.review.failing.size - repair.draft().mended().size
-      if left > 0 {
-        <p class="alert warning">
-          "No safe repair was found for {left.with_noun("pair", "pairs")}."
-        </p>
-      }
+      <Remaining draft={draft} is_whole={@left_out.is_empty()}/>
     } else {
       <NoRepair is_failing={not studio.review.failing.is_empty()}/>
     }
   </div>
-  <Outcome repair={@found}/>
+  <Outcome chosen={@chosen}/>
+}
+
+view Step(offer: Repair, draft: Draft, cell: Address, is_ticked: Bool, on.tick: Bool) {
+  live was = edits.formula_text(offer.before.theme, cell)
+
+  // For a change that's left out, this is the color that ticking it again would give.
+  live color = offer.after.theme.formula(cell).color(draft.after.own)
+
+  <div class="step" class.left-out={not is_ticked}>
+    <label>
+      <input type="checkbox" checked={is_ticked} on.change={on.tick(checked)}/><b>"{cell}"</b>
+    </label>
+    <small>
+      if @was.is_empty() { "was blank" } else { "was {@was}" }
+    </small>
+    <NewFormula repair={offer} cell={cell} color={@color}/>
+    if not is_ticked {
+      <span class="moved">"Left out"</span>
+    } else if offer.before.own.get(cell) is some(from) and @color is some(to) {
+      <span class="moved">{words.movement(from, to)}</span>
+    }
+  </div>
+}
+
+view Remaining(draft: Draft, is_whole: Bool) {
+  live count = draft.failing().size
+
+  if not is_whole {
+    <p class="alert remaining" class.warning={@count > 0} role="status">
+      "{@count.with_noun("pair", "pairs")} would still fail."
+    </p>
+  } else if @count > 0 {
+    <p class="alert warning">"No safe repair was found for {@count.with_noun("pair", "pairs")}."</p>
+  }
 }
 
 view NoRepair(is_failing: Bool) {
@@ -133,29 +171,32 @@ view NoRepair(is_failing: Bool) {
   }
 }
 
-view Outcome(repair: Repair?) {
+view Outcome(chosen: Plan?) {
   var was_stale = false
 
-  fn apply(chosen: Repair) {
+  fn apply() {
+    some(:ready(repair)) = chosen else return
     var family = copy studio.family
-    @was_stale = not family.apply(studio.position, chosen)
+    @was_stale = not family.apply(studio.position, repair)
     if @was_stale { return }
     studio.commit(family)
     close()
-    toasts.show("Mended {chosen.draft().mended().size.with_noun("pair", "pairs")}.", kind: :success)
+    toasts.show("Mended {repair.draft().mended().size.with_noun("pair", "pairs")}.", kind: :success)
   }
 
-  if repair is some(chosen) { <RepairPreview draft={chosen.draft()}/> }
+  if chosen is some(shown) { <RepairPreview draft={shown.draft()}/> }
   <footer>
     if @was_stale {
       <p class="alert warning" role="alert">
         "The theme has just changed, so look at the repair again."
       </p>
     }
-    if repair is some(chosen) {
-      <p>"Every pair that passes now still will, and no locked color changes."</p>
+    if chosen is some(shown) {
+      <p class.refused={shown is not :ready(_)} aria-live="polite">{words.outlook(shown)}</p>
       <button on.click={close()}>"Cancel"</button>
-      <button class="primary" on.click={apply(chosen)}>"Apply repair"</button>
+      <button class="primary" disabled={shown is not :ready(_)} on.click={apply()}>
+        "Apply repair"
+      </button>
     } else {
       <button on.click={close()}>"Close"</button>
     }

@@ -10,14 +10,14 @@ import ./swatch { Swatch }
 pub view RepairPreview(draft: Draft) {
   var shows_after = true
 
-  // The pairs that failed come first, beginning with those that it mends.
+  // Any pair that it would break comes first. Then come those that failed, beginning with those that it mends.
   live affected = draft.affected()
-    .sorted_by(cell => (not draft.before.is_failing(cell), draft.after.is_failing(cell)))
+    .sorted_by(cell => (not is_broken(draft, cell), not draft.before.is_failing(cell), draft.after.is_failing(cell)))
   live changed = draft.changed_cells().map(cell => "{cell}")
   live new_twins = draft.new_twins()
 
   <div class="preview" tabindex="0" role="group" aria-label="Preview of the repair">
-    if studio.has_several {
+    if studio.has_several and not @changed.is_empty() {
       <p class="alert ownership">
         "Each cell that this changes becomes {studio.variant}'s own: {@changed.join(", ")}. No other variant changes."
       </p>
@@ -49,12 +49,17 @@ pub view RepairPreview(draft: Draft) {
   </div>
 }
 
+fn is_broken(draft: Draft, cell: Address) -> Bool {
+  draft.before.passes(cell) and draft.after.is_failing(cell)
+}
+
 view Effect(draft: Draft, cell: Address) {
   before = draft.before.pair(cell) else return
   after = draft.after.pair(cell) else return
 
-  if before.passes() { return }
-  if after.passes() {
+  if before.passes() {
+    if not after.passes() { <span class="effect danger">"Would fail"</span> }
+  } else if after.passes() {
     <span class="effect success">"Mended"</span>
   } else if after.ratio < before.ratio {
     <span class="effect danger">"Fails by more"</span>

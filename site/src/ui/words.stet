@@ -5,6 +5,7 @@ import ../change { Change, max_shift }
 import ../color { Ratio }
 import ../notation
 import ../painting { Painting }
+import ../plan { Plan }
 import ../repair { Obstacle }
 import ../review { Loop }
 
@@ -36,8 +37,8 @@ pub fn movement(was: Color, now: Color) -> Text {
   "{if to < from { "Darker" } else { "Lighter" }} by {amount}"
 }
 
-// Why a change to this cell was ruled out.
-pub fn obstacle(found: Obstacle, changed: Address) -> Text {
+// Why a change to this cell was ruled out, or else changes to several.
+pub fn obstacle(found: Obstacle, changed: Address?) -> Text {
   match found {
     :locked(cell) if cell == changed => "It's locked."
     :locked(cell) => "That would change {cell}, which is locked."
@@ -46,6 +47,15 @@ pub fn obstacle(found: Obstacle, changed: Address) -> Text {
     :too_far(cell) => "That would move {cell} by more than {notation.percent(max_shift)}."
     :washes_out(cell) => "That would wash out {cell}."
     :still_fails(cell) => "{cell} would still fail."
+  }
+}
+
+// What applying it promises, or why it can't be applied.
+pub fn outlook(chosen: Plan) -> Text {
+  match chosen {
+    :ready(_) => "Every pair that passes now still will, and no locked color changes."
+    :mends_nothing(_) => "Nothing that's ticked mends a pair, so there's no repair to apply."
+    :harmful(_, found) => "The ticked changes aren't safe without the others. {obstacle(found, none)}"
   }
 }
 
