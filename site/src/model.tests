@@ -164,6 +164,7 @@ test "by the model, what's left of Repair all can be applied just if it mends an
     after = plain.with_formulas(before, offer.after.theme, left_out)
     mends = used.any(cell => plain.fails_target(before, cell) and plain.passes(after, cell))
     expect found.draft().after.theme == after
+    expect found.draft().failing() == used.filter(cell => plain.fails_target(after, cell))
     expect match found {
       :ready(_) => mends and not cells.any(cell => plain.is_harmed(before, after, cell))
       :mends_nothing(_) => not mends

@@ -70,6 +70,12 @@ pub fn swatch(tab: BrowserTab, name: Str) -> Text {
   tab.texts(in_cell(name, ":is(.hex, .score, .colorless)")).join(" ")
 }
 
+// The resting, hovered and pressed colors of a piece of the mock desktop.
+pub fn colors_of(tab: BrowserTab, selector: Str) -> List<Text> {
+  style = tab.attribute(css(selector), "style") else panic("no such piece")
+  ["idle", "hover", "pressed"].map(name => Text((style.cut_text("--{name}: #").1 else "")[..6]))
+}
+
 // Types into a cell of the grid itself.
 pub fn enter(tab: BrowserTab, name: Str, formula: Str) {
   tab.double_click(in_cell(name))

@@ -1,11 +1,15 @@
 // Leaving changes out of Repair all.
-import test_tabs { BrowserTab, css }
-import ../helpers { leaning }
-import ./driving { in_cell, open_page, open_sketch, summary, toggle }
+import colors
+import test_tabs { BrowserTab, css, role }
+import ../helpers { leaning, shown }
+import ./driving {
+  add_variant, colors_of, enter, in_cell, is_in_dialogs_view, marked_parts, open_page, open_sketch,
+  rename_variant, show_variant, summary, switch, toggle,
+}
 
 with test_tabs
 
-fn open_sample(name: Str, is_aaa: Bool = false) -> BrowserTab {
+fn open_sample(name: Str, is_aaa: Bool = false, size: (Int, Int) = (1440, 4000)) -> BrowserTab {
   tab = open_page()
   if name != "Dusk" {
     tab.click("Theme")
@@ -17,7 +21,7 @@ fn open_sample(name: Str, is_aaa: Bool = false) -> BrowserTab {
     tab.click("WCAG AAA")
   }
 
-  tab.resize(1440, 4000)
+  tab.resize(size.0, size.1)
   tab.click("Repair all")
   tab
 }
@@ -32,6 +36,11 @@ fn outlook(tab: BrowserTab) -> Text { tab.texts(css("dialog footer p")).join(" "
 
 fn hexes(tab: BrowserTab, cells: [Str]) -> Text {
   cells.map(cell => tab.texts(in_cell(cell, ".hex"))[0]).join(" ")
+}
+
+fn background(tab: BrowserTab, target: Str) -> Text {
+  style = tab.attribute(target, "style") else panic("nothing is painted")
+  shown(colors.parse(style.replace("background-color: ", "").replace(";", "")))
 }
 
 const mends_nothing = "Nothing that's ticked mends a pair, so there's no repair to apply."
@@ -94,4 +103,114 @@ test "ticked changes that would break a pair can't be applied, and the dialog na
 
   toggle(tab, "ink")
   expect tab.is_enabled("Apply repair") and outlook(tab) == promise
+}
+
+test "a ticked change keeps its formula, and a cell that's left out still follows its source" {
+  set_time_limit(180s)
+  tab = open_sample("Dusk", is_aaa: true)
+  row = css(".step:nth-child(4) :is(b, code, .moved)")
+  expect tab.count(css(".step")) == 8 and alerts(tab) == ["No safe repair was found for 1 pair."]
+  expect tab.texts(row) == ["row.selected", "→ darken(accent, 4.3%)", "Darker by 17.2%"]
+  expect colors_of(tab, "dialog [data-part=primary]")[0] == "4b2fc3"
+
+  toggle(tab, "accent")
+  expect tab.texts(row) == ["row.selected", "→ darken(accent, 4.3%)", "Darker by 4.2%"]
+  expect background(tab, css(".step:nth-child(4) .dot:last-of-type span")) == "#5f4ee1"
+  expect colors_of(tab, "dialog [data-part=primary]")[0] == "6a5cf0"
+  expect affected(tab) == "102 cells are affected" and alerts(tab) == ["9 pairs would still fail."]
+
+  toggle(tab, "accent")
+  toggle(tab, "row.selected")
+  tab.click("Apply repair")
+  expect tab.texts(in_cell("row.selected", ":is(.hex, .formula)")) == ["#4b2fc3", "accent"]
+  expect summary(tab).starts_with("69 of 71 pairs pass")
+}
+
+test "changes that mend no pair can't be applied, and a blank cell that's left out stays blank" {
+  set_time_limit(180s)
+  tab = open_sample("Dusk", is_aaa: true)
+  for cell in tab.texts(css(".step b")) {
+    if cell != "row.selected" { toggle(tab, cell) }
+  }
+
+  expect ticked(tab) == "row.selected" and affected(tab) != "0 cells are affected"
+  expect tab.is_disabled("Apply repair") and outlook(tab) == mends_nothing
+
+  toggle(tab, "delete")
+  tab.click("Apply repair")
+  expect tab.is_visible("Mended 3 pairs.")
+  tab.click(in_cell("badge-text.hover"))
+  tab.click("Cell")
+  expect tab.value("Color or formula") == ""
+}
+
+test "a warning goes with the change that caused it" {
+  set_time_limit(180s)
+  tab = open_sample("Linen", is_aaa: true)
+  expect alerts(tab).has("primary and primary.hover would then look alike.")
+  toggle(tab, "primary.hover")
+  expect alerts(tab) == ["2 pairs would still fail."]
+}
+
+test "only the ticked cells become the variant's own" {
+  set_time_limit(180s)
+  tab = open_page()
+  tab.resize(1440, 4000)
+  rename_variant(tab, "dark")
+  add_variant(tab, "light", source: "Linen")
+  show_variant(tab, "dark")
+  tab.click("Repair all")
+  for cell in ["delete", "accent", "muted"] { toggle(tab, cell) }
+  expect tab.count(css(".ownership")) == 0
+  for cell in ["muted", "accent"] { toggle(tab, cell) }
+  expect tab.texts(css(".ownership"))
+    == ["Each cell that this changes becomes dark's own: accent, muted. No other variant changes."]
+
+  tab.click("Apply repair")
+  expect marked_parts(tab) == "accent muted" and tab.count(css(".own")) == 2
+  expect switch(tab) == "dark 1 failing, light 5 failing"
+  tab.click("Export")
+  tab.click("All variants")
+  expect alerts(tab)
+    == ["1 pair still misses its target in dark.", "5 pairs still miss their targets in light."]
+}
+
+test "all are ticked again whenever another tab changes the theme, even in another variant" {
+  set_time_limit(180s)
+  (first, second) = (open_sketch(leaning), open_page())
+  first.click("Repair all")
+  toggle(first, "card")
+  enter(second, "card", "#828282")
+  expect ticked(first) == "ink card"
+
+  // Going back to the theme that it was unticked in doesn't untick it again.
+  second.click("Undo")
+  expect ticked(first) == "ink card"
+
+  add_variant(second, "other")
+  toggle(first, "card")
+  expect ticked(first) == "ink"
+  enter(second, "ink", "#343434")
+  expect ticked(first) == "ink card"
+  first.click("Apply repair")
+  expect switch(second) == "default 0 failing, other 2 failing"
+}
+
+test "the checkboxes work by Tab and Space, keep the focus, and stay in view" {
+  set_time_limit(180s)
+  tab = open_sample("Dusk", is_aaa: true, size: each((1440, 900), (390, 800)))
+  for cell in tab.texts(css(".step b")) {
+    box = role(:checkbox, cell)
+    tab.press("tab")
+    place = tab.bounding_box(box)
+    tab.press("space")
+    expect tab.is_focused(box) and not tab.is_checked(box)
+    expect tab.bounding_box(box) == place and is_in_dialogs_view(tab, box)
+    expect not place.overlaps(tab.bounding_box(css(".remaining")))
+    expect not tab.overflows_horizontally(css("html"))
+    expect not tab.overflows_horizontally(css("dialog"))
+  }
+
+  tab.press("space")
+  expect ticked(tab) == "link" and is_in_dialogs_view(tab, role(:checkbox, "link"))
 }

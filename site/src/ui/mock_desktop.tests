@@ -1,13 +1,7 @@
-import test_tabs { BrowserTab, css }
-import ./driving { enter, in_cell, open_page, open_repairs }
+import test_tabs { css }
+import ./driving { colors_of, enter, in_cell, open_page, open_repairs }
 
 with test_tabs
-
-// A piece's resting, hovered and pressed colors.
-fn colors_of(tab: BrowserTab, selector: Str) -> List<Text> {
-  style = tab.attribute(css(selector), "style") else panic("no such piece")
-  ["idle", "hover", "pressed"].map(name => Text((style.cut_text("--{name}: #").1 else "")[..6]))
-}
 
 test "a control has its part's blended colors, unless it's held in one state" {
   tab = open_page()
