@@ -43,7 +43,6 @@ footer .alert { width: 100%; color: var(--warning); }
   align-content: start;
   gap: 0.5rem;
   overflow-y: auto;
-  scroll-padding-bottom: 4rem;
 }
 
 .choice {
@@ -87,16 +86,18 @@ code {
 }
 
 .step label { display: flex; align-items: center; gap: 0.5rem; cursor: pointer; }
-.step input { flex: none; }
 .step b { min-width: 0; overflow-wrap: anywhere; }
 .left-out { border-style: dashed; }
 .left-out code { color: var(--muted-foreground); text-decoration: line-through; }
+
+/* Tab brings the whole change into view, clear of the count or the footer that lies over the list. */
+.step input { flex: none; scroll-margin-bottom: 14rem; }
 
 /* The count follows the ticks, so it stays in view however long the list is. */
 .remaining { position: sticky; bottom: 0; }
 
 @media (width < 52rem) {
-  .repairs { display: flex; flex-direction: column; scroll-padding-bottom: 9rem; }
+  .repairs { display: flex; flex-direction: column; }
   .choices { overflow: visible; }
   .remaining { position: static; }
   .repairs:has(.primary) { padding: 1rem 1rem 0; }
