@@ -138,3 +138,35 @@ spec fn written_after(theme: Theme, changes: [Change], cell: Address) -> Formula
   earlier = written_after(theme, changes[..changes.size - 1], cell)
   if last.cell == cell { last.applied_to(earlier else theme.formula(cell)) } else { earlier }
 }
+
+// A change reads only its own cell's formula, so leaving out some cells makes no difference to
+// what's written in the others.
+pub proof fn kept_changes_agree(
+  before: Theme,
+  changes: [Change],
+  left_out: Set<Address>,
+  whole: Theme,
+  partial: Theme,
+) {
+  require is_made_by(before, changes, whole)
+  require is_made_by(before, changes.filter(change => not left_out.has(change.cell)), partial)
+
+  claim every cell: Address {
+    partial.cell(cell) == if left_out.has(cell) { before.cell(cell) } else { whole.cell(cell) }
+  } by {
+    written_if_kept(before, changes, left_out, cell)
+  }
+}
+
+proof fn written_if_kept(theme: Theme, changes: [Change], left_out: Set<Address>, cell: Address) {
+  claim written_after(theme, changes.filter(change => not left_out.has(change.cell)), cell)
+    == if left_out.has(cell) {
+      theme.cell(cell)?.formula
+    } else {
+      written_after(theme, changes, cell)
+    }
+
+  if changes.size > 0 {
+    written_if_kept(theme, changes[..changes.size - 1], left_out, cell)
+  }
+}

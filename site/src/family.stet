@@ -188,6 +188,17 @@ pub fn Family.apply(edit self, position: Size, repair: Repair) -> Bool {
 
   claim if not result { identical(self, old self) }
 
+  // No cell becomes the variant's own but those that the repair changes.
+  claim if result and @variants.size > 1 {
+    every cell: Address {
+      if @parts.has(cell.part) {
+        @is_own(position, cell)
+          == ((old self).is_own(position, cell)
+            or repair.changes.any(change => change.cell == cell))
+      }
+    }
+  }
+
   var theme = @theme(position)
   if not repair.apply(edit theme) { return false }
   cells = repair.changes.map(change => change.cell)
@@ -233,6 +244,11 @@ spec fn has_adopted(
     and (before.variants.size == 1 or spares_others(before, after, position))
     and after.variants[position].targets == before.variants[position].targets
     and (every name: Name { after.parts.get(name)?.role == before.parts.get(name)?.role })
+    and (every cell: Address {
+      if before.variants.size > 1 and before.parts.has(cell.part) {
+        after.is_own(position, cell) == (before.is_own(position, cell) or cells.has(cell))
+      }
+    })
     and every cell: Address {
       was = before.cell_in(position, cell)
       after.cell_in(position, cell)

@@ -101,7 +101,21 @@ pub fn Repair.new(before: Painting, take changes: List<Change>, goal: Address) -
   // It isn't refused without cause.
   claim succeeds == is_harmless(before, Painting(changed(before.theme, old changes)), goal)
 
-  after = Painting(changed(before.theme, changes))
+  Draft(before, changes).checked(goal)
+}
+
+// Fails with the first harm that the draft would do.
+pub fn Draft.checked(take self, goal: Address) -> Repair {
+  claim if succeeds {
+    identical(result.before, old @before)
+      and identical(result.after, old @after)
+      and result.changes == old @changes
+      and result.goal == goal
+  }
+
+  claim succeeds == is_harmless(old @before, old @after, goal)
+
+  Draft { before, after, changes } = take self
   proof only_formulas_change(before.theme, changes, after.theme)
   if not after.passes(goal) { fail Obstacle.still_fails(goal) }
 
@@ -127,7 +141,11 @@ pub fn Repair.new(before: Painting, take changes: List<Change>, goal: Address) -
 }
 
 spec fn is_harmless(before: Painting, after: Painting, goal: Address) -> Bool {
-  after.passes(goal) and every cell: Address {
+  after.passes(goal) and does_no_harm(before, after)
+}
+
+pub spec fn does_no_harm(before: Painting, after: Painting) -> Bool {
+  every cell: Address {
     not is_lock_broken(before, after, cell)
       and not is_moved_too_far(before, after, cell)
       and not is_washed_out(before, after, cell)
@@ -196,7 +214,13 @@ pub fn Draft.new(before: Painting, take changes: List<Change>) -> Draft {
 pub fn Repair.draft(self) -> Draft { Draft { before: @before, after: @after, changes: @changes } }
 
 // The cells whose formulas it changes, each once.
-pub fn Draft.changed_cells(self) -> Set<Address> { Set.of(@changes.map(change => change.cell)) }
+pub fn Draft.changed_cells(self) -> Set<Address> {
+  claim every cell: Address {
+    result.has(cell) == @changes.any(change => change.cell == cell)
+  }
+
+  Set.of(@changes.map(change => change.cell))
+}
 
 // The cells in use whose color or contrast it changes.
 pub fn Draft.affected(self) -> List<Address> {

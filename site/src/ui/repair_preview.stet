@@ -10,9 +10,15 @@ import ./swatch { Swatch }
 pub view RepairPreview(draft: Draft) {
   var shows_after = true
 
-  // Any pair that it would break comes first. Then come those that failed, beginning with those that it mends.
-  live affected = draft.affected()
-    .sorted_by(cell => (not is_broken(draft, cell), not draft.before.is_failing(cell), draft.after.is_failing(cell)))
+  // Any pair that it would break comes first. Then come those that failed, beginning with those
+  // that it mends.
+  live affected = draft.affected().sorted_by(
+    cell => (
+      not is_broken(draft, cell),
+      not draft.before.is_failing(cell),
+      draft.after.is_failing(cell),
+    )
+  )
   live changed = draft.changed_cells().map(cell => "{cell}")
   live new_twins = draft.new_twins()
 

@@ -55,7 +55,8 @@ pub fn outlook(chosen: Plan) -> Text {
   match chosen {
     :ready(_) => "Every pair that passes now still will, and no locked color changes."
     :mends_nothing(_) => "Nothing that's ticked mends a pair, so there's no repair to apply."
-    :harmful(_, found) => "The ticked changes aren't safe without the others. {obstacle(found, none)}"
+    :harmful(_, found) =>
+      "The ticked changes aren't safe without the others. {obstacle(found, none)}"
   }
 }
 
