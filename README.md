@@ -115,6 +115,19 @@ does (site/src/ui) is only tested.
   colorfulness unless a screen has no room for it. That's measured to within a few thousandths in
   Oklab, and not near black. Which of a formula's typed colors is moved is only tested too.
 
+**A change that's left out of Repair all isn't made, and what's applied is what was previewed.**
+
+- *Checked on every tick,* since one change may be making up for another. Those that are still ticked
+  have to pass the same check as any repair.
+- *Proved:* A cell that's left out has just what it had, so a blank one stays blank, and every other
+  cell has what Repair all offered. With nothing left out, it's that very repair. Otherwise it can be
+  applied just if it mends a pair in use and passes the check.
+- *Proved:* The colors that are handed to the preview are those of the repair that can be applied,
+  and the pairs that would still fail are just those in use that fail in them. With several variants,
+  no cell becomes the variant's own but those that are changed.
+- *Only tested:* That the dialog passes on the ticks, draws and applies what it gets back, and ticks
+  everything again when it should. Which harm and which cell a refusal names.
+
 **Circular references are named.**
 
 - *Proved:* Each loop that's reported is real, and its cells have no blended color. A cell in use
@@ -165,7 +178,8 @@ Undo.
 
 site/src/model.tests compares the colors, ratios, look-alikes, loops, repairs and exports with a
 plain model (plain.tests), on generated themes of five parts with their own targets. Its repairs
-are also tried on themes of locked labels, and of vivid colors. The model has its own sums for all
+are also tried on themes of locked labels, and of vivid colors. It leaves out Repair all's first five
+cells in every way, also on themes where one change needs another. The model has its own sums for all
 but `lighten`. site/src/family_model.tests makes random edits to up to four variants, and compares
 them and their export with a model that keeps a whole theme for each.
 
@@ -200,6 +214,12 @@ them and their export with a model that keeps a whole theme for each.
   amount of an outermost `lighten`, so it can't move a cell that's been taken far past white or black.
 - Repair all takes each failure in turn, with the first change that keeps the total within the
   limits on lightness and colorfulness, and goes round again until it can mend no more.
+- Ticked changes that would do harm without the others are still previewed, but can't be applied. A
+  pair that they'd break is listed first, as "Would fail", and counts among those that would still
+  fail. No tick is ever changed for you to avoid that.
+- A cell has one checkbox, however many of Repair all's steps changed it. If it's left out, its new
+  formula is struck through, and its color may still follow a ticked cell that it derives from.
+- Any change from another tab ticks everything again, even one to a variant that isn't shown.
 - Pop-up messages are hidden while a dialog is open, so that they never cover its buttons. One that
   fades by itself may be gone when the dialog closes, but the notice of a failed save comes back.
 - A loop is accepted and named, and the cells in it or after it have no color. They're left out of
@@ -231,6 +251,7 @@ them and their export with a model that keeps a whole theme for each.
 | family, variant | A theme with all its variants, which is what's saved |
 | solve, painting, review | Working out the colors, and what's wrong with them |
 | change, search, repair | What a repair may do, proposing one, and checking it |
+| plan | What's left of a repair when changes are left out |
 | usage, opacity | Proofs about the cells in use, and about a repair's opacities. None of it runs |
 | export, joint_export | The files that go out |
 | app, ui/ | The page. ui/studio has the theme, its history and the shown variant, and ui/sheet the grid's cursor |
