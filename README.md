@@ -71,9 +71,9 @@ It has only been tried in Chromium.
 
 ## The rules, and how each is checked
 
-The proofs are about the files directly in site/src. They cover the calls that return, and `stet
-prove` lists as assumed that the code which a claim calls returns too. All that the page draws and
-does (site/src/ui) is only tested.
+The proofs are about the files directly in site/src. They say that an answer is right if there is
+one, and not that the code never panics or hangs. All that the page draws and does (site/src/ui) is
+only tested.
 
 **Contrast is measured on the final blended color over its real background.**
 
@@ -81,9 +81,9 @@ does (site/src/ui) is only tested.
   surface's blended color, and a pair is measured between those two blended colors. Over an opaque
   color, each channel of a blend is the nearest whole number. If the layers underneath never come to
   an opaque color, nothing is measured.
-- *Proved:* The review lists just the cells in use that pass, that fail and that can't be measured.
-  The cells in use are those defined under "What the brief left open". Any other cell has the same
-  colors and background as its Rest, so if it fails, its Rest is listed as failing.
+- *Proved:* Each cell in use that has a target is rightly listed as passing, failing or unmeasured.
+  "In use" is defined under "What the brief left open". Any other cell has the same colors and
+  background as its Rest, so if it fails, its Rest is listed as failing.
 - *Only tested:* Which formula, surface and target apply to a cell, the colors that lightening,
   mixing and blending over glass give, WCAG's formula for the ratio, and its comparison with the
   target. The claims use those same functions, so the model below is what checks them.
@@ -91,21 +91,23 @@ does (site/src/ui) is only tested.
 **A repair never breaks a pair that passed, changes a locked color, or washes out any color.**
 
 - *Checked on every repair,* by repainting the whole theme.
-- *Proved:* No repair can exist without passing that check: its pair passes, every pair that passed
-  still does with the same target and surface, and each locked cell has the same formula, color and
-  blended color. So has each blank state of a locked Rest, which stays blank. No cell's own color
-  moves in lightness by more than 20%, or is washed out as defined below, however many of the
-  repair's changes reach it. Changes that pass the check aren't refused. A repair is refused if the
-  theme has changed since.
+- *Proved:* Every repair has passed that check, and can't be applied if the theme has changed since.
+  After it:
+  - The pair that it's for passes. So does every pair that passed before, with the same target and
+    surface.
+  - Each locked cell has the same formula, color and blended color. A blank state of a locked Rest
+    stays blank, and keeps both colors too.
+  - No cell's own color has moved in lightness by more than 20%, or been washed out as defined below,
+    however many of the repair's changes reach it.
 - *Proved:* The list of affected cells has just those in use whose colors or contrast change, and
   the list of mended ones just those that failed and now pass. If a cell that isn't in use changes,
   its Rest is listed.
 - *Only tested:* Reading a cell's lock, and measuring a color's lightness and chroma. That the check
-  asks no more than these rules do, and names the right reason and cell. That the search finds a
-  repair, and goes no further than it has to. That Repair all's steps don't add up to a broken pair
-  or lock, which would make it panic.
+  asks no more than these rules do, and names the right reason and cell. That Repair all's steps
+  don't add up to a broken pair or lock, which would make it panic. That the search finds a repair,
+  and goes no further than it has to. It can miss one, so a safe repair may exist when none is found.
 
-**A repair changes only lightness.**
+**A repair changes only lightness.** A color that's mixed from a changed one may shift in hue too.
 
 - *Proved:* A repair's theme is the old one with the listed changes made, and every other cell and
   setting as it was. A change can only put one typed color through `lighten`, put a whole formula
@@ -119,12 +121,13 @@ does (site/src/ui) is only tested.
 
 - *Checked on every tick,* since one change may be making up for another. Those that are still ticked
   have to pass the same check as any repair.
-- *Proved:* A cell that's left out has just what it had, so a blank one stays blank, and every other
-  cell has what Repair all offered. With nothing left out, it's that very repair. Otherwise it can be
-  applied just if it mends a pair in use and passes the check.
-- *Proved:* The colors that are handed to the preview are those of the repair that can be applied,
-  and the pairs that would still fail are just those in use that fail in them. With several variants,
-  no cell becomes the variant's own but those that are changed.
+- *Proved:* A cell that's left out keeps its formula, or stays blank, and every other cell has the
+  formula that Repair all offered. That's about formulas, so a cell that's left out still changes
+  color if it derives from a ticked one.
+- *Proved:* With everything ticked, it's the repair that was offered. Otherwise it can be applied if,
+  and only if, it mends a pair in use and passes the check.
+- *Proved:* The preview is given the colors that would be applied, and the list of pairs in use that
+  would then fail. With several variants, only the changed cells become the variant's own.
 - *Only tested:* That the dialog passes on the ticks, draws and applies what it gets back, and ticks
   everything again when it should. Which harm and which cell a refusal names.
 
@@ -139,10 +142,10 @@ does (site/src/ui) is only tested.
 - *Proved:* Each cell in use that has a blended color is exported once, as a hex code that spells
   it. Nothing else is, apart from layers that were asked for, which spell their cells' own colors.
   The other cells in use are listed as left out.
-- *Only tested:* Naming the colors, laying out the files, and drawing the swatches.
-  site/test/drawn_colors.py opens the built page in Chromium, and compares the pixels of every swatch
-  with all three downloaded files, for both samples and a theme of glass. It also works out each
-  ratio from the pixels, and looks again in high-contrast mode. An opaque swatch has to match
+- *Only tested:* Which cells get a layer, naming the colors, laying out the files, and drawing the
+  swatches. site/test/drawn_colors.py opens the built page in Chromium, and compares the pixels of
+  every swatch with all three downloaded files, for both samples and a theme of glass. It also works
+  out each ratio from the pixels, and looks again in high-contrast mode. An opaque swatch has to match
   exactly, and a translucent one to within 1 in 255 on its checkerboard.
 
 **Each variant is what it would be as a theme by itself.**
@@ -152,8 +155,8 @@ does (site/src/ui) is only tested.
   and targets. A new variant has the same cells, roles and targets as its source, as has the one
   variant of an older theme. Adding or removing a variant changes none of those in any other.
 - *Proved:* There are always one to four, with distinct names, and a lone one has no formulas of its
-  own. A new one is refused just if it's a fifth, its name is taken, or its parts, roles or surfaces
-  differ.
+  own. Given a valid name and a source, a new one is refused if, and only if, it's a fifth, its name
+  is taken, or its parts, roles or surfaces differ.
 - *Only tested:* Which formulas a new variant owns, which part a refusal names, and renaming or
   removing a part in every variant.
 
@@ -162,16 +165,17 @@ does (site/src/ui) is only tested.
 - *Proved:* With several variants, each of those leaves all that's shared, and every other variant,
   just as it was. So does turning "Only in this variant" on or off. After a repair, the variant has
   the cells, roles and targets of the theme that was checked.
-- *Only tested:* That the page makes each change in the variant that it's showing.
+- *Only tested:* That setting a lock or a target takes effect, and that the page makes each change in
+  the variant that it's showing.
 
 **In an export of all the variants, no color shows through from another.**
 
-- *Proved:* Each value is a hex code that spells that variant's own swatch or layer, and there's no
-  value just where the swatch has no color. Given that the variants have the same parts, whatever one
-  exports by itself is given for them all.
-- *Only tested:* That nothing else is given, the list of cells with no color, and laying out the
-  files. site/test/drawn_colors.py has Chromium apply the CSS of three variants, and compares what
-  each then gets with the pixels of its swatches.
+- *Proved:* A name that any variant exports by itself has an entry for every variant. The entry is a
+  hex code that spells that variant's own swatch or layer, or is empty if that swatch has no color.
+- *Only tested:* That there are no other entries, the list of cells with no color, and laying out the
+  files. That includes writing an empty entry as `initial` in CSS, which is what keeps another
+  variant's color out. site/test/drawn_colors.py has Chromium apply the CSS of three variants, and
+  compares what each then gets with the pixels of its swatches.
 
 Also only tested are the marks for look-alikes, reading and writing formulas, renaming, saving and
 Undo.
