@@ -64,3 +64,77 @@ All of it was in Chromium, on the built page.
   formulas while switching variants or undoing. Two tabs, a frozen tab, and Back after another tab's
   edit. Files that are empty, cut short or of a later version, and a theme with no parts.
 - Repair all on themes of up to 985 cells and 342 failing pairs, which took 2.4 s at most.
+
+## 2027-01-09, a second review, at a988bdd
+
+This one looked where the first didn't, and found three bugs, all in editing. The first can give a
+cell a formula that wasn't typed. None gives a wrong ratio or export, or an unsafe repair. The code
+hasn't changed since the first review, so its two bugs are still open.
+
+### Bugs
+
+1. **Enter spoils a finished formula that was edited in the middle.** It happens in the panel and in
+   the grid's own field. In each case the field holds a whole, valid formula when Enter is pressed.
+   - Start over from Scratch, and add parts named `gray-50`, `gray-100` and `gray-500`. In the panel,
+     give `window` the formula `gray-100`. Press Left, Backspace, Backspace and `5`, so that it reads
+     `gray-50`, and press Enter.
+     - *Right:* window is `gray-50`, which is what was typed, and what the same text gives when it's
+       typed from the start.
+     - *Seen:* it's `gray-500`, another color, and that's saved with no warning. The list of names
+       was showing, but its first was `gray-50`. In the grid it takes a second Enter to save it.
+   - On Dusk, click primary.hover, which is `lighten(rest, 4%)`. In the panel, double-click `lighten`
+     and type `darken`. The swatch turns #604fe2. Press Enter, or Tab.
+     - *Right:* the cell keeps `darken(rest, 4%)`.
+     - *Seen:* the field reads `darken((rest, 4%)`, and the swatch goes back to #7569fe. No message
+       is shown, and clicking another cell loses the edit.
+
+2. **The list of names opens after a formula has been entered, and Tab then garbles the field.** On
+   Dusk, click `button`. In the panel, type `mix(white, accent)` over its formula. Press Enter, and
+   then Tab.
+   - *Right:* the field reads `mix(#ffffff, accent, 50%)`, with no list, and Tab moves on.
+   - *Seen:* Enter opens a list that offers `accent`. Tab stays in the field, and makes it
+     `mix(#ffffff, accentt, 50%)`. The cell keeps the right formula.
+
+3. **A part that's removed and added again sits on itself.** On Dusk, click `delete`, press Edit part,
+   and remove it. That leaves the cursor on delete-text. Press Add part, type `delete`, and press
+   Enter.
+   - *Right:* the new part is gray, like any other, and delete-text has a color again. Nobody chose
+     a surface for it, and "Sits on" never offers a part itself.
+   - *Seen:* both have "No color", and the panel says "Circular surfaces: delete → delete".
+
+### For the owner to decide
+
+- **In a theme file, a part's bare name can be read as a CSS color.** With a part `red` of #c2402f,
+  the grid's `darken(red, 5%)` means that part. Written in a file by hand, it opens without a word as
+  `darken(#ff0000, 5%)`. A file needs `red.rest`, which README.md doesn't say. A bare `accent` is
+  refused, but with `"parts.*.rest.formula": isn't valid`, which doesn't name the part.
+- **Opaque states get no layer.** README.md says that which cells get one is only tested. Dusk's
+  export has `--close--layer` but no `--close--hover--layer`, while the dialog says "A state that's
+  left out is the same as Rest". Read that way, the hovered close button is faint white, and not red.
+- **A saved theme that can't be read is out of reach after one edit.** With a later version's theme
+  in the browser, the page shows Dusk and a warning. Any edit then replaces it without asking, and the
+  warning goes. Undo doesn't bring it back. A copy stays in the browser's storage, but the page has no
+  way to get it. Should the warning offer to save it as a file?
+- **The Lightness slider stops at 50%, and a formula doesn't.** On `lighten(base, 70%)`, one press of
+  Left gives 49.5%, which takes Dusk's #e5e4fd to #a3a3ba.
+- **The grid cuts a part's name at about 14 letters,** of the 40 allowed, however wide the window is.
+  Rows whose names begin with `button-secondary` all read "button-seconda…".
+
+### What was tried
+
+All of it was in Chromium, on the built page.
+
+- 200 random themes of two to four variants, with loops, missing parts, blank own formulas and states
+  held on other surfaces. A separate script worked out `mix`, `fade`, `over`, the look-alikes, the
+  cells in loops, and the JSON of all variants with layers. It agreed with the page on 1,119
+  look-alikes and 20,214 colors. No color was missing without a loop or a missing part being named.
+- Pointing at, pressing and clicking all 23 controls of the window, against the exported colors.
+- With real keys and clicks: both formula fields and their list of names, pasting into a field, `#` by
+  AltGr, other scripts, scrolling during an edit, the sliders, the targets, the search, and Undo's keys
+  after a dialog and inside one. By scripted events: the color picker and "Sits on".
+- Full storage, a file with a byte order mark or a key given twice, a formula 12 deep across a reload,
+  saving and opening two variants, Copy against Download, and removing a variant from another tab
+  while Repair all is open.
+- Editing by touch. Seven window sizes from 320 wide, none of which scrolled sideways.
+- Repair all on palettes whose shades each derive from the last. With 11 shades and 150 pairs it held
+  the page for up to 3.5 s, and with 21 shades and 400 pairs, 311 of them failing, for 12 s.
