@@ -128,3 +128,42 @@ test "a theme that was saved with such an amount still opens" {
   tab.reload()
   expect tab.texts(css(".cells .formula")) == ["fade(#ffffff, 0.5%)", "darken(rest, 1%)"]
 }
+
+fn press_all(tab: BrowserTab, keys: Str) {
+  for key in keys.words() { tab.press(key) }
+}
+
+fn formula_of(tab: BrowserTab, cell: Str) -> Text { tab.texts(in_cell(cell, ".formula")).join("") }
+
+const grays = """
+  gray-50  | palette | | #fafafa
+  gray-100 | palette | | #eeeeee
+  gray-500 | palette | | #808080
+  button   | surface | | white
+  """
+
+test "a name that's edited in the middle is taken as it reads, unless another is moved to" {
+  set_time_limit(120s)
+  tab = open_sketch(grays)
+  label = begin_formula(tab, each(true, false), "gray-100")
+  press_all(tab, "left backspace backspace 5")
+  expect tab.texts(css(".completions [role=option]")) == ["gray-50", "gray-500"]
+  if each(false, true) {
+    press_all(tab, "up enter")
+    expect tab.value(label) == "gray-500"
+  } else {
+    tab.press("enter")
+    expect formula_of(tab, "button") == "gray-50" and tab.count(css(".cells input")) == 0
+  }
+}
+
+test "lighten can be changed to darken, whole or by its first letters" {
+  set_time_limit(180s)
+  tab = open_page()
+  tab.click(in_cell("primary.hover"))
+  tab.press_in("Color or formula", "home")
+  press_all(tab, "delete ".repeat(7))
+  press_all(tab, each("d a r k e n enter", "d a r k e n tab", "d a r enter"))
+  expect tab.value("Color or formula") == "darken(rest, 4%)"
+  expect swatch(tab, "primary.hover") == "#604fe2"
+}
