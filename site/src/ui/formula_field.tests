@@ -167,3 +167,73 @@ test "lighten can be changed to darken, whole or by its first letters" {
   expect tab.value("Color or formula") == "darken(rest, 4%)"
   expect swatch(tab, "primary.hover") == "#604fe2"
 }
+
+// Leaves the field holding the text, with the caret after `before` and that just typed.
+fn type_up_to_caret(tab: BrowserTab, is_in_grid: Bool, before: Str, after: Str) -> Str {
+  label = begin_formula(tab, is_in_grid, "")
+  tab.paste(label, after)
+  tab.press("home")
+  tab.paste(label, before)
+  expect tab.value(label) == "{before}{after}"
+  label
+}
+
+// The longer name is offered first, even for the whole of the shorter one.
+const inks = """
+  ink-500 | palette | | #808080
+  ink-50  | palette | | #fafafa | #eeeeee
+  button  | surface | | white
+  """
+
+test "wherever the caret is, Enter and Tab take a valid formula as it reads" {
+  set_time_limit(240s)
+  tab = open_sketch(inks)
+  (is_in_grid, key) = (each(true, false), each("enter", "tab"))
+  for formula in ["darken(ink-50, 4%)", "ink-50.hover"] {
+    for caret in 1..formula.size {
+      label = type_up_to_caret(tab, is_in_grid, formula[..caret], formula[caret..])
+      tab.press(key)
+      expect formula_of(tab, "button") == formula and not tab.is_visible(css(".completions"))
+      expect if is_in_grid {
+        tab.count(css(".cells input")) == 0
+      } else {
+        tab.value(label) == formula
+      }
+    }
+  }
+}
+
+test "wherever the caret is in a word, the name that's picked takes the place of just that word" {
+  set_time_limit(240s)
+  tab = open_sketch(inks)
+  (before, word, after, picked) = each(
+    ("", "ink-50", "", "ink-500"),
+    ("mix(", "ink-5x", ",red)", "ink-500"),
+    ("", "darker", "(ink-50, 4%)", "darken"),
+  )
+  for way in ["enter", "tab", "click"] {
+    for caret in [2, 5] {
+      label = type_up_to_caret(tab, false, "{before}{word[..caret]}", "{word[caret..]}{after}")
+      if way == "click" {
+        tab.click(css(".completions [role=option]", showing: picked))
+      } else {
+        while not tab.has_text(css(".completions [aria-selected=true]"), picked) {
+          tab.press("down")
+        }
+
+        press_all(tab, "down up {way}")
+      }
+
+      expect tab.value(label) == "{before}{picked}{after}" and tab.is_focused(label)
+    }
+  }
+}
+
+test "Tab moves on from a formula that Enter has just tidied" {
+  tab = open_sketch(small_theme)
+  label = begin_formula(tab, false, "mix(white, accent)")
+  tab.press("enter")
+  expect not tab.is_visible(css(".completions"))
+  tab.press("tab")
+  expect tab.value(label) == "mix(#ffffff, accent, 50%)" and not tab.is_focused(label)
+}
