@@ -17,6 +17,11 @@ It has only been tried in Chromium.
   of `lighten`, `darken`, `mix`, `fade` and `over`. The Help button explains each. The panel beside
   the grid has sliders for the same things, and says what the cell **sits on**. An unfinished formula
   waits in its field while you go to the help or another window, but not if you pick another cell.
+- **Enter and Tab** take a valid formula as it reads, wherever the caret is, unless you've moved to a
+  name in the list with the arrow keys. In an unfinished one they pick the name that's highlighted, so
+  `suc` becomes `success`. A name that's picked replaces the whole word at the caret, and never doubles
+  a bracket. A state is part of the word, so with the caret after `del` in `del.hover`, the list
+  offers `delete.hover`.
 - **An amount** may leave out its percent sign, unless it's above 0 and at most 1. So `fade(ink, 0.5)`
   is refused, since it could mean 50% or 0.5%. That goes for a theme file that's edited by hand too.
   The page always saves the sign.
@@ -176,6 +181,10 @@ only tested.
   files. That includes writing an empty entry as `initial` in CSS, which is what keeps another
   variant's color out. site/test/drawn_colors.py has Chromium apply the CSS of three variants, and
   compares what each then gets with the pixels of its swatches.
+
+**Enter and Tab never change what a valid formula says, unless a name was chosen from the list.**
+
+- *Only tested,* in the panel and the grid, with the caret at each place in two formulas.
 
 Also only tested are the marks for look-alikes, reading and writing formulas, renaming, saving and
 Undo.

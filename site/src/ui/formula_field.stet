@@ -1,7 +1,7 @@
 // A field for a cell's formula, which offers names as they're typed and says what's wrong.
 import widgets/combobox
 import ../address { Address }
-import ../completion { Completion }
+import ../completion { Completion, Typing }
 import ../edits
 import ./studio
 import ./swatch { Dot }
@@ -11,24 +11,40 @@ import ./swatch { Dot }
 pub view FormulaField(id: HtmlName, cell: Address, text: Str, on.input: Text, on.leave, ...input) {
   var caret = 0
 
-  live before_caret = text.first_bytes(max(@caret, 0))
-  live offered = completion.completions(studio.theme, cell, @before_caret)
-  live list = combobox.choices(@offered, mode: :in_text, on.pick: insert(value))
+  live typing = Typing(text, @caret)
+  live offered = completion.completions(studio.theme, cell, @typing)
   live mistake = mistake_in(cell, text)
 
+  // Enter and Tab pick the active name, so a valid formula has none until the arrows move to one.
+  live mode: combobox.Mode = if @mistake is none { :suggest } else { :in_text }
+  live list = combobox.choices(@offered, mode: @mode, on.pick: insert(value))
+
   fn insert(chosen: Completion) {
-    start = "{@before_caret[..completion.word_start(@before_caret)]}{chosen.word}"
-    on.input("{start}{text[@before_caret.size..]}")
-    @caret = start.size
-    Window.place_caret(id, start)
+    next = @typing.completed(chosen)
+    on.input(next.text())
+    @caret = next.before.size
+    Window.place_caret(id, next.before)
   }
 
   fn press(event: KeyEvent) {
+    if @mistake is none { return press_while_valid(event) }
     if @list.press(event) { return }
-    if event.key is "Enter" | "Tab" and @mistake is not none {
-      event.prevent_default()
-      event.stop_propagation()
+    if event.key is "Enter" | "Tab" {
+      use_up(event)
       @list.open()
+    }
+  }
+
+  // As with :in_text, Tab picks too, only typing opens the list, and moving the caret closes it.
+  fn press_while_valid(event: KeyEvent) {
+    match event.key {
+      "Enter" | "Tab" if @list.is_showing and @list.active is some(moved_to) => {
+        use_up(event)
+        @list.pick(moved_to)
+      }
+      "Enter" | "Tab" | "ArrowLeft" | "ArrowRight" | "Home" | "End" => @list.close()
+      "ArrowUp" | "ArrowDown" | "Escape" if @list.is_showing => _ = @list.press(event)
+      else => {}
     }
   }
 
@@ -62,6 +78,11 @@ pub view FormulaField(id: HtmlName, cell: Address, text: Str, on.input: Text, on
       <code>{option.word}</code>
     }
   </combobox.Listbox>
+}
+
+fn use_up(event: KeyEvent) {
+  event.prevent_default()
+  event.stop_propagation()
 }
 
 fn mistake_in(cell: Address, text: Str) -> Text? {

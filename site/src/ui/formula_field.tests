@@ -217,7 +217,7 @@ test "wherever the caret is in a word, the name that's picked takes the place of
       if way == "click" {
         tab.click(css(".completions [role=option]", showing: picked))
       } else {
-        while not tab.has_text(css(".completions [aria-selected=true]"), picked) {
+        while tab.count(css(".completions [aria-selected=true]"), showing: picked) == 0 {
           tab.press("down")
         }
 
@@ -236,4 +236,15 @@ test "Tab moves on from a formula that Enter has just tidied" {
   expect not tab.is_visible(css(".completions"))
   tab.press("tab")
   expect tab.value(label) == "mix(#ffffff, accent, 50%)" and not tab.is_focused(label)
+}
+
+test "a name that was moved to is forgotten once the list is closed, or more is typed" {
+  set_time_limit(120s)
+  tab = open_sketch(inks)
+  for keys in ["escape", "escape down", "left", "left down", "backspace 5"] {
+    label = type_up_to_caret(tab, false, "ink-5", "0")
+    expect tab.attribute(label, "aria-activedescendant") is none
+    press_all(tab, "down {keys} enter")
+    expect tab.value(label) == "ink-50"
+  }
 }
