@@ -1,5 +1,6 @@
 import json
 import ./helpers { at, paint }
+import ./samples
 
 const glass = """
   page         | surface |        | black
@@ -41,4 +42,26 @@ test "no two cells or layers have one name, even if parts are named to look like
   rows = parts.map(name => "{name} | surface | page{" | #ffffff33".repeat(5)}")
   found = tokens(paint("page | surface | | black\n{rows.join("\n")}"), true)
   expect found.size == 61 and Set.of(found.map(token => token.name())).size == 61
+}
+
+fn layers_of(painting: Painting) -> Map<Text, Text> {
+  Map.of(
+    tokens(painting, true).filter(token => token.is_layer),
+    token => (token.name(), token.value),
+  )
+}
+
+test "Dusk's opaque states have layers where their Rest has one, and nowhere else" {
+  dusk = Painting(samples.dusk)
+  layers = layers_of(dusk)
+  for (name, value) in [
+    ("close--hover", "#dc4560"), ("close--pressed", "#c0274a"), ("row--selected", "#6a5cf0"),
+    ("switch--selected", "#1f9d74"), ("menu-item--hover", "#6a5cf0"),
+    ("menu-item--pressed", "#5b48db"),
+  ] {
+    expect layers.get("{name}--layer") == value
+  }
+
+  expect not layers.has("primary--hover--layer")
+  expect tokens(dusk, true).size == 181 and tokens(dusk, false).size == 126
 }

@@ -1,5 +1,5 @@
 import json
-import ./helpers { names, paint }
+import ./helpers { names, paint, read_joint_export }
 
 // The sections of two variants, with their layers.
 fn day_and_night(day: Str, night: Str) -> List<Section> {
@@ -49,4 +49,19 @@ test "a cell with no color has no layer either, and is listed even where it isn'
     == ["panel.pressed note.pressed", "panel panel.pressed note note.hover note.pressed"]
   expect json.decode<Map<Text, Map<Text, Text>>>(write(found, :json)).map((_, one) => one.size)
     == [4, 0]
+}
+
+test "a state that one variant exports has a layer if another gives its Rest one" {
+  found = day_and_night(
+    "page | surface | | white\nchip | surface | page | #000000 | #ff0000",
+    "page | surface | | white\nchip | surface | page | #00000080",
+  )
+  for format in Format.all {
+    hovered = ["day", "night"].map(
+      name => Map.of_pairs(read_joint_export(write(found, format), format, name))
+          .get("chip--hover--layer")
+        else "none"
+    )
+    expect hovered == ["#ff0000", "#00000080"]
+  }
 }
