@@ -31,6 +31,11 @@ pub fn tokens(painting: Painting, with_layers: Bool) -> List<Token> {
   claim swatches_in(result)
     == painting.theme.used_cells().filter(cell => painting.blended.has(cell))
 
+  // A state that had no layer would be taken to have its Rest's.
+  claim every token in result {
+    if has_layer(result, Address { ..token.cell, state: :rest }) { has_layer(result, token.cell) }
+  }
+
   var found = List<Token>()
   cells = painting.theme.used_cells()
   for at, cell in cells {
@@ -48,6 +53,10 @@ pub fn tokens(painting: Painting, with_layers: Bool) -> List<Token> {
 
 spec fn swatches_in(tokens: [Token]) -> [Address] {
   tokens.filter(token => not token.is_layer).map(token => token.cell)
+}
+
+spec fn has_layer(tokens: [Token], cell: Address) -> Bool {
+  any token in tokens { token.is_layer and token.cell == cell }
 }
 
 spec fn is_faithful(token: Token, painting: Painting) -> Bool {

@@ -34,6 +34,16 @@ pub fn sections(names: [Name], paintings: [Painting], with_layers: Bool) -> List
     }
   }
 
+  // A state that had no layer would be taken to have its Rest's, whichever variant that came from.
+  claim every found in result {
+    every entry in found.entries {
+      cell = entry.label.cell
+      if found.gives(Label { cell: Address { ..cell, state: :rest }, is_layer: true }) {
+        found.gives(Label { cell, is_layer: true })
+      }
+    }
+  }
+
   labels = labels_of(paintings, with_layers)
   List.filled_by(paintings.size, position => section(names[position], paintings[position], labels))
 }
