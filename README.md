@@ -147,7 +147,8 @@ only tested.
 - *Proved:* Each cell in use that has a blended color is exported once, as a hex code that spells
   it. Nothing else is, apart from layers that were asked for, which spell their cells' own colors.
   The other cells in use are listed as left out.
-- *Only tested:* Which cells get a layer, naming the colors, laying out the files, and drawing the
+- *Proved:* If a part's Rest has a layer, so has each of its states that's exported.
+- *Only tested:* Which other cells get a layer, naming the colors, laying out the files, and drawing the
   swatches. site/test/drawn_colors.py opens the built page in Chromium, and compares the pixels of
   every swatch with all three downloaded files, for both samples and a theme of glass. It also works
   out each ratio from the pixels, and looks again in high-contrast mode. An opaque swatch has to match
@@ -177,6 +178,8 @@ only tested.
 
 - *Proved:* A name that any variant exports by itself has an entry for every variant. The entry is a
   hex code that spells that variant's own swatch or layer, or is empty if that swatch has no color.
+- *Proved:* If the file has a layer for a part's Rest, it has one for each of that part's states
+  that's in it, even where the Rest's layer and the state come from different variants.
 - *Only tested:* That there are no other entries, the list of cells with no color, and laying out the
   files. That includes writing an empty entry as `initial` in CSS, which is what keeps another
   variant's color out. site/test/drawn_colors.py has Chromium apply the CSS of three variants, and
@@ -238,7 +241,9 @@ them and their export with a model that keeps a whole theme for each.
 - A loop is accepted and named, and the cells in it or after it have no color. They're left out of
   an export, which lists them.
 - Exported names have two hyphens before the state, as in `--button--hover`, so they can't clash
-  with a part named `button-hover`. Translucent layers can be added, under names of their own.
+  with a part named `button-hover`. Layers can be added, under names of their own. A cell gets one if
+  its own color differs from its swatch's. So does each exported state of a part whose Rest has one,
+  even if it's opaque, since a state that's left out is the same as Rest.
 - Which variant is shown belongs to the tab, and isn't saved or undone, so a reload or an opened file
   shows the first. Undo may take back a change to a variant that isn't shown. If the shown one goes,
   whichever is then in its place is shown, or else the last.

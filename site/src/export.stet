@@ -4,8 +4,8 @@ import ./hex { hex, spells }
 import ./painting { Painting }
 import ./usage { is_in_use }
 
-// A token has a swatch's color, unless it's a layer, which has the translucent color that was
-// blended to make that swatch.
+// A token has a swatch's color, unless it's a layer, which has the cell's own color, before
+// blending.
 pub data Token { cell: Address, value: Text, is_layer: Bool = false }
 
 pub fn Token.name(self) -> Text { token_name(@cell, @is_layer) }
@@ -40,15 +40,31 @@ pub fn tokens(painting: Painting, with_layers: Bool) -> List<Token> {
   cells = painting.theme.used_cells()
   for at, cell in cells {
     invariant swatches_in(found) == cells[..at].filter(other => painting.blended.has(other))
+    invariant every token in found {
+      has_layer(found, token.cell) == (with_layers and needs_layer(painting, token.cell))
+    }
+
+    invariant every token in found {
+      if token.is_layer { needs_layer(painting, token.cell) }
+    }
 
     blended = painting.blended.get(cell) else continue
     found.push(Token { cell, value: hex(blended) })
-    if with_layers and painting.own.get(cell) is some(own) and own != blended {
-      found.push(Token { cell, value: hex(own), is_layer: true })
+    if with_layers and needs_layer(painting, cell) {
+      found.push(Token { cell, value: hex(painting.own[cell]), is_layer: true })
     }
   }
 
   found
+}
+
+fn needs_layer(painting: Painting, cell: Address) -> Bool {
+  is_changed_by_blending(painting, cell)
+    or is_changed_by_blending(painting, Address { ..cell, state: :rest })
+}
+
+fn is_changed_by_blending(painting: Painting, cell: Address) -> Bool {
+  painting.blended.get(cell) is some(blended) and painting.own.get(cell) != blended
 }
 
 spec fn swatches_in(tokens: [Token]) -> [Address] {

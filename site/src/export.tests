@@ -26,9 +26,9 @@ test "each format has the blended colors, under names that can't clash" {
   expect left_out(paint(glass)) == [at("knot")]
 }
 
-test "a layer is added only where it differs from the swatch" {
+test "a layer is added only where it differs from the swatch, or its Rest has one" {
   layers = tokens(paint(glass), true).filter(token => token.is_layer)
-  expect write(layers, :scss) == "$button--layer: #ffffff33;\n"
+  expect write(layers, :scss) == "$button--layer: #ffffff33;\n$button--hover--layer: #ff0000;\n"
 }
 
 test "a theme with no colors still makes a valid file" {

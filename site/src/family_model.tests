@@ -250,7 +250,10 @@ test "each kind of file of all the variants reads back as the model's colors" (s
       (name, blended) = ("{cell}".replace(".", "--"), plain.blended(one.theme, cell))
       is_given = model.all.any(other => is_exported(other.theme, cell, false))
       if is_given { wanted.push((name, blended)) }
-      if with_layers and model.all.any(other => is_exported(other.theme, cell, true)) {
+      rest = Address { ..cell, state: :rest }
+      has_layer = model.all.any(other => is_exported(other.theme, cell, true))
+        or (is_given and model.all.any(other => is_exported(other.theme, rest, true)))
+      if with_layers and has_layer {
         wanted.push(
           ("{name}--layer", if blended is none { none } else { plain.own(one.theme, cell) })
         )

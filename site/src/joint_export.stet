@@ -62,13 +62,20 @@ spec fn is_faithful(found: Section, painting: Painting) -> Bool {
   }
 }
 
-// All that any variant exports by itself, in the same order.
+// All that any variant exports by itself, in the same order. One variant may export a state and
+// another its Rest's layer, and the state then needs a layer too.
 fn labels_of(paintings: [Painting], with_layers: Bool) -> List<Label> {
   require paintings.size > 0
 
   claim every painting in paintings {
     every token in export.tokens(painting, with_layers) {
       if paintings[0].theme.parts.has(token.cell.part) { result.has(label_of(token)) }
+    }
+  }
+
+  claim every label in result {
+    if result.has(Label { cell: Address { ..label.cell, state: :rest }, is_layer: true }) {
+      result.has(Label { ..label, is_layer: true })
     }
   }
 
@@ -81,7 +88,14 @@ fn labels_of(paintings: [Painting], with_layers: Bool) -> List<Label> {
     for token in export.tokens(painting, with_layers) { exported.add(label_of(token)) }
   }
 
-  every_label(paintings[0].theme).filter(label => exported.has(label))
+  every_label(paintings[0].theme)
+    .filter(label => exported.has(label) or is_in_layered_row(label.cell, exported))
+}
+
+// Whether the cell's swatch is exported, and so is its Rest's layer.
+fn is_in_layered_row(cell: Address, exported: Set<Label>) -> Bool {
+  exported.has(Label { cell, is_layer: false })
+    and exported.has(Label { cell: Address { ..cell, state: :rest }, is_layer: true })
 }
 
 fn every_label(theme: Theme) -> List<Label> {
@@ -103,6 +117,7 @@ fn label_of(token: Token) -> Label { Label { cell: token.cell, is_layer: token.i
 
 fn section(variant: Name, painting: Painting, labels: [Label]) -> Section {
   claim every label in labels { result.gives(label) }
+  claim every entry in result.entries { labels.has(entry.label) }
 
   colorless = painting.theme.addresses().filter(cell => not painting.blended.has(cell))
   Section {

@@ -245,7 +245,9 @@ test "each kind of file reads back as the model's colors, under the names that R
     }
 
     wanted.push((name, blended))
-    if with_layers and own != blended { wanted.push(("{name}--layer", own)) }
+    rest = Address { ..cell, state: :rest }
+    rest_has_layer = plain.blended(theme, rest) is some(seen) and plain.own(theme, rest) != seen
+    if with_layers and (own != blended or rest_has_layer) { wanted.push(("{name}--layer", own)) }
   }
 
   file = export.write(export.tokens(Painting(theme), with_layers), format)
