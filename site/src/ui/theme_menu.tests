@@ -1,4 +1,6 @@
+import json
 import test_tabs { BrowserTab, css, role }
+import ../helpers { dark_and_light }
 import ./driving { enter, in_cell, open_page, open_text, summary, swatch }
 
 with test_tabs
@@ -90,4 +92,55 @@ test "a theme with no parts can be opened and added to" {
   tab.type("Name", "page")
   tab.click("Add")
   expect swatch(tab, "page") == "#808080"
+}
+
+test "Open file and Add variant refuse a misspelled key by its name, and change nothing" {
+  set_time_limit(120s)
+  tab = open_page()
+  tab.click("Theme")
+  tab.click("Save file")
+  dusk = tab.downloads()[0].text()
+  (before, after) = dusk.cut_text(`"primary":`)
+  files = [
+    (dusk.replace(`"locks"`, `"lock"`), `"variants[0].lock"`),
+    (
+      before + `"primary":` + (after else "").replace(`"hover"`, `"hovered"`),
+      `"parts.primary.hovered"`,
+    ),
+    (dusk.replace(`"text":`, `"txt":`), `"variants[0].targets.txt"`),
+    (json.encode(dark_and_light()).replace(`"stet_version":2,`, ""), `"variants"`),
+  ]
+  for (file, key) in files {
+    open_text(tab, "dusk.json", file)
+    expect tab.count(css(".toast"), showing: key) == 1
+  }
+
+  tab.press("escape")
+  tab.click("Add variant")
+  tab.type("Name", "copy")
+  tab.type("Copy from", "A theme file")
+  for (file, key) in files {
+    open_text(tab, "dusk.json", file)
+    tab.click("Add")
+    expect tab.has_text(css("dialog .alert"), key)
+  }
+
+  tab.click("Cancel")
+  expect tab.is_disabled("Undo") and tab.stored(:unsent, "theme") is none
+}
+
+const old_file = `{"name": "T", "parts": {"a": {"group": "other", "role": "surface", "rest": {"formula": "#111111", "is_locked": true}}}}`
+
+test "a file from before there were variants opens with its lock, even after a byte order mark" {
+  tab = open_page()
+  tab.click("Theme")
+  open_text(tab, "old.json", each("", "\u{feff}") + old_file)
+  expect swatch(tab, "a") == "#111111" and tab.count(in_cell("a", "[aria-label=Locked]")) == 1
+}
+
+test "the theme that's kept in the browser is read even with a key that the page doesn't know" {
+  tab = open_page()
+  tab.store(:unsent, "theme", old_file.replace(`"role"`, `"note": "", "role"`))
+  tab.reload()
+  expect swatch(tab, "a") == "#111111"
 }
