@@ -1,6 +1,7 @@
-import json
+import json { Tree }
 import test_tabs { BrowserTab, css, role }
-import ../helpers { dark_and_light }
+import ../generated { any_theme }
+import ../helpers { at, dark_and_light }
 import ./driving { enter, in_cell, open_page, open_text, summary, swatch }
 
 with test_tabs
@@ -143,4 +144,66 @@ test "the theme that's kept in the browser is read even with a key that the page
   tab.store(:unsent, "theme", old_file.replace(`"role"`, `"note": "", "role"`))
   tab.reload()
   expect swatch(tab, "a") == "#111111"
+}
+
+// A theme's file as the page saved it before there were variants, and as it does with two.
+fn saved_files(seed: u64) -> List<Text> {
+  var family = Family(any_theme(seed))
+  family.add_variant("other", any_theme(seed))
+  for cell in [at("p0"), at("p1.hover")] { family.set_own(1, cell, true) }
+  family.rename_part("p2", "renamed")
+  [json.encode(family.theme(1)), json.encode(family)]
+}
+
+// The way to each key, at any depth.
+fn key_paths(tree: Tree) -> List<List<Text>> {
+  var paths = List<List<Text>>()
+  match tree {
+    :object(fields) => for at, name in fields.names {
+      paths.push([name])
+      paths.append(key_paths(fields.values[at]).map(path => [name] + path))
+    }
+    :list(items) => for at, item in items {
+      paths.append(key_paths(item).map(path => ["{at}"] + path))
+    }
+    else => {}
+  }
+
+  paths
+}
+
+test "whichever key is misspelled, the file is refused and the key is named" (seed: u64) {
+  for text in saved_files(seed) {
+    saved = json.parse(text).tree()
+    for path in key_paths(saved) {
+      if path[..] is ["parts", _] { continue }  // A part may have any name.
+      key = "{path[path.size - 1]}x"
+      var file = copy saved
+      value = file.remove_at(path) else panic("no such key")
+      expect file.put_at(path[..path.size - 1] + [key], value)
+      expect refusal(file.json())?.contains("{key}\"") == true
+    }
+  }
+}
+
+fn refusal(text: Str) -> Text? {
+  _ = read_theme_file(text) catch mistake { return mistake.message }
+  none
+}
+
+test "with any key left out or null, a file opens as it would in the browser's storage" (
+  seed: u64,
+) {
+  for text in saved_files(seed) {
+    expect read_theme_file(text) == json.decode<Family>(text)
+    saved = json.parse(text).tree()
+    for path in key_paths(saved) {
+      if path == ["stet_version"] { continue }  // The variants would be lost.
+      var (without, nulled) = (copy saved, copy saved)
+      expect without.remove_at(path) is not none and nulled.put_at(path, :null)
+      for file in [without.json(), nulled.json()] {
+        expect (some(read_theme_file(file)) catch _ { none }) == json.try_decode<Family>(file)
+      }
+    }
+  }
 }
