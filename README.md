@@ -45,6 +45,9 @@ It has only been tried in Chromium.
 - **Export** writes CSS, Sass or JSON. The theme is kept in the browser, and the menu under its name
   saves it as a file, formulas and all. The browser keeps only one, so the page asks before a sample
   or a file replaces yours.
+- **A theme file** with a key that the page doesn't know, at any depth, is refused by Open file and by
+  Add variant. The message names the key, and nothing changes. The theme that's kept in the browser
+  is still read if it has such a key.
 
 ## Variants
 
@@ -189,6 +192,11 @@ only tested.
 
 - *Only tested,* in the panel and the grid, with the caret at each place in two formulas.
 
+**A file that opens has lost none of its keys on the way in.**
+
+- *Only tested,* by misspelling each key in turn in generated files, with variants and from before
+  there were any. Each key is also left out, to see that no more is refused than has to be.
+
 Also only tested are the marks for look-alikes, reading and writing formulas, renaming, saving and
 Undo.
 
@@ -255,6 +263,8 @@ them and their export with a model that keeps a whole theme for each.
   turning off "Only in this variant" would bring it back.
 - With several variants, the file of the shown one has its name, as in dusk-light.css. In the file of
   them all, a cell whose swatch has no color has no layer either.
+- If a theme file has several unknown keys, just one is named. A file of variants that has lost its
+  `stet_version` is taken for an older one, so the key that's named is `variants`.
 - A theme file that's edited by hand is refused if it breaks a rule of variants, gives a lone one
   formulas of its own, or has a lock or an own formula for a missing part, or a lock outside its
   variants. A page from before there were variants can't read what this one saves.

@@ -64,10 +64,36 @@ action open_file(file: File) {
   replace_with(family)
 }
 
+// A key that the page doesn't know is refused, or what it holds would be lost. Unlike
+// `decode_strict`, this still takes a null for a key that may be left out, and 450.0 for 450.
 pub fn read_theme_file(text: Str) -> Family {
-  json.decode<Family>(text) catch problem {
+  json.decode_known<Family>(
+    text,
+    :known,
+    accepts_quoted_numbers: false,
+    accepts_null_as_empty: true,
+  ) catch stop {
+    problem = if stray_cell(text) is some(key) {
+      "\"{key}\" isn't a cell of any part"
+    } else {
+      stop.error.public_message()
+    }
+
     fail Mistake { message: "That isn't a theme file from this page: {problem}" }
   }
+}
+
+// The key of an own formula whose part is missing. The reader would only say that a rule is broken.
+fn stray_cell(text: Str) -> Text? {
+  file = json.parse(text) catch _ { return none }
+  _ = try file.at("parts").as_object()
+  for variant in try file.at("variants").as_list() {
+    for own in variant.at("own").as_object() else json.no_members {
+      if file.at("parts").get(own.name.cut('.').0) is none { return own.name }
+    }
+  }
+
+  none
 }
 
 action replace_with(family: Family) {

@@ -177,11 +177,11 @@ test "whichever key is misspelled, the file is refused and the key is named" (se
     saved = json.parse(text).tree()
     for path in key_paths(saved) {
       if path[..] is ["parts", _] { continue }  // A part may have any name.
-      key = "{path[path.size - 1]}x"
-      var file = copy saved
-      value = file.remove_at(path) else panic("no such key")
-      expect file.put_at(path[..path.size - 1] + [key], value)
-      expect refusal(file.json())?.contains("{key}\"") == true
+      key = path[path.size - 1]
+      var marked = copy saved
+      value = marked.edit_at(path, it => replace(edit it, :text("?"))) else panic("no such key")
+      file = marked.json().replace("\"{key}\":\"?\"", "\"{key}x\":{value.json()}")
+      expect refusal(file)?.contains("{key}x\"") == true
     }
   }
 }
