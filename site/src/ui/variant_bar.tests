@@ -1,7 +1,7 @@
 import test_tabs { BrowserTab, css, open_tab }
 import ./driving {
-  add_variant, enter, in_cell, is_in_dialogs_view, open_dark_and_light, open_problems, open_sketch,
-  open_text, show_variant, shown_variant, summary, swatch, switch,
+  add_variant, enter, in_cell, is_in_dialogs_view, open_dark_and_light, open_page, open_problems,
+  open_sketch, open_text, show_variant, shown_variant, summary, swatch, switch,
 }
 
 with test_tabs
@@ -103,4 +103,34 @@ test "four variants fit a phone, whatever their names, and Repair all opens at i
   expect tab.texts(css(".step:first-child b")) == ["accent"]
   expect is_in_dialogs_view(tab, css("dialog h2"))
   expect is_in_dialogs_view(tab, css(".step:first-child"))
+}
+
+fn warnings(tab: BrowserTab) -> List<Text> { tab.texts(css("dialog .alert.warning")) }
+
+test "a variant on a clear wallpaper doesn't read as the better one" {
+  set_time_limit(120s)
+  tab = open_page()
+  add_variant(tab, "glass")
+  tab.click("Go to wallpaper")
+  tab.type("Color or formula", "transparent")
+  expect switch(tab) == "default 5 failing, glass 3 failing, 58 unchecked"
+  tab.click("Export")
+  expect warnings(tab) == ["3 pairs still miss their targets.", "58 pairs couldn't be checked."]
+  tab.click("All variants")
+  expect warnings(tab) == [
+    "5 pairs still miss their targets in default.",
+    "3 pairs still miss their targets in glass.",
+    "58 pairs couldn't be checked in glass.",
+  ]
+  tab.click("Download")
+  expect tab.downloads().size == 1
+}
+
+test "a pair in a loop is unchecked, and not failing" {
+  tab = open_page()
+  tab.resize(1440, 4000)
+  enter(tab, "caption", "caption")
+  expect switch(tab) == "default 5 failing, 1 unchecked ↻ loop"
+  tab.click("Export")
+  expect warnings(tab) == ["5 pairs still miss their targets.", "1 pair couldn't be checked."]
 }
