@@ -55,7 +55,8 @@ It has only been tried in Chromium.
   for a part's. The samples, and themes that were saved before there were variants, have one, named
   `default`. Saving and Undo cover them all.
 - **The switch** shows one at a time, throughout the page. It gives each one's number of failing
-  pairs, and marks any that has a loop. A cell's panel has its swatch and ratio in every variant.
+  pairs, adds the number that couldn't be checked if there are any, as in "3 failing, 58 unchecked",
+  and marks any that has a loop. A cell's panel has its swatch and ratio in every variant.
 - **Shared** are the parts, groups, roles and surfaces, and a formula for each cell. Each variant has
   its own locks and targets.
 - **Only in this variant,** in the panel, copies a cell's shared formula as the shown variant's own,
@@ -75,7 +76,8 @@ It has only been tried in Chromium.
   too. Sass has `$light--button--hover`, and JSON an object for each. A name that any variant
   exports, layers included, is given for every variant. Where its cell has no color, it's `initial`
   in CSS and absent from Sass and JSON, and the dialog lists it with its variant. Pairs that miss
-  their targets are counted there for each variant that has any.
+  their targets are counted there for each variant that has any, and so are pairs that couldn't be
+  checked. Those don't count as failing, and neither kind stops an export.
 
 ## The rules, and how each is checked
 
@@ -197,8 +199,8 @@ only tested.
 - *Only tested,* by misspelling each key in turn in generated files, with variants and from before
   there were any. Each key is also left out, to see that no more is refused than has to be.
 
-Also only tested are the marks for look-alikes, reading and writing formulas, renaming, saving and
-Undo.
+Also only tested are the marks for look-alikes, the counts on the switch and in Export, reading and
+writing formulas, renaming, saving and Undo.
 
 site/src/model.tests compares the colors, ratios, look-alikes, loops, repairs and exports with a
 plain model (plain.tests), on generated themes of five parts with their own targets. Its repairs

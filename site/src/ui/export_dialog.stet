@@ -6,6 +6,7 @@ import widgets/dialog
 import ../address { Address }
 import ../export { Format }
 import ../joint_export
+import ../review { Review }
 import ./studio
 
 // These outlast the dialog, since the next export is usually like the last.
@@ -13,9 +14,9 @@ var format = Format.css
 var with_layers = false
 var wants_all = false
 
-// `missing` has a sentence for each variant that has cells with no color, and `failing` for each
-// that has failing pairs.
-data Output { stem: Text, text: Text, color_count: Int, missing: List<Text>, failing: List<Text> }
+// `missing` has a sentence for each variant that has cells with no color, and `warnings` has those
+// about pairs that don't pass.
+data Output { stem: Text, text: Text, color_count: Int, missing: List<Text>, warnings: List<Text> }
 
 fn shown_variant() -> Output {
   tokens = export.tokens(studio.painting, @with_layers)
@@ -25,20 +26,20 @@ fn shown_variant() -> Output {
     text: export.write(tokens, @format),
     color_count: tokens.size,
     missing: [export.left_out(studio.painting)].filter_map(cells => lack(cells, "")),
-    failing: [studio.review.failing].filter_map(cells => misses(cells, "")),
+    warnings: pair_warnings(studio.review, ""),
   }
 }
 
 fn all_variants() -> Output {
   names = studio.family.names()
   sections = joint_export.sections(names, studio.paintings, @with_layers)
-  failing = List.filled_by(names.size, at => misses(studio.reviews[at].failing, " in {names[at]}"))
+  warnings = List.filled_by(names.size, at => pair_warnings(studio.reviews[at], " in {names[at]}"))
   Output {
     stem: export.file_stem(studio.theme.name),
     text: joint_export.write(sections, @format),
     color_count: sections.sum(section => section.colors().size),
     missing: sections.filter_map(section => lack(section.left_out, " in {section.variant}")),
-    failing: failing.filter_map(sentence => sentence),
+    warnings: warnings.flat_map(sentences => sentences),
   }
 }
 
@@ -47,9 +48,13 @@ fn lack(cells: [Address], place: Str) -> Text? {
   "These have no color{place}, so they're missing: {cells.map(cell => "{cell}").join(", ")}."
 }
 
-fn misses(pairs: [Address], place: Str) -> Text? {
-  if pairs.is_empty() { return none }
-  "{pairs.size.with_noun("pair still misses its target", "pairs still miss their targets")}{place}."
+fn pair_warnings(found: Review, place: Str) -> List<Text> {
+  [
+    (found.failing.size, "pair still misses its target", "pairs still miss their targets"),
+    (found.unmeasured.size, "pair couldn't be checked", "pairs couldn't be checked"),
+  ]
+    .filter(((count, _, _)) => count > 0)
+    .map(((count, one, several)) => "{count.with_noun(one, several)}{place}.")
 }
 
 pub view ExportDialog(on.close) {
@@ -75,7 +80,7 @@ pub view ExportDialog(on.close) {
       }
     </p>
     for sentence in @output.missing { <p class="alert danger">{sentence}</p> }
-    for sentence in @output.failing { <p class="alert warning">{sentence}</p> }
+    for sentence in @output.warnings { <p class="alert warning">{sentence}</p> }
     <div class="row">
       <div class="segmented" role="group" aria-label="Format">
         for choice in Format.all {

@@ -30,7 +30,12 @@ view Choice(name: Name, found: Review) {
   <button class="variant" aria-pressed={name == studio.variant} on.click={studio.show(name)}>
     <b>{name}</b>
     " "
-    <small class.danger={not found.failing.is_empty()}>"{found.failing.size} failing"</small>
+    <small>
+      <span class.danger={not found.failing.is_empty()}>"{found.failing.size} failing"</span>
+      if not found.unmeasured.is_empty() {
+        ", " <span class="warning">"{found.unmeasured.size} unchecked"</span>
+      }
+    </small>
     if not found.loops.is_empty() { " " <small class="danger">"↻ loop"</small> }
   </button>
 }

@@ -1,10 +1,12 @@
 import colors
 import json
 import test_tabs { BrowserTab, css, open_tab }
+import ../address { Name }
 import ../family { Family }
 import ../generated { any_theme }
 import ../helpers { at }
 import ../plain
+import ../samples
 import ../theme { Theme }
 import ./driving {
   add_variant, enter, in_cell, is_in_dialogs_view, open_dark_and_light, open_page, open_problems,
@@ -184,4 +186,23 @@ test "the switch and Export account for every pair that doesn't pass, in each va
   }
 
   expect kinds.has((true, true)) and kinds.has((true, false)) and kinds.has((false, true))
+}
+
+test "each choice holds its name and all its counts, at any width" {
+  set_time_limit(120s)
+  var family = Family(samples.dusk)
+  family.set_formula(0, at("wallpaper"), none)
+  family.set_formula(0, at("caption"), :cell(at("caption")))
+  for name in ["glass", "high-contrast", "w".repeat(40)] {
+    family.add_variant(Name(name), family.theme(0))
+  }
+
+  tab = open_page()
+  tab.store(:unsent, "theme", json.encode(family))
+  expect switch(tab).starts_with("default 3 failing, 58 unchecked ↻ loop, glass")
+  for width in [320, 390, 840, 1100, 1440] {
+    tab.resize(width, 800)
+    expect not tab.overflows_horizontally(css("html, .variant, .variant small"))
+    expect tab.bounding_boxes(css(".variant b")).all(box => box.width > 30.0)
+  }
 }
