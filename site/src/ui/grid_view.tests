@@ -1,5 +1,5 @@
-import test_tabs { css }
-import ./driving { enter, in_cell, open_page, swatch }
+import test_tabs { BrowserTab, css }
+import ./driving { add_variant, enter, in_cell, open_page, swatch }
 
 with test_tabs
 
@@ -49,4 +49,43 @@ test "a swatch that's still translucent isn't laid over its background a second 
   expect swatch(tab, "button") == "#5500aac0"
   expect tab.attribute(in_cell("button", ".backdrop"), "style")
     == "background-color: rgba(0, 0, 0, 0);"
+}
+
+// Whether the one element that each target finds is wholly inside the other.
+fn is_inside(tab: BrowserTab, inner: Str, outer: Str) -> Bool {
+  (box, frame) = (tab.bounding_box(inner), tab.bounding_box(outer))
+  frame.x <= box.x
+    and box.x + box.width <= frame.x + frame.width
+    and frame.y <= box.y
+    and box.y + box.height <= frame.y + frame.height
+}
+
+fn expect_nothing_cut(tab: BrowserTab, names: [Text]) {
+  expect not tab.overflows_horizontally(css("html, .cells, .cells :is(.part b, .swatch, .paint)"))
+  for name in names {
+    row = "tr:has(#cell-{name}_rest)"
+    expect tab.texts(css("{row} b")) == [name]
+    expect is_inside(tab, css("{row} b"), css("{row} > :first-child"))
+    expect is_inside(tab, in_cell("{name}.disabled"), css(".cells"))
+  }
+}
+
+test "long names are whole at 1440 wide, and don't widen a phone's page" {
+  set_time_limit(180s)
+  tab = open_page()
+  names: List<Text> = [
+    "button-secondary-text", "button-secondary-icon", "navigation-sidebar-selected-item-outline",
+  ]
+  for name in names {
+    tab.click("Add part")
+    tab.type("Name", name)
+    tab.click("Add")
+  }
+
+  tab.resize(1440, 4000)
+  expect_nothing_cut(tab, names)
+  add_variant(tab, "glass")
+  enter(tab, "wallpaper", "transparent")
+  tab.resize(390, 800)
+  expect not tab.overflows_horizontally(css("html"))
 }
