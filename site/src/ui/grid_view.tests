@@ -1,5 +1,5 @@
-import test_tabs { BrowserTab, css }
-import ./driving { add_variant, enter, in_cell, open_page, swatch }
+import test_tabs { BrowserTab, css, role, wait }
+import ./driving { add_variant, enter, in_cell, open_page, open_sketch, swatch }
 
 with test_tabs
 
@@ -88,4 +88,42 @@ test "long names are whole at 1440 wide, and don't widen a phone's page" {
   enter(tab, "wallpaper", "transparent")
   tab.resize(390, 800)
   expect not tab.overflows_horizontally(css("html"))
+}
+
+// The widest letters, with a hyphen at each interval, up to the most that a name may have.
+const widest_names: List<Text> = [2, 7, 11, 14, 21, 41].flat_map(
+  interval => ["m", "w"].map(
+    letter => "{"{letter.repeat(interval - 1)}-".repeat(20)[..39]}{letter}"
+  )
+)
+
+// Each kind of part has the longest hex codes and ratios that it can.
+fn open_widest() -> BrowserTab {
+  kinds = ["text | page", "large_text | page", "graphic | page", "surface | page", "palette |"]
+  rows = List.filled_by(
+    widest_names.size,
+    at => "{widest_names[at]} | {kinds[at % kinds.size]} | black | #eeeeee | #00000080 | black | black",
+  )
+  open_sketch("page | surface | | white\n{rows.join("\n")}")
+}
+
+test "any name is whole in a window 1440 wide or more, and so is every hex code and ratio" {
+  set_time_limit(120s)
+  tab = open_widest()
+  for width in [1440, 1441, 2560] {
+    tab.resize(width, 2000)
+    expect_nothing_cut(tab, widest_names)
+  }
+}
+
+test "in a narrower window, pointing at a name gives it whole" {
+  set_time_limit(120s)
+  tab = open_widest()
+  tab.resize(each(1439, 390), 2000)
+  for name in [widest_names[0], widest_names[widest_names.size - 1]] {
+    tab.hover(css(".part b", text: name))
+    wait(1s)
+    expect tab.texts(role(:tooltip)) == [name] and is_inside(tab, role(:tooltip), css("html"))
+    expect not tab.overflows_horizontally(role(:tooltip))
+  }
 }
