@@ -27,6 +27,8 @@ It has only been tried in Chromium.
   The page always saves the sign.
 - **The search** finds parts by name, group or formula. A row that it has found stays until the
   search changes, whatever is typed in it.
+- **A row's name** is whole in a window that's 1440 wide or more, where a long one wraps. In a
+  narrower one it may be cut, and pointing at it gives it whole.
 - **A red number** is a pair that misses its target, and **≈** marks two states that look alike. The
   Problems tab lists them all, and the Targets tab sets the limits.
 - **Find a repair** offers small changes of lightness, and shows every affected cell before and

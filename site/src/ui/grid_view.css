@@ -29,6 +29,13 @@
 .part b { font-weight: 600; }
 .part small { color: var(--muted-foreground); font-size: 0.72rem; }
 
+/* A wide window has room for most names on one line, and the rest wrap. The table sets the
+   column's usual width inline. */
+@media (width >= 1440px) {
+  .state-grid :global(.cells thead th:first-child) { width: 200px !important; }
+  .part b { overflow-wrap: anywhere; white-space: normal; }
+}
+
 .cell { height: 3.6rem; padding-top: 5px; }
 
 .caption {

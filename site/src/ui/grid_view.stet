@@ -73,7 +73,7 @@ view PartName(name: Name) {
   part = studio.theme.parts.get(name) else return
 
   <div class="part">
-    <b>{name}</b>
+    <b data-tip="{name}">{name}</b>
     <small>
       if part.rest.surface is some(under) { "on {under.part}" } else { {part.role.label} }
     </small>

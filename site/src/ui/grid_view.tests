@@ -1,5 +1,5 @@
 import test_tabs { BrowserTab, css, role, wait }
-import ./driving { add_variant, enter, in_cell, open_page, open_sketch, swatch }
+import ./driving { add_variant, enter, in_cell, open_page, open_problems, open_sketch, swatch }
 
 with test_tabs
 
@@ -102,7 +102,7 @@ fn open_widest() -> BrowserTab {
   kinds = ["text | page", "large_text | page", "graphic | page", "surface | page", "palette |"]
   rows = List.filled_by(
     widest_names.size,
-    at => "{widest_names[at]} | {kinds[at % kinds.size]} | black | #eeeeee | #00000080 | black | black",
+    at => "{widest_names[at]} | {kinds[at % kinds.size]} | black | #eeeeee | #00000080 | rest | black",
   )
   open_sketch("page | surface | | white\n{rows.join("\n")}")
 }
@@ -114,6 +114,12 @@ test "any name is whole in a window 1440 wide or more, and so is every hex code 
     tab.resize(width, 2000)
     expect_nothing_cut(tab, widest_names)
   }
+
+  // The panel names cells too.
+  tab.click(in_cell(widest_names[widest_names.size - 1]))
+  expect not tab.overflows_horizontally(css("aside .contents"))
+  open_problems(tab)
+  expect not tab.overflows_horizontally(css("aside .contents"))
 }
 
 test "in a narrower window, pointing at a name gives it whole" {
