@@ -23,7 +23,9 @@ input.formula-field { font-family: var(--mono); font-size: 0.9rem; }
 .completions { max-width: 22rem; white-space: normal; }
 .completions [role="option"] { display: flex; align-items: center; gap: 0.5rem; }
 .completions code { padding: 0; background: none; }
-[role="tooltip"] { overflow-wrap: anywhere; }
+
+/* These may have a long name in them, or the way to a key in a file. */
+[role="tooltip"], .toast { overflow-wrap: anywhere; }
 
 /* Stet moves its messages into an open dialog, which can fill the window, so no corner is clear of
    its buttons. They're hidden there, and a dialog that has something to say has to draw it itself. */

@@ -130,6 +130,23 @@ test "Open file and Add variant refuse a misspelled key by its name, and change 
   expect tab.is_disabled("Undo") and tab.stored(:unsent, "theme") is none
 }
 
+test "a refusal that names a long key fits a phone" {
+  file = `{"name":"T","parts":{"` + "w".repeat(40) + `":{"hovered":{}}}}`
+  tab = open_page()
+  tab.resize(390, 800)
+  tab.click("Theme")
+  open_text(tab, "long.json", file)
+  expect tab.has_text(css(".toast"), "hovered") and not tab.overflows_horizontally(css(".toast"))
+  tab.press("escape")
+  tab.click("Add variant")
+  tab.type("Name", "copy")
+  tab.type("Copy from", "A theme file")
+  open_text(tab, "long.json", file)
+  tab.click("Add")
+  expect tab.has_text(css("dialog .alert"), "hovered")
+  expect not tab.overflows_horizontally(css("dialog, dialog .alert"))
+}
+
 const old_file = `{"name": "T", "parts": {"a": {"group": "other", "role": "surface", "rest": {"formula": "#111111", "is_locked": true}}}}`
 
 test "a file from before there were variants opens with its lock, even after a byte order mark" {
