@@ -155,8 +155,8 @@ only tested.
   it. Nothing else is, apart from layers that were asked for, which spell their cells' own colors.
   The other cells in use are listed as left out.
 - *Proved:* If a part's Rest has a layer, so has each of its states that's exported.
-- *Only tested:* Which other cells get a layer, naming the colors, laying out the files, and drawing the
-  swatches. site/test/drawn_colors.py opens the built page in Chromium, and compares the pixels of
+- *Only tested:* Which other cells get a layer, naming the colors, laying out the files, and drawing
+  the swatches. site/test/drawn_colors.py opens the built page in Chromium, and compares the pixels of
   every swatch with all three downloaded files, for both samples and a theme of glass. It also works
   out each ratio from the pixels, and looks again in high-contrast mode. An opaque swatch has to match
   exactly, and a translucent one to within 1 in 255 on its checkerboard.
@@ -201,8 +201,8 @@ only tested.
 - *Only tested,* by misspelling each key in turn in generated files, with variants and from before
   there were any. Each key is also left out, to see that no more is refused than has to be.
 
-Also only tested are the marks for look-alikes, the counts on the switch and in Export, reading and
-writing formulas, renaming, saving and Undo.
+Also only tested are the marks for look-alikes, the counts on the switch and in Export, that names
+are drawn whole, reading and writing formulas, renaming, saving and Undo.
 
 site/src/model.tests compares the colors, ratios, look-alikes, loops, repairs and exports with a
 plain model (plain.tests), on generated themes of five parts with their own targets. Its repairs
