@@ -268,7 +268,8 @@ them and their export with a model that keeps a whole theme for each.
 - With several variants, the file of the shown one has its name, as in dusk-light.css. In the file of
   them all, a cell whose swatch has no color has no layer either.
 - If a theme file has several unknown keys, just one is named. A file of variants that has lost its
-  `stet_version` is taken for an older one, so the key that's named is `variants`.
+  `stet_version` is taken for an older one, so the key that's named is `variants`. Stet's reader
+  allows `"stet_version": 1` inside a part too, where it holds nothing and isn't kept.
 - A theme file that's edited by hand is refused if it breaks a rule of variants, gives a lone one
   formulas of its own, or has a lock or an own formula for a missing part, or a lock outside its
   variants. A page from before there were variants can't read what this one saves.
