@@ -10,6 +10,22 @@ test "the page opens at the first pair that fails" {
   expect tab.attribute(css(".cell.current"), "id") == "cell-primary-text_hover"
 }
 
+// This is the example in README.md.
+test "that pair is repaired at its source, and the export has the new colors" {
+  tab = open_page()
+  tab.click("Find a repair")
+  expect tab.texts(css(".choice:first-child :is(b, small)"))
+    == ["Darken accent by 2.6%", "At the source · affects 33 cells · mends 1"]
+  tab.click("Apply repair")
+  expect tab.texts(css(".contrast strong")) == ["4.52 : 1"]
+  expect summary(tab).starts_with("67 of 71 pairs pass")
+  tab.click("Export")
+  tab.click("Download")
+  file = tab.downloads()[0]
+  expect file.name == "dusk.css" and file.text().contains("  --accent: #6353e7;\n")
+  expect file.text().contains("  --primary--hover: #6d60f5;\n")
+}
+
 test "the page stays dark while a loop leaves it nothing to go by" {
   tab = open_page()
   enter(tab, "desktop", "rest")

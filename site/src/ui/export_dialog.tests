@@ -192,3 +192,47 @@ test "the two choices of variants are equally wide, and four warnings leave Down
   (frame, button) = (tab.bounding_box(css("dialog")), tab.bounding_box("Download"))
   expect button.y + button.height <= frame.y + frame.height
 }
+
+test "a Rest that has no color has no layer to pass on to its states" {
+  tab = open_sketch("page | surface | | white\nchip | surface | page | rest | #00000080 | #ff0000")
+  tab.click("Export")
+  tab.click("Add the translucent layers too")
+  expect tab.is_visible("Export 4 colors")
+    and read_export(download(tab), :css) == [
+      ("page", "#ffffff"), ("chip--hover", "#7f7f7f"), ("chip--hover--layer", "#00000080"),
+      ("chip--pressed", "#ff0000"),
+    ]
+  expect tab.is_visible("These have no color, so they're missing: chip.")
+}
+
+fn download_each_format(tab: BrowserTab) -> List<Text> {
+  Format.all.map(format => {
+    tab.click(format.label)
+    download(tab)
+  })
+}
+
+test "a theme with no parts exports no colors" {
+  tab = open_sketch("")
+  tab.click("Export")
+  expect tab.is_visible("Export 0 colors")
+  expect download_each_format(tab) == [":root \{\n}\n", "", "\{\n\n}\n"]
+}
+
+test "a variant with no colors still has its block in CSS and its object in JSON" {
+  tab = open_sketch("page | surface | | white")
+  rename_variant(tab, "night")
+  add_variant(tab, "day")
+  show_variant(tab, "night")
+  tab.click(in_cell("page"))
+  tab.click("Only in this variant")
+  enter(tab, "page", "rest")
+  tab.click("Export")
+  tab.click("All variants")
+  expect tab.is_visible("Export 1 color")
+    and download_each_format(tab) == [
+      ":root, [data-theme=\"night\"] \{\n  --page: initial;\n}\n\n[data-theme=\"day\"] \{\n  --page: #ffffff;\n}\n",
+      "$day--page: #ffffff;\n",
+      "\{\n  \"night\": \{\n  },\n  \"day\": \{\n    \"page\": \"#ffffff\"\n  }\n}\n",
+    ]
+}

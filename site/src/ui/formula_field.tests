@@ -248,3 +248,15 @@ test "a name that was moved to is forgotten once the list is closed, or more is 
     expect tab.value(label) == "ink-50"
   }
 }
+
+test "Escape closes the list over a valid formula, and a second Escape closes the field" {
+  tab = open_page()
+  _ = begin_formula(tab, true, "primary-text")
+  press_all(tab, "home right delete r")
+  expect tab.texts(css(".completions [role=option]")) == ["pressed", "primary", "primary-text"]
+  press_all(tab, "down escape")
+  expect not tab.is_visible(css(".completions")) and tab.value(field) == "primary-text"
+  tab.press("escape")
+  expect tab.count(css(".cells input")) == 0
+  expect formula_of(tab, "button") == "fade(ink, 10%)" and tab.is_disabled("Undo")
+}

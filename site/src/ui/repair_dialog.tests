@@ -187,3 +187,23 @@ test "the preview only speaks of own cells if there are several variants" {
   expect tab.texts(css(".step b")) == ["accent", "success", "warning", "ink"]
   expect tab.count(css(".ownership")) == 0
 }
+
+test "a change that would reach a lock and break a pair is ruled out for the lock" {
+  tab = open_sketch("""
+    gray  | palette |       | #888888
+    page  | surface |       | !white
+    hint  | text    | page  | gray
+    night | surface |       | #111111
+    star  | text    | night | gray
+    tag   | palette |       | !gray
+    """)
+  expect swatch(tab, "hint") == "#888888 3.54 fails" and swatch(tab, "star") == "#888888 5.32"
+  for reason in ["That would change tag, which is locked.", "That would make star fail."] {
+    open_repairs(tab, "hint")
+    expect tab.texts(css(".choice b")) == ["Darken hint by 6%"]
+    expect tab.texts(css(".refusals li")) == ["Darken gray by 6%. {reason}"]
+    tab.click("Cancel")
+    tab.click("Go to tag")
+    tab.click("Lock")
+  }
+}

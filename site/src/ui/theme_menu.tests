@@ -2,7 +2,9 @@ import json { Tree }
 import test_tabs { BrowserTab, css, role }
 import ../generated { any_theme }
 import ../helpers { at, dark_and_light }
-import ./driving { enter, in_cell, open_page, open_text, summary, swatch }
+import ./driving {
+  add_variant, enter, in_cell, marked_parts, open_page, open_text, summary, swatch, switch,
+}
 
 with test_tabs
 
@@ -223,4 +225,46 @@ test "with any key left out or null, a file opens as it would in the browser's s
       }
     }
   }
+}
+
+fn file_with(variants: Str) -> Text {
+  parts = `{"a":{"group":"other","role":"surface"}}`
+  `{"stet_version":2,"name":"T","parts":` + parts + `,"variants":[` + variants + "]}"
+}
+
+test "a file may have null for a list, and 700.0 for 700" {
+  tab = open_page()
+  tab.click("Theme")
+  open_text(tab, "t.json", file_with(`{"name":"x","locks":null,"targets":{"text":700.0}}`))
+  tab.click("Targets")
+  expect tab.value("Text") == "7.00"
+}
+
+test "a quoted number, a key that's given twice and a cell of no part are each refused by name" {
+  (variants, problem) = each(
+    (`{"name":"x","targets":{"text":"700"}}`, `"variants[0].targets.text": must be a whole number`),
+    (`{"name":"x","locks":["a"],"locks":[]}`, `"variants[0].locks": appears twice`),
+    (
+      `{"name":"x"},{"name":"y","own":{"gone.hover":"#000000"}}`,
+      `"gone.hover" isn't a cell of any part`,
+    ),
+  )
+  expect refusal(file_with(variants)) == "That isn't a theme file from this page: {problem}"
+}
+
+test "a sample is replaced without a question, until it has been changed" {
+  set_time_limit(120s)
+  tab = open_page()
+  start_over(tab, "Scratch")
+  expect tab.count(css("dialog")) == 0
+  expect tab.is_visible("Opened Untitled. Undo brings back the theme that you had.")
+  tab.click("Add variant")
+  expect tab.texts(css("[aria-label='Copy from'] option"))
+    == ["The shown variant", "Dusk", "Linen", "Scratch", "A theme file"]
+  tab.click("Cancel")
+
+  add_variant(tab, "copy", source: "Scratch")
+  expect switch(tab) == "default 0 failing, copy 0 failing" and marked_parts(tab) == "accent"
+  start_over(tab, "Linen")
+  expect tab.is_visible("Replace your theme?")
 }
