@@ -1,64 +1,83 @@
-// Writes a painted theme's colors for other programs to use.
+// Writes a painted theme's colors for other programs to use. The names, the layers and each
+// format's line are decided here, for a file of all the variants too.
 import ./address { Address }
 import ./hex { hex, spells }
 import ./painting { Painting }
 import ./usage { is_in_use }
 
 // A token has a swatch's color, unless it's a layer, which has the cell's own color, before
-// blending.
-pub data Token { cell: Address, value: Text, is_layer: Bool = false }
-
-pub fn Token.name(self) -> Text { token_name(@cell, @is_layer) }
+// blending. It only lacks a value in a file of all the variants, since a cell may have a color in
+// one and not in another.
+pub data Token { cell: Address, is_layer: Bool, value: Text? }
 
 // No part's name has two hyphens in a row, so no two tokens have the same name.
-pub fn token_name(cell: Address, is_layer: Bool) -> Text {
-  state = if cell.state == :rest { "" } else { "--{cell.state.name}" }
-  "{cell.part}{state}{if is_layer { "--layer" } else { "" }}"
+pub fn Token.name(self) -> Text {
+  state = if @cell.state == :rest { "" } else { "--{@cell.state.name}" }
+  "{@cell.part}{state}{if @is_layer { "--layer" } else { "" }}"
 }
 
+// The colors of a theme, or of one variant by itself.
 pub fn tokens(painting: Painting, with_layers: Bool) -> List<Token> {
   claim every token in result {
-    is_faithful(token, painting) and (with_layers or not token.is_layer)
+    token.value is not none and is_faithful(token, painting) and (with_layers or not token.is_layer)
   }
 
   claim every cell: Address {
-    if is_in_use(painting.theme, cell) and painting.blended.has(cell) {
-      any token in result { token.cell == cell and not token.is_layer }
-    }
+    if is_in_use(painting.theme, cell) and painting.blended.has(cell) { gives(result, cell, false) }
   }
 
   // Each swatch is there just once, and nothing else is.
   claim swatches_in(result)
     == painting.theme.used_cells().filter(cell => painting.blended.has(cell))
 
-  // A state that had no layer would be taken to have its Rest's.
+  claim has_layers_like_rest(result)
   claim every token in result {
-    if has_layer(result, Address { ..token.cell, state: :rest }) { has_layer(result, token.cell) }
+    exported_cells(painting).has(token.cell)
+      and if token.is_layer { needs_layer(painting, token.cell) }
+  }
+
+  cells = exported_cells(painting)
+  tokens_for(painting, cells, cell => with_layers and needs_layer(painting, cell))
+}
+
+// Each of these cells' swatches, followed by its layer if it's to have one.
+pub fn tokens_for(
+  painting: Painting,
+  cells: [Address],
+  has_layer: fn(Address) -> Bool,
+) -> List<Token> {
+  claim swatches_in(result) == cells
+  claim every token in result { is_faithful(token, painting) }
+  claim every cell: Address {
+    gives(result, cell, false) == cells.has(cell)
+      and gives(result, cell, true) == (cells.has(cell) and has_layer(cell))
   }
 
   var found = List<Token>()
-  cells = painting.theme.used_cells()
   for at, cell in cells {
-    invariant swatches_in(found) == cells[..at].filter(other => painting.blended.has(other))
-    invariant every token in found {
-      has_layer(found, token.cell) == (with_layers and needs_layer(painting, token.cell))
+    invariant swatches_in(found) == cells[..at]
+    invariant every token in found { is_faithful(token, painting) }
+    invariant every other: Address {
+      gives(found, other, false) == cells[..at].has(other)
+        and gives(found, other, true) == (cells[..at].has(other) and has_layer(other))
     }
 
-    invariant every token in found {
-      if token.is_layer { needs_layer(painting, token.cell) }
-    }
-
-    blended = painting.blended.get(cell) else continue
-    found.push(Token { cell, value: hex(blended) })
-    if with_layers and needs_layer(painting, cell) {
-      found.push(Token { cell, value: hex(painting.own[cell]), is_layer: true })
+    blended = painting.blended.get(cell)
+    found.push(Token { cell, is_layer: false, value: blended.map(color => hex(color)) })
+    if has_layer(cell) {
+      // A cell whose swatch has no color has no layer either.
+      found.push(Token { cell, is_layer: true, value: blended.map(_ => hex(painting.own[cell])) })
     }
   }
 
   found
 }
 
-fn needs_layer(painting: Painting, cell: Address) -> Bool {
+pub fn exported_cells(painting: Painting) -> List<Address> {
+  painting.theme.used_cells().filter(cell => painting.blended.has(cell))
+}
+
+pub fn needs_layer(painting: Painting, cell: Address) -> Bool {
   is_changed_by_blending(painting, cell)
     or is_changed_by_blending(painting, Address { ..cell, state: :rest })
 }
@@ -71,18 +90,25 @@ spec fn swatches_in(tokens: [Token]) -> [Address] {
   tokens.filter(token => not token.is_layer).map(token => token.cell)
 }
 
-spec fn has_layer(tokens: [Token], cell: Address) -> Bool {
-  any token in tokens { token.is_layer and token.cell == cell }
+pub spec fn gives(tokens: [Token], cell: Address, is_layer: Bool) -> Bool {
+  any token in tokens { token.cell == cell and token.is_layer == is_layer }
 }
 
-spec fn is_faithful(token: Token, painting: Painting) -> Bool {
-  wanted = if token.is_layer {
-    painting.own.get(token.cell)
-  } else {
-    painting.blended.get(token.cell)
+// A state that had no layer would be taken to have its Rest's.
+pub spec fn has_layers_like_rest(tokens: [Token]) -> Bool {
+  every token in tokens {
+    if gives(tokens, Address { ..token.cell, state: :rest }, true) {
+      gives(tokens, token.cell, true)
+    }
   }
+}
 
-  wanted is some(color) and spells(token.value, color)
+// The value spells the painting's color. There's none just where the cell's swatch has none.
+pub spec fn is_faithful(token: Token, painting: Painting) -> Bool {
+  cell = token.cell
+  wanted = if token.is_layer { painting.own.get(cell) } else { painting.blended.get(cell) }
+  (token.value is none) == (not painting.blended.has(cell))
+    and if token.value is some(value) { wanted is some(color) and spells(value, color) }
 }
 
 // The cells in use that can't be exported, because they have no color.
@@ -100,12 +126,23 @@ pub table Format | label: Str {
   json           | "JSON"
 }
 
-// Neither a name nor a value has anything in it that needs escaping.
+// A line for each token, with `prefix` before its name. One that has no value is left out, except
+// in CSS, where another variant's color would then show through. Neither a name nor a value has
+// anything in it that needs escaping.
+pub fn lines(tokens: [Token], format: Format, prefix: Str = "") -> List<Text> {
+  tokens.filter_map(token => match format {
+    :css => "  --{prefix}{token.name()}: {token.value else "initial"};\n"
+    :scss => "${prefix}{token.name()}: {try token.value};\n"
+    :json => "  \"{prefix}{token.name()}\": \"{try token.value}\""
+  })
+}
+
 pub fn write(tokens: [Token], format: Format) -> Text {
+  body = lines(tokens, format)
   match format {
-    :css => ":root \{\n{tokens.map(token => "  --{token.name()}: {token.value};\n").join("")}}\n"
-    :scss => tokens.map(token => "${token.name()}: {token.value};\n").join("")
-    :json => "\{\n{tokens.map(token => "  \"{token.name()}\": \"{token.value}\"").join(",\n")}\n}\n"
+    :css => ":root \{\n{body.join("")}}\n"
+    :scss => body.join("")
+    :json => "\{\n{body.join(",\n")}\n}\n"
   }
 }
 

@@ -21,7 +21,7 @@ test "each format has the blended colors, under names that can't clash" {
 
     """
   expect write(found[..2], :scss) == "$page: #000000;\n$button: #333333;\n"
-  expect json.decode<Map<Text, Text>>(write(found, :json))
+  expect json.decode<Map<Text, Text?>>(write(found, :json))
     == Map.of(found, token => (token.name(), token.value))
   expect left_out(paint(glass)) == [at("knot")]
 }
@@ -44,7 +44,7 @@ test "no two cells or layers have one name, even if parts are named to look like
   expect found.size == 61 and Set.of(found.map(token => token.name())).size == 61
 }
 
-fn layers_of(painting: Painting) -> Map<Text, Text> {
+fn layers_of(painting: Painting) -> Map<Text, Text?> {
   Map.of(
     tokens(painting, true).filter(token => token.is_layer),
     token => (token.name(), token.value),
@@ -59,7 +59,7 @@ test "Dusk's opaque states have layers where their Rest has one, and nowhere els
     ("switch--selected", "#1f9d74"), ("menu-item--hover", "#6a5cf0"),
     ("menu-item--pressed", "#5b48db"),
   ] {
-    expect layers.get("{name}--layer") == value
+    expect layers["{name}--layer"] == value
   }
 
   expect not layers.has("primary--hover--layer")

@@ -37,7 +37,7 @@ fn all_variants() -> Output {
   Output {
     stem: export.file_stem(studio.theme.name),
     text: joint_export.write(sections, @format),
-    color_count: sections.sum(section => section.colors().size),
+    color_count: sections.sum(section => section.color_count()),
     missing: sections.filter_map(section => lack(section.left_out, " in {section.variant}")),
     warnings: warnings.flat_map(sentences => sentences),
   }
