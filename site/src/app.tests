@@ -1,5 +1,7 @@
 import test_tabs { css, open_tab }
-import ./ui/driving { enter, in_cell, is_under_a_message, open_page, open_sketch, summary }
+import ./ui/driving {
+  enter, in_cell, is_under_a_message, open_page, open_sketch, start_over, summary,
+}
 
 with test_tabs
 
@@ -58,8 +60,7 @@ test "the page fits a phone, and a repair can be made there" {
 test "the news that a sample was opened doesn't cover a repair's buttons" {
   tab = open_tab("/")
   tab.resize(1440, 900)
-  tab.click("Theme")
-  tab.click("Linen")
+  start_over(tab, "Linen")
   expect tab.is_visible("Opened Linen. Undo brings back the theme that you had.")
   tab.click("Repair all")
   expect not is_under_a_message(tab, "Cancel") and not is_under_a_message(tab, "Apply repair")

@@ -30,6 +30,16 @@ pub const leaning: Str = """
   mark  | graphic | card  | ink
   """
 
+// Repair all darkens the gold for the hint. That makes the pale note vivid, and the next step
+// lightens it again.
+pub const gold: Str = """
+  gold  | palette |       | #a39500
+  page  | surface |       | !white
+  panel | surface |       | !#757575
+  hint  | text    | page  | gold
+  note  | text    | panel | lighten(gold, 32%)
+  """
+
 pub fn dark_and_light() -> Family {
   var family = Family(samples.dusk)
   family.rename_variant(0, "dark")

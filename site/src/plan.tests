@@ -1,6 +1,6 @@
 import ./change { Change }
 import ./edits
-import ./helpers { at, leaning, names, paint }
+import ./helpers { at, gold, leaning, names, paint }
 import ./search
 
 fn leaving_out(text: Str, cells: [Str]) -> Plan {
@@ -66,14 +66,7 @@ test "changes that would reach a locked color without the others aren't a repair
 }
 
 test "changes that would wash out a color without the others aren't a repair" {
-  text = """
-    gold  | palette |       | #a39500
-    page  | surface |       | !white
-    panel | surface |       | !#757575
-    hint  | text    | page  | gold
-    note  | text    | panel | lighten(gold, 32%)
-    """
-  expect harm(leaving_out(text, ["gold"])) == :washes_out(at("note"))
+  expect harm(leaving_out(gold, ["gold"])) == :washes_out(at("note"))
 }
 
 test "changes that would move a color too far without the others aren't a repair" {

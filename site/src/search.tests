@@ -1,4 +1,4 @@
-import ./helpers { at, names, paint, shown }
+import ./helpers { at, gold, names, paint, shown }
 import ./notation { Scope }
 import ./review { Review }
 import ./theme { Surface }
@@ -228,14 +228,7 @@ test "repairing everything passes over a step that would wash a color out in all
 }
 
 test "repairing everything may take back colorfulness that one of its own steps added" {
-  // Darkening the gold for the hint makes the pale note vivid, and the next step lightens it again.
-  painting = paint("""
-    gold  | palette |       | #a39500
-    page  | surface |       | !white
-    panel | surface |       | !#757575
-    hint  | text    | page  | gold
-    note  | text    | panel | lighten(gold, 32%)
-    """)
+  painting = paint(gold)
   repair = repair_all(painting) else panic("no repair")
   expect described(repair) == ["gold = #837800", "note = lighten(gold.rest, 42.7%)"]
 

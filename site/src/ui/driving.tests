@@ -1,7 +1,8 @@
 // Steps and readings that the page tests share.
+import colors
 import json
 import test_tabs { BrowserTab, css, open_tab, role }
-import ../helpers { at, dark_and_light }
+import ../helpers { at, dark_and_light, shown }
 import ../sketch { sketch }
 
 pub fn open_page() -> BrowserTab {
@@ -24,6 +25,12 @@ pub fn open_dark_and_light() -> BrowserTab {
   tab
 }
 
+// Opens a sample from the theme's menu. That may leave a question to answer.
+pub fn start_over(tab: BrowserTab, sample: Str) {
+  tab.click("Theme")
+  tab.click(sample)
+}
+
 pub fn show_variant(tab: BrowserTab, name: Str) { tab.click(css(".variant b", text: name)) }
 
 pub fn shown_variant(tab: BrowserTab) -> Text {
@@ -39,6 +46,15 @@ pub fn add_variant(tab: BrowserTab, name: Str, source: Str = "The shown variant"
   tab.click("Add variant")
   tab.type("Name", name)
   tab.type("Copy from", source)
+  tab.click("Add")
+}
+
+// With no text, Add is pressed before any file has been chosen.
+pub fn add_from_file(tab: BrowserTab, name: Str, text: Str?) {
+  tab.click("Add variant")
+  tab.type("Name", name)
+  tab.type("Copy from", "A theme file")
+  if text is some(contents) { open_text(tab, "other.json", contents) }
   tab.click("Add")
 }
 
@@ -70,6 +86,13 @@ pub fn swatch(tab: BrowserTab, name: Str) -> Text {
   tab.texts(in_cell(name, ":is(.hex, .score, .colorless)")).join(" ")
 }
 
+// The color that the browser is told to paint with, by a style that has just this property.
+// site/test checks what it then draws.
+pub fn painted(tab: BrowserTab, target: Str, property: Str) -> Text {
+  style = tab.attribute(target, "style") else panic("nothing is painted")
+  shown(colors.parse(style.replace("{property}: ", "").replace(";", "")))
+}
+
 // The resting, hovered and pressed colors of a piece of the mock desktop.
 pub fn colors_of(tab: BrowserTab, selector: Str) -> List<Text> {
   style = tab.attribute(css(selector), "style") else panic("no such piece")
@@ -94,6 +117,11 @@ pub fn toggle(tab: BrowserTab, name: Str) { tab.click(role(:checkbox, name)) }
 pub fn open_problems(tab: BrowserTab) { tab.click(css(".summary")) }
 
 pub fn summary(tab: BrowserTab) -> Text { tab.texts(css(".summary .status")).join(", ") }
+
+// What the open dialog's alerts say. `kind` is a class, such as ".warning", to read only those.
+pub fn alerts(tab: BrowserTab, kind: Str = "") -> List<Text> {
+  tab.texts(css("dialog .alert{kind}"))
+}
 
 // Whether a toast, or one of Stet's own notices, is over any part of anything that's the target.
 pub fn is_under_a_message(tab: BrowserTab, target: Str) -> Bool {

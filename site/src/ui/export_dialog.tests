@@ -1,14 +1,12 @@
-import colors
 import json
 import test_tabs { BrowserTab, css }
 import ../export { Format }
 import ../helpers { read_export }
-import ../hex
 import ../painting { Painting }
 import ../samples
 import ./driving {
-  add_variant, enter, in_cell, open_dark_and_light, open_page, open_sketch, remove_variant,
-  rename_variant, show_variant,
+  add_variant, alerts, enter, in_cell, open_dark_and_light, open_page, open_sketch, painted,
+  remove_variant, rename_variant, show_variant,
 }
 
 with test_tabs
@@ -16,12 +14,6 @@ with test_tabs
 fn download(tab: BrowserTab) -> Text {
   tab.click("Download")
   (tab.downloads().last() else panic("nothing was downloaded")).text()
-}
-
-// The color that the browser is told to paint a swatch. site/test checks what it then draws.
-fn painted(tab: BrowserTab, cell: Str) -> Text {
-  style = tab.attribute(in_cell(cell, ".paint"), "style") else panic("no swatch")
-  hex.hex(colors.parse(style.replace("color: ", "").replace(";", "")) else panic("no color"))
 }
 
 test "every swatch is in each kind of file, in the color that it's painted and labeled" {
@@ -42,7 +34,8 @@ test "every swatch is in each kind of file, in the color that it's painted and l
   expect exported.size == 126 and tab.count(css(".cells .swatch")) == 126
   for name, value in exported {
     cell = name.replace("--", ".")
-    expect painted(tab, cell) == value and tab.texts(in_cell(cell, ".hex")) == [value]
+    expect painted(tab, in_cell(cell, ".paint"), "color") == value
+    expect tab.texts(in_cell(cell, ".hex")) == [value]
   }
 }
 
@@ -141,7 +134,7 @@ test "where a variant has no color, no other variant's shows through, and the di
   tab = open_dark_and_light()
   tab.click("Export")
   tab.click("All variants")
-  expect tab.texts(css("dialog .alert"))
+  expect alerts(tab)
     == ["5 pairs still miss their targets in dark.", "5 pairs still miss their targets in light."]
   tab.click("Close")
 
@@ -151,7 +144,7 @@ test "where a variant has no color, no other variant's shows through, and the di
   (dark, light) = download(tab).cut_text(`[data-theme="light"]`)
   expect dark.contains("  --primary: #6a5cf0;\n") and not dark.contains("initial")
   expect light?.contains("  --primary: initial;\n") == true
-  [listed] = tab.texts(css("dialog .alert.danger")) else panic("not one list")
+  [listed] = alerts(tab, kind: ".danger") else panic("not one list")
   expect listed.starts_with("These have no color in light, so they're missing: button.selected, ")
   expect listed.contains(" primary, ")
 
@@ -168,13 +161,13 @@ test "failing pairs are counted for each variant that has any, and for no other"
   tab.click("Export")
   expect tab.count(css("dialog .alert")) == 0
   tab.click("All variants")
-  expect tab.texts(css("dialog .alert")) == ["5 pairs still miss their targets in light."]
+  expect alerts(tab) == ["5 pairs still miss their targets in light."]
   tab.click("Close")
 
   show_variant(tab, "light")
   tab.click("Export")
   tab.click("Only light")
-  expect tab.texts(css("dialog .alert")) == ["5 pairs still miss their targets."]
+  expect alerts(tab) == ["5 pairs still miss their targets."]
 }
 
 test "the two choices of variants are equally wide, and four warnings leave Download in view" {

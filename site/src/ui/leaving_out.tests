@@ -1,21 +1,20 @@
 // Leaving changes out of Repair all.
-import colors
 import test_tabs { BrowserTab, css, role }
-import ../helpers { leaning, shown }
+import ../helpers { leaning }
 import ./driving {
-  add_variant, colors_of, enter, in_cell, is_in_dialogs_view, marked_parts, open_page, open_sketch,
-  rename_variant, show_variant, summary, switch, toggle,
+  add_variant, alerts, colors_of, enter, in_cell, is_in_dialogs_view, marked_parts, open_page,
+  open_sketch, painted, rename_variant, show_variant, start_over, summary, switch, toggle,
 }
 
 with test_tabs
 
-fn open_sample(name: Str, is_aaa: Bool = false, size: (Int, Int) = (1440, 4000)) -> BrowserTab {
+fn open_repair_all(
+  sample: Str,
+  is_aaa: Bool = false,
+  size: (Int, Int) = (1440, 4000),
+) -> BrowserTab {
   tab = open_page()
-  if name != "Dusk" {
-    tab.click("Theme")
-    tab.click(name)
-  }
-
+  if sample != "Dusk" { start_over(tab, sample) }
   if is_aaa {
     tab.click("Targets")
     tab.click("WCAG AAA")
@@ -30,24 +29,17 @@ fn ticked(tab: BrowserTab) -> Text { tab.texts(css(".step:has(:checked) b")).joi
 
 fn affected(tab: BrowserTab) -> Text { tab.texts(css(".preview h3")).join(" ") }
 
-fn alerts(tab: BrowserTab) -> List<Text> { tab.texts(css("dialog .alert")) }
-
 fn outlook(tab: BrowserTab) -> Text { tab.texts(css("dialog footer p")).join(" ") }
 
 fn hexes(tab: BrowserTab, cells: [Str]) -> Text {
   cells.map(cell => tab.texts(in_cell(cell, ".hex"))[0]).join(" ")
 }
 
-fn background(tab: BrowserTab, target: Str) -> Text {
-  style = tab.attribute(target, "style") else panic("nothing is painted")
-  shown(colors.parse(style.replace("background-color: ", "").replace(";", "")))
-}
-
 const mends_nothing = "Nothing that's ticked mends a pair, so there's no repair to apply."
 
 test "Linen is repaired without its ink, just as the preview showed, in one step of Undo" {
   set_time_limit(180s)
-  tab = open_sample("Linen")
+  tab = open_repair_all("Linen")
   expect ticked(tab) == "accent success warning ink" and affected(tab) == "94 cells are affected"
   expect alerts(tab).is_empty()
 
@@ -71,7 +63,7 @@ test "Linen is repaired without its ink, just as the preview showed, in one step
 
 test "a change can be ticked again, and all are once the dialog is opened again" {
   set_time_limit(180s)
-  tab = open_sample("Dusk")
+  tab = open_repair_all("Dusk")
   toggle(tab, "accent")
   expect affected(tab) == "27 cells are affected" and alerts(tab) == ["2 pairs would still fail."]
   toggle(tab, "accent")
@@ -107,7 +99,7 @@ test "ticked changes that would break a pair can't be applied, and the dialog na
 
 test "a ticked change keeps its formula, and a cell that's left out still follows its source" {
   set_time_limit(180s)
-  tab = open_sample("Dusk", is_aaa: true)
+  tab = open_repair_all("Dusk", is_aaa: true)
   row = css(".step:nth-child(4) :is(b, code, .moved)")
   expect tab.count(css(".step")) == 8 and alerts(tab) == ["No safe repair was found for 1 pair."]
   expect tab.texts(row) == ["row.selected", "→ darken(accent, 4.3%)", "Darker by 17.2%"]
@@ -115,7 +107,8 @@ test "a ticked change keeps its formula, and a cell that's left out still follow
 
   toggle(tab, "accent")
   expect tab.texts(row) == ["row.selected", "→ darken(accent, 4.3%)", "Darker by 4.2%"]
-  expect background(tab, css(".step:nth-child(4) .dot:last-of-type span")) == "#5f4ee1"
+  expect painted(tab, css(".step:nth-child(4) .dot:last-of-type span"), "background-color")
+    == "#5f4ee1"
   expect colors_of(tab, "dialog [data-part=primary]")[0] == "6a5cf0"
   expect affected(tab) == "102 cells are affected" and alerts(tab) == ["9 pairs would still fail."]
 
@@ -128,7 +121,7 @@ test "a ticked change keeps its formula, and a cell that's left out still follow
 
 test "changes that mend no pair can't be applied, and a blank cell that's left out stays blank" {
   set_time_limit(180s)
-  tab = open_sample("Dusk", is_aaa: true)
+  tab = open_repair_all("Dusk", is_aaa: true)
   for cell in tab.texts(css(".step b")) {
     if cell != "row.selected" { toggle(tab, cell) }
   }
@@ -146,7 +139,7 @@ test "changes that mend no pair can't be applied, and a blank cell that's left o
 
 test "a warning goes with the change that caused it" {
   set_time_limit(180s)
-  tab = open_sample("Linen", is_aaa: true)
+  tab = open_repair_all("Linen", is_aaa: true)
   expect alerts(tab).has("primary and primary.hover would then look alike.")
   toggle(tab, "primary.hover")
   expect alerts(tab) == ["2 pairs would still fail."]
@@ -198,7 +191,7 @@ test "all are ticked again whenever another tab changes the theme, even in anoth
 
 test "the checkboxes work by Tab and Space, keep the focus, and stay in view" {
   set_time_limit(180s)
-  tab = open_sample("Dusk", is_aaa: true, size: each((1440, 900), (390, 800)))
+  tab = open_repair_all("Dusk", is_aaa: true, size: each((1440, 900), (390, 800)))
   for cell in tab.texts(css(".step b")) {
     box = role(:checkbox, cell)
     tab.press("tab")

@@ -1,5 +1,5 @@
 import test_tabs { css }
-import ./driving { colors_of, enter, in_cell, open_page, open_repairs }
+import ./driving { colors_of, enter, in_cell, open_page, open_repairs, start_over }
 
 with test_tabs
 
@@ -16,8 +16,7 @@ test "the window draws every part of a sample" {
   tab = open_page()
   for part in samples.drawn_parts { expect tab.count(css("[data-part={part}]")) > 0 }
   expect tab.count(css(".undrawn")) == 0
-  tab.click("Theme")
-  tab.click("Scratch")
+  start_over(tab, "Scratch")
   expect tab.has_text(css(".undrawn"), "add parts named button, button-text, primary")
 }
 

@@ -1,7 +1,8 @@
 import test_tabs { css }
+import ../helpers { gold }
 import ./driving {
-  enter, in_cell, is_in_dialogs_view, marked_parts, open_dark_and_light, open_page, remove_variant,
-  show_variant, summary, switch, open_repairs, open_sketch, swatch,
+  alerts, enter, in_cell, is_in_dialogs_view, marked_parts, open_dark_and_light, open_page,
+  open_repairs, open_sketch, remove_variant, show_variant, start_over, summary, swatch, switch,
 }
 
 with test_tabs
@@ -80,15 +81,14 @@ test "the preview warns of a failure that gets worse, and of states that become 
   enter(tab, "primary.selected", "#6353e7")
   enter(tab, "button-text", "accent")
   open_repairs(tab, "primary-text.hover")
-  expect tab.texts(css("dialog .alert")) == ["primary and primary.selected would then look alike."]
+  expect alerts(tab) == ["primary and primary.selected would then look alike."]
   expect tab.texts(css(".affected li:has(.effect.danger) .name")).has("button-text")
   expect tab.texts(css(".effect.danger"))[0] == "Fails by more"
 }
 
 test "Repair all says how much darker each of its cells ends up" {
   tab = open_page()
-  tab.click("Theme")
-  tab.click("Linen")
+  start_over(tab, "Linen")
   tab.click("Repair all")
   expect tab.texts(css(".step b")) == ["accent", "success", "warning", "ink"]
   expect tab.texts(css(".step code")) == ["→ #066e68", "→ #54a65b", "→ #905c00", "→ #0b0804"]
@@ -97,13 +97,7 @@ test "Repair all says how much darker each of its cells ends up" {
 }
 
 test "Repair all gives a cell's whole move, with what it gets from the cell that it derives from" {
-  tab = open_sketch("""
-    gold  | palette |       | #a39500
-    page  | surface |       | !white
-    panel | surface |       | !#757575
-    hint  | text    | page  | gold
-    note  | text    | panel | lighten(gold, 32%)
-    """)
+  tab = open_sketch(gold)
   tab.click("Repair all")
 
   // The note's own amount goes up by 10.7%, and nearly all of that makes up for the darker gold.

@@ -3,15 +3,11 @@ import test_tabs { BrowserTab, css, role }
 import ../generated { any_theme }
 import ../helpers { at, dark_and_light }
 import ./driving {
-  add_variant, enter, in_cell, marked_parts, open_page, open_text, summary, swatch, switch,
+  add_from_file, add_variant, enter, in_cell, marked_parts, open_page, open_text, start_over,
+  summary, swatch, switch,
 }
 
 with test_tabs
-
-fn start_over(tab: BrowserTab, sample: Str) {
-  tab.click("Theme")
-  tab.click(sample)
-}
 
 test "a sample replaces the theme until that's undone, and the page follows its brightness" {
   tab = open_page()
@@ -119,9 +115,7 @@ test "Open file and Add variant refuse a misspelled key by its name, and change 
   }
 
   tab.press("escape")
-  tab.click("Add variant")
-  tab.type("Name", "copy")
-  tab.type("Copy from", "A theme file")
+  add_from_file(tab, "copy", none)
   for (file, key) in files {
     open_text(tab, "dusk.json", file)
     tab.click("Add")
@@ -140,11 +134,7 @@ test "a refusal that names a long key fits a phone" {
   open_text(tab, "long.json", file)
   expect tab.has_text(css(".toast"), "hovered") and not tab.overflows_horizontally(css(".toast"))
   tab.press("escape")
-  tab.click("Add variant")
-  tab.type("Name", "copy")
-  tab.type("Copy from", "A theme file")
-  open_text(tab, "long.json", file)
-  tab.click("Add")
+  add_from_file(tab, "copy", file)
   expect tab.has_text(css("dialog .alert"), "hovered")
   expect not tab.overflows_horizontally(css("dialog, dialog .alert"))
 }
@@ -200,12 +190,12 @@ test "whichever key is misspelled, the file is refused and the key is named" (se
       var marked = copy saved
       value = marked.edit_at(path, it => replace(edit it, :text("?"))) else panic("no such key")
       file = marked.json().replace("\"{key}\":\"?\"", "\"{key}x\":{value.json()}")
-      expect refusal(file)?.contains("{key}x\"") == true
+      expect why_unreadable(file)?.contains("{key}x\"") == true
     }
   }
 }
 
-fn refusal(text: Str) -> Text? {
+fn why_unreadable(text: Str) -> Text? {
   _ = read_theme_file(text) catch mistake { return mistake.message }
   none
 }
@@ -249,7 +239,7 @@ test "a quoted number, a key that's given twice and a cell of no part are each r
       `"gone.hover" isn't a cell of any part`,
     ),
   )
-  expect refusal(file_with(variants)) == "That isn't a theme file from this page: {problem}"
+  expect why_unreadable(file_with(variants)) == "That isn't a theme file from this page: {problem}"
 }
 
 test "a sample is replaced without a question, until it has been changed" {

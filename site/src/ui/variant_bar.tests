@@ -9,8 +9,8 @@ import ../plain
 import ../samples
 import ../theme { Theme }
 import ./driving {
-  add_variant, enter, in_cell, is_in_dialogs_view, open_dark_and_light, open_page, open_problems,
-  open_sketch, open_text, show_variant, shown_variant, summary, swatch, switch,
+  add_variant, alerts, enter, in_cell, is_in_dialogs_view, open_dark_and_light, open_page,
+  open_problems, open_sketch, open_text, show_variant, shown_variant, summary, swatch, switch,
 }
 
 with test_tabs
@@ -114,8 +114,6 @@ test "four variants fit a phone, whatever their names, and Repair all opens at i
   expect is_in_dialogs_view(tab, css(".step:first-child"))
 }
 
-fn warnings(tab: BrowserTab) -> List<Text> { tab.texts(css("dialog .alert.warning")) }
-
 test "a variant on a clear wallpaper doesn't read as the better one" {
   set_time_limit(120s)
   tab = open_page()
@@ -124,9 +122,10 @@ test "a variant on a clear wallpaper doesn't read as the better one" {
   tab.type("Color or formula", "transparent")
   expect switch(tab) == "default 5 failing, glass 3 failing, 58 unchecked"
   tab.click("Export")
-  expect warnings(tab) == ["3 pairs still miss their targets.", "58 pairs couldn't be checked."]
+  expect alerts(tab, kind: ".warning")
+    == ["3 pairs still miss their targets.", "58 pairs couldn't be checked."]
   tab.click("All variants")
-  expect warnings(tab) == [
+  expect alerts(tab, kind: ".warning") == [
     "5 pairs still miss their targets in default.",
     "3 pairs still miss their targets in glass.",
     "58 pairs couldn't be checked in glass.",
@@ -141,7 +140,8 @@ test "a pair in a loop is unchecked, and not failing" {
   enter(tab, "caption", "caption")
   expect switch(tab) == "default 5 failing, 1 unchecked ↻ loop"
   tab.click("Export")
-  expect warnings(tab) == ["5 pairs still miss their targets.", "1 pair couldn't be checked."]
+  expect alerts(tab, kind: ".warning")
+    == ["5 pairs still miss their targets.", "1 pair couldn't be checked."]
 }
 
 // The plain model's counts of the pairs that fail, and of those that neither pass nor fail.
@@ -176,7 +176,7 @@ test "the switch and Export account for every pair that doesn't pass, in each va
       kinds.add((failing > 0, unchecked > 0))
       more = if unchecked > 0 { ", {unchecked} unchecked" } else { "" }
       expect choices[position].replace(" ↻ loop", "") == "{name} {failing} failing{more}"
-      said = warnings(tab).filter(sentence => sentence.ends_with(" in {name}."))
+      said = alerts(tab, kind: ".warning").filter(sentence => sentence.ends_with(" in {name}."))
       expect (number_in(said, "still miss") else 0) == failing
       expect number_in(said, "couldn't be checked")
         == if unchecked > 0 { some(unchecked) } else { none }

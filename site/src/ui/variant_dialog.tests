@@ -2,7 +2,7 @@ import json
 import test_tabs { BrowserTab, css }
 import ../helpers { dark_and_light }
 import ./driving {
-  add_variant, in_cell, marked_parts, open_dark_and_light, open_page, open_sketch, open_text,
+  add_from_file, add_variant, in_cell, marked_parts, open_dark_and_light, open_page, open_sketch,
   remove_variant, rename_variant, show_variant, shown_variant, swatch, switch,
 }
 
@@ -29,16 +29,7 @@ test "Dusk's variant becomes dark, and light is added from Linen" {
   expect tab.count(css(".app.dark")) == 1 and tab.count(css(".own")) == 0
 }
 
-fn add_from_file(tab: BrowserTab, name: Str, text: Str?) {
-  tab.click("Add variant")
-  tab.type("Name", name)
-  tab.type("Copy from", "A theme file")
-  if text is some(contents) { open_text(tab, "other.json", contents) }
-  tab.click("Add")
-}
-
-// Returns the reason that the open dialog gives, and closes it.
-fn refusal(tab: BrowserTab) -> Text {
+fn read_reason_and_cancel(tab: BrowserTab) -> Text {
   reason = tab.texts(css("dialog [role=alert]")).join(" ")
   tab.click("Cancel")
   reason
@@ -48,25 +39,25 @@ test "a variant that can't be added is refused with a reason, and nothing change
   set_time_limit(120s)
   tab = open_dark_and_light()
   add_variant(tab, "plain", source: "Scratch")
-  expect refusal(tab) == "That theme has no part named “button”, and yours does."
+  expect read_reason_and_cancel(tab) == "That theme has no part named “button”, and yours does."
   add_from_file(tab, "both", json.encode(dark_and_light()))
-  expect refusal(tab) == "That file has 2 variants, and needs just one."
+  expect read_reason_and_cancel(tab) == "That file has 2 variants, and needs just one."
   add_from_file(tab, "junk", "[]")
-  expect refusal(tab).starts_with("That isn't a theme file from this page")
+  expect read_reason_and_cancel(tab).starts_with("That isn't a theme file from this page")
   add_from_file(tab, "nothing", none)
-  expect refusal(tab) == "Choose a theme file first."
+  expect read_reason_and_cancel(tab) == "Choose a theme file first."
   add_variant(tab, "dark")
-  expect refusal(tab) == "There's a variant named “dark” already."
+  expect read_reason_and_cancel(tab) == "There's a variant named “dark” already."
   rename_variant(tab, "Light")
-  expect refusal(tab) == "There's a variant named “light” already."
+  expect read_reason_and_cancel(tab) == "There's a variant named “light” already."
   add_variant(tab, "a--b")
-  expect refusal(tab).starts_with("Use up to 40 letters, digits and single hyphens")
+  expect read_reason_and_cancel(tab).starts_with("Use up to 40 letters, digits and single hyphens")
   expect tab.stored(:unsent, "theme") == json.encode(dark_and_light()) and tab.is_disabled("Undo")
 
   for name in ["third", "fourth"] { add_variant(tab, name) }
   four = tab.stored(:unsent, "theme")
   add_variant(tab, "fifth")
-  expect refusal(tab) == "A theme can have up to 4 variants, so remove one first."
+  expect read_reason_and_cancel(tab) == "A theme can have up to 4 variants, so remove one first."
   expect tab.stored(:unsent, "theme") == four and tab.count(css(".variant")) == 4
 }
 
