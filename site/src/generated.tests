@@ -3,9 +3,11 @@
 import colors { Color }
 import random { Rng }
 import ./address { Address, Name, State }
+import ./family { Family }
 import ./formula { Formula }
 import ./hex { hex }
 import ./notation { max_formula_depth }
+import ./plain
 import ./sketch { sketch }
 import ./theme { Cell, Part, Role, Surface, Targets, Theme }
 
@@ -107,6 +109,24 @@ pub fn any_leaning(seed: u64) -> Theme {
       mark  | graphic | card  | ink
       """,
   )
+}
+
+// Generated themes, each with a second variant whose lowest surface is glass.
+pub fn families_with_glass() -> List<Family> {
+  List.filled_by(12, seed => {
+    var family = Family(any_theme(u64(seed))), glass = any_theme(u64(seed))
+    glass.set_formula(Address { part: "p0", state: :rest }, :typed(gray(0).with_alpha(128)))
+    family.add_variant("glass", glass)
+    family
+  })
+}
+
+test "those variants have pairs that fail, pairs that can't be checked, and both" {
+  kinds = families_with_glass()
+    .flat_map(family => family.themes())
+    .map(theme => plain.not_passing(theme))
+    .map(((failing, unchecked)) => (failing > 0, unchecked > 0))
+  expect kinds.has((true, true)) and kinds.has((true, false)) and kinds.has((false, true))
 }
 
 fn gray(level: Int) -> Color { colors.rgb(u8(level), u8(level), u8(level)) }

@@ -133,6 +133,14 @@ pub fn fails_target(theme: Theme, cell: Address) -> Bool {
   ratio(theme, cell) is not none and not passes(theme, cell)
 }
 
+// How many pairs in use fail, and how many neither pass nor fail.
+pub fn not_passing(theme: Theme) -> (Int, Int) {
+  pairs = cells(theme)
+    .filter(cell => is_in_use(theme, cell) and target(theme, cell) is not none)
+  failing = pairs.count(cell => fails_target(theme, cell))
+  (failing, pairs.count(cell => not passes(theme, cell)) - failing)
+}
+
 pub fn is_in_use(theme: Theme, cell: Address, path: [Address] = []) -> Bool {
   if path.has(cell) { return false }
   found = written(theme, cell) else return false

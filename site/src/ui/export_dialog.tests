@@ -1,8 +1,10 @@
 import json
 import test_tabs { BrowserTab, css }
 import ../export { Format }
+import ../generated { families_with_glass }
 import ../helpers { read_export }
 import ../painting { Painting }
+import ../plain
 import ../samples
 import ./driving {
   add_variant, alerts, enter, in_cell, open_dark_and_light, open_page, open_sketch, painted,
@@ -168,6 +170,60 @@ test "failing pairs are counted for each variant that has any, and for no other"
   tab.click("Export")
   tab.click("Only light")
   expect alerts(tab) == ["5 pairs still miss their targets."]
+}
+
+test "pairs that couldn't be checked are counted too, and don't stop the download" {
+  set_time_limit(120s)
+  tab = open_page()
+  add_variant(tab, "glass")
+  tab.click("Go to wallpaper")
+  tab.type("Color or formula", "transparent")
+  tab.click("Export")
+  expect alerts(tab, kind: ".warning")
+    == ["3 pairs still miss their targets.", "58 pairs couldn't be checked."]
+  tab.click("All variants")
+  expect alerts(tab, kind: ".warning") == [
+    "5 pairs still miss their targets in default.",
+    "3 pairs still miss their targets in glass.",
+    "58 pairs couldn't be checked in glass.",
+  ]
+  tab.click("Download")
+  expect tab.downloads().size == 1
+}
+
+test "a pair in a loop is counted as unchecked, and not as failing" {
+  tab = open_page()
+  tab.resize(1440, 4000)
+  enter(tab, "caption", "caption")
+  tab.click("Export")
+  expect alerts(tab, kind: ".warning")
+    == ["5 pairs still miss their targets.", "1 pair couldn't be checked."]
+}
+
+// The number that begins the one phrase with these words. It's none if there's no such phrase.
+fn number_in(phrases: [Text], words: Str) -> Int? {
+  found = phrases.filter(phrase => phrase.contains(words))
+  expect found.size <= 1
+  (try found.first()).cut(' ').0.to_int()
+}
+
+test "the warnings account for every pair that doesn't pass, in each variant" {
+  set_time_limit(180s)
+  tab = open_sketch("")
+  for family in families_with_glass() {
+    tab.store(:unsent, "theme", json.encode(family))
+    tab.click("Export")
+    tab.click("All variants")
+    for position, name in family.names() {
+      (failing, unchecked) = plain.not_passing(family.theme(position))
+      said = alerts(tab, kind: ".warning").filter(sentence => sentence.ends_with(" in {name}."))
+      expect (number_in(said, "still miss") else 0) == failing
+      expect number_in(said, "couldn't be checked")
+        == if unchecked > 0 { some(unchecked) } else { none }
+    }
+
+    tab.click("Close")
+  }
 }
 
 test "the two choices of variants are equally wide, and four warnings leave Download in view" {

@@ -1,5 +1,5 @@
 import test_tabs { css }
-import ./driving { enter, open_page, open_problems, summary, swatch }
+import ./driving { enter, open_page, open_problems, summary }
 
 with test_tabs
 
@@ -30,31 +30,4 @@ test "a loop is spelled out, and the pairs that it blocks don't count as passing
   expect tab.texts(css(".unmeasured .cell-link"))
     == ["button-text", "button-text.hover", "button-text.pressed", "button-text.disabled"]
   expect summary(tab) == "62 of 71 pairs pass, 1 look-alike, 1 loop"
-}
-
-test "Repair all mends every failure as one step, and keeps the locked colors" {
-  tab = open_page()
-  tab.click("Repair all")
-  expect tab.texts(css(".step :is(b, small)"))
-    == ["accent", "was #6a5cf0", "delete", "was danger", "muted", "was #8f8cad"]
-  expect tab.count(css(".effect.success")) == 5
-  tab.click("Apply repair")
-  expect summary(tab) == "71 of 71 pairs pass, 1 look-alike"
-  expect not tab.is_visible("Repair all")
-  enter(tab, "row.pressed", "fade(black, 30%)")
-  open_problems(tab)
-  expect tab.is_visible("No pair misses its target, and no two states look alike.")
-
-  tab.type("Find a part or a formula", "palette")
-  expect ["on-accent", "wallpaper", "danger"].map(cell => swatch(tab, cell))
-    == ["#ffffff", "#4b3a80", "#dc4560"]
-  for _ in 0..2 { tab.click("Undo") }
-  expect summary(tab) == "66 of 71 pairs pass, 1 look-alike"
-}
-
-test "Repair all says how many pairs are beyond it" {
-  tab = open_page()
-  enter(tab, "button-text.hover", "#403e52")
-  tab.click("Repair all")
-  expect tab.is_visible("No safe repair was found for 1 pair.")
 }

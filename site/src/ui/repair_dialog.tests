@@ -1,8 +1,8 @@
+// The repair of one pair. Repair all has repair_all.tests.
 import test_tabs { css }
-import ../helpers { gold }
 import ./driving {
-  alerts, enter, in_cell, is_in_dialogs_view, marked_parts, open_dark_and_light, open_page,
-  open_repairs, open_sketch, remove_variant, show_variant, start_over, summary, swatch, switch,
+  alerts, enter, in_cell, open_dark_and_light, open_page, open_repairs, open_sketch, remove_variant,
+  swatch,
 }
 
 with test_tabs
@@ -86,25 +86,6 @@ test "the preview warns of a failure that gets worse, and of states that become 
   expect tab.texts(css(".effect.danger"))[0] == "Fails by more"
 }
 
-test "Repair all says how much darker each of its cells ends up" {
-  tab = open_page()
-  start_over(tab, "Linen")
-  tab.click("Repair all")
-  expect tab.texts(css(".step b")) == ["accent", "success", "warning", "ink"]
-  expect tab.texts(css(".step code")) == ["→ #066e68", "→ #54a65b", "→ #905c00", "→ #0b0804"]
-  expect tab.texts(css(".step .moved"))
-    == ["Darker by 2.7%", "Darker by 0.6%", "Darker by 10.8%", "Darker by 13.4%"]
-}
-
-test "Repair all gives a cell's whole move, with what it gets from the cell that it derives from" {
-  tab = open_sketch(gold)
-  tab.click("Repair all")
-
-  // The note's own amount goes up by 10.7%, and nearly all of that makes up for the darker gold.
-  expect tab.texts(css(".step code")) == ["→ #837800", "→ lighten(gold, 42.7%)"]
-  expect tab.texts(css(".step .moved")) == ["Darker by 9.6%", "Lighter by 1.2%"]
-}
-
 test "a state that Rest's lock holds gets no repair, and is shown and exported as before" {
   tab = open_sketch("button | surface | | !#ffffff | !#dddddd\nlabel | text | button | !#767676")
   open_repairs(tab, "label.hover")
@@ -133,42 +114,6 @@ test "a change that would wash out a color is ruled out, and names the cell" {
   open_repairs(tab, "note")
   expect tab.texts(css(".choice b")) == ["Darken panel by 1.3%"]
   expect tab.texts(css(".refusals li")) == ["Lighten note by 2.2%. That would wash out note."]
-}
-
-test "on a phone, Repair all opens at its title and its first change" {
-  tab = open_page()
-  tab.resize(390, 800)
-  tab.click("Repair all")
-  expect is_in_dialogs_view(tab, css("dialog h2"))
-  expect is_in_dialogs_view(tab, css(".step:first-child"))
-}
-
-test "a repair's cells become the shown variant's own, and no other variant changes" {
-  set_time_limit(180s)
-  tab = open_dark_and_light()
-  tab.resize(1440, 4000)
-  show_variant(tab, "light")
-  light = tab.texts(css(".cells .swatch"))
-  show_variant(tab, "dark")
-  tab.click("Repair all")
-  expect tab.texts(css(".ownership")) == [
-    "Each cell that this changes becomes dark's own: accent, delete, muted. No other variant changes.",
-  ]
-  tab.click("Apply repair")
-  expect ["accent", "muted", "delete"].map(cell => tab.texts(in_cell(cell, ".formula"))[0])
-    == ["#5c49dd", "#928fb0", "darken(danger, 2%)"]
-  expect marked_parts(tab) == "delete accent muted" and tab.count(css(".own")) == 3
-  expect switch(tab) == "dark 0 failing, light 5 failing"
-
-  show_variant(tab, "light")
-  expect tab.texts(in_cell("delete", ":is(.hex, .formula)")) == ["#c2402f", "danger"]
-  expect light.size == 126 and tab.texts(css(".cells .swatch")) == light
-
-  remove_variant(tab)
-  expect summary(tab).starts_with("71 of 71 pairs pass") and tab.count(css(".own")) == 0
-  tab.click("Undo")
-  expect switch(tab) == "dark 0 failing, light 5 failing"
-  expect marked_parts(tab) == "delete accent muted"
 }
 
 test "the preview only speaks of own cells if there are several variants" {

@@ -1,16 +1,14 @@
-import colors
 import json
 import test_tabs { BrowserTab, css, open_tab }
 import ../address { Name }
 import ../family { Family }
-import ../generated { any_theme }
+import ../generated { families_with_glass }
 import ../helpers { at }
 import ../plain
 import ../samples
-import ../theme { Theme }
 import ./driving {
-  add_variant, alerts, enter, in_cell, is_in_dialogs_view, open_dark_and_light, open_page,
-  open_problems, open_sketch, open_text, show_variant, shown_variant, summary, swatch, switch,
+  add_variant, enter, in_cell, is_in_dialogs_view, open_dark_and_light, open_page, open_problems,
+  open_sketch, open_text, show_variant, shown_variant, summary, swatch, switch,
 }
 
 with test_tabs
@@ -121,17 +119,6 @@ test "a variant on a clear wallpaper doesn't read as the better one" {
   tab.click("Go to wallpaper")
   tab.type("Color or formula", "transparent")
   expect switch(tab) == "default 5 failing, glass 3 failing, 58 unchecked"
-  tab.click("Export")
-  expect alerts(tab, kind: ".warning")
-    == ["3 pairs still miss their targets.", "58 pairs couldn't be checked."]
-  tab.click("All variants")
-  expect alerts(tab, kind: ".warning") == [
-    "5 pairs still miss their targets in default.",
-    "3 pairs still miss their targets in glass.",
-    "58 pairs couldn't be checked in glass.",
-  ]
-  tab.click("Download")
-  expect tab.downloads().size == 1
 }
 
 test "a pair in a loop is unchecked, and not failing" {
@@ -139,53 +126,20 @@ test "a pair in a loop is unchecked, and not failing" {
   tab.resize(1440, 4000)
   enter(tab, "caption", "caption")
   expect switch(tab) == "default 5 failing, 1 unchecked ↻ loop"
-  tab.click("Export")
-  expect alerts(tab, kind: ".warning")
-    == ["5 pairs still miss their targets.", "1 pair couldn't be checked."]
 }
 
-// The plain model's counts of the pairs that fail, and of those that neither pass nor fail.
-fn not_passing(theme: Theme) -> (Int, Int) {
-  pairs = plain.cells(theme)
-    .filter(cell => plain.is_in_use(theme, cell) and plain.target(theme, cell) is not none)
-  failing = pairs.count(cell => plain.fails_target(theme, cell))
-  (failing, pairs.count(cell => not plain.passes(theme, cell)) - failing)
-}
-
-// The number that begins the one phrase with these words. It's none if there's no such phrase.
-fn number_in(phrases: [Text], words: Str) -> Int? {
-  found = phrases.filter(phrase => phrase.contains(words))
-  expect found.size <= 1
-  (try found.first()).cut(' ').0.to_int()
-}
-
-test "the switch and Export account for every pair that doesn't pass, in each variant" {
+test "the switch accounts for every pair that doesn't pass, in each variant" {
   set_time_limit(180s)
   tab = open_sketch("")
-  var kinds = Set<(Bool, Bool)>()
-  for seed in 0..12 {
-    var family = Family(any_theme(u64(seed))), glass = any_theme(u64(seed))
-    glass.set_formula(at("p0"), :typed(colors.rgb(0, 0, 0).with_alpha(128)))
-    family.add_variant("glass", glass)
+  for family in families_with_glass() {
     tab.store(:unsent, "theme", json.encode(family))
     choices = tab.texts(css(".variant"))
-    tab.click("Export")
-    tab.click("All variants")
     for position, name in family.names() {
-      (failing, unchecked) = not_passing(family.theme(position))
-      kinds.add((failing > 0, unchecked > 0))
+      (failing, unchecked) = plain.not_passing(family.theme(position))
       more = if unchecked > 0 { ", {unchecked} unchecked" } else { "" }
       expect choices[position].replace(" ↻ loop", "") == "{name} {failing} failing{more}"
-      said = alerts(tab, kind: ".warning").filter(sentence => sentence.ends_with(" in {name}."))
-      expect (number_in(said, "still miss") else 0) == failing
-      expect number_in(said, "couldn't be checked")
-        == if unchecked > 0 { some(unchecked) } else { none }
     }
-
-    tab.click("Close")
   }
-
-  expect kinds.has((true, true)) and kinds.has((true, false)) and kinds.has((false, true))
 }
 
 test "each choice holds its name and all its counts, at any width" {

@@ -1,9 +1,10 @@
-// Leaving changes out of Repair all.
+// Repair all, which is in repair_dialog.stet, whole and with changes left out.
 import test_tabs { BrowserTab, css, role }
-import ../helpers { leaning }
+import ../helpers { gold, leaning }
 import ./driving {
-  add_variant, alerts, colors_of, enter, in_cell, is_in_dialogs_view, marked_parts, open_page,
-  open_sketch, painted, rename_variant, show_variant, start_over, summary, switch, toggle,
+  add_variant, alerts, colors_of, enter, in_cell, is_in_dialogs_view, marked_parts,
+  open_dark_and_light, open_page, open_problems, open_sketch, painted, remove_variant,
+  rename_variant, show_variant, start_over, summary, swatch, switch, toggle,
 }
 
 with test_tabs
@@ -36,6 +37,88 @@ fn hexes(tab: BrowserTab, cells: [Str]) -> Text {
 }
 
 const mends_nothing = "Nothing that's ticked mends a pair, so there's no repair to apply."
+
+test "Repair all mends every failure as one step, and keeps the locked colors" {
+  tab = open_page()
+  tab.click("Repair all")
+  expect tab.texts(css(".step :is(b, small)"))
+    == ["accent", "was #6a5cf0", "delete", "was danger", "muted", "was #8f8cad"]
+  expect tab.count(css(".effect.success")) == 5
+  tab.click("Apply repair")
+  expect summary(tab) == "71 of 71 pairs pass, 1 look-alike"
+  expect not tab.is_visible("Repair all")
+  enter(tab, "row.pressed", "fade(black, 30%)")
+  open_problems(tab)
+  expect tab.is_visible("No pair misses its target, and no two states look alike.")
+
+  tab.type("Find a part or a formula", "palette")
+  expect ["on-accent", "wallpaper", "danger"].map(cell => swatch(tab, cell))
+    == ["#ffffff", "#4b3a80", "#dc4560"]
+  for _ in 0..2 { tab.click("Undo") }
+  expect summary(tab) == "66 of 71 pairs pass, 1 look-alike"
+}
+
+test "Repair all says how many pairs are beyond it" {
+  tab = open_page()
+  enter(tab, "button-text.hover", "#403e52")
+  tab.click("Repair all")
+  expect tab.is_visible("No safe repair was found for 1 pair.")
+}
+
+test "Repair all says how much darker each of its cells ends up" {
+  tab = open_page()
+  start_over(tab, "Linen")
+  tab.click("Repair all")
+  expect tab.texts(css(".step b")) == ["accent", "success", "warning", "ink"]
+  expect tab.texts(css(".step code")) == ["→ #066e68", "→ #54a65b", "→ #905c00", "→ #0b0804"]
+  expect tab.texts(css(".step .moved"))
+    == ["Darker by 2.7%", "Darker by 0.6%", "Darker by 10.8%", "Darker by 13.4%"]
+}
+
+test "Repair all gives a cell's whole move, with what it gets from the cell that it derives from" {
+  tab = open_sketch(gold)
+  tab.click("Repair all")
+
+  // The note's own amount goes up by 10.7%, and nearly all of that makes up for the darker gold.
+  expect tab.texts(css(".step code")) == ["→ #837800", "→ lighten(gold, 42.7%)"]
+  expect tab.texts(css(".step .moved")) == ["Darker by 9.6%", "Lighter by 1.2%"]
+}
+
+test "on a phone, Repair all opens at its title and its first change" {
+  tab = open_page()
+  tab.resize(390, 800)
+  tab.click("Repair all")
+  expect is_in_dialogs_view(tab, css("dialog h2"))
+  expect is_in_dialogs_view(tab, css(".step:first-child"))
+}
+
+test "a repair's cells become the shown variant's own, and no other variant changes" {
+  set_time_limit(180s)
+  tab = open_dark_and_light()
+  tab.resize(1440, 4000)
+  show_variant(tab, "light")
+  light = tab.texts(css(".cells .swatch"))
+  show_variant(tab, "dark")
+  tab.click("Repair all")
+  expect tab.texts(css(".ownership")) == [
+    "Each cell that this changes becomes dark's own: accent, delete, muted. No other variant changes.",
+  ]
+  tab.click("Apply repair")
+  expect ["accent", "muted", "delete"].map(cell => tab.texts(in_cell(cell, ".formula"))[0])
+    == ["#5c49dd", "#928fb0", "darken(danger, 2%)"]
+  expect marked_parts(tab) == "delete accent muted" and tab.count(css(".own")) == 3
+  expect switch(tab) == "dark 0 failing, light 5 failing"
+
+  show_variant(tab, "light")
+  expect tab.texts(in_cell("delete", ":is(.hex, .formula)")) == ["#c2402f", "danger"]
+  expect light.size == 126 and tab.texts(css(".cells .swatch")) == light
+
+  remove_variant(tab)
+  expect summary(tab).starts_with("71 of 71 pairs pass") and tab.count(css(".own")) == 0
+  tab.click("Undo")
+  expect switch(tab) == "dark 0 failing, light 5 failing"
+  expect marked_parts(tab) == "delete accent muted"
+}
 
 test "Linen is repaired without its ink, just as the preview showed, in one step of Undo" {
   set_time_limit(180s)
