@@ -14,26 +14,32 @@ import ./formula_field { FormulaField }
 import ./studio
 import ./swatch { Dot }
 
-// `family` is the whole theme as the typing left it.
-data Draft { text: Text, before: Formula?, family: Family }
+// Text that's still being typed. `before` is the formula that the cell had, and `family` is the
+// whole theme as the typing left it.
+data Pending { text: Text, before: Formula?, family: Family }
 
 pub view Recipe(cell: Address) {
   // What's been typed stays as it is, untidy or unfinished, until the field is left.
-  var draft: Draft? = none
+  var pending: Pending? = none
 
-  // After any other change, the draft might hide the cell's formula, or put an old one back.
-  task drop_stale_draft {
+  // After any other change, the pending text might hide the cell's formula, or put an old one back.
+  task drop_stale_pending {
     restart on studio.family
 
-    if @draft?.family != studio.family { @draft = none }
+    if @pending?.family != studio.family { @pending = none }
   }
 
   // While the text can't be read, the cell has the formula that it had before. Otherwise a mistyped
   // "#12345" would leave it with "#1234", which nobody chose.
   fn type_in(text: Str) {
-    before = if @draft is some(draft) { draft.before } else { studio.theme.cell(cell)?.formula }
+    before = if @pending is some(pending) {
+      pending.before
+    } else {
+      studio.theme.cell(cell)?.formula
+    }
+
     show(edits.read_formula(studio.theme, cell, text) catch _ { before })
-    @draft = Draft { text, before, family: studio.family }
+    @pending = Pending { text, before, family: studio.family }
   }
 
   fn show(formula: Formula?) {
@@ -41,12 +47,12 @@ pub view Recipe(cell: Address) {
   }
 
   fn give_up() {
-    if @draft is some(draft) { show(draft.before) }
+    if @pending is some(pending) { show(pending.before) }
     finish()
   }
 
   fn finish() {
-    @draft = none
+    @pending = none
     studio.end_gesture()
   }
 
@@ -56,7 +62,7 @@ pub view Recipe(cell: Address) {
       <FormulaField
         id="formula"
         cell={cell}
-        text={@draft?.text else edits.formula_text(studio.theme, cell)}
+        text={@pending?.text else edits.formula_text(studio.theme, cell)}
         on.input={type_in(value)}
         on.leave={finish()}
       />
