@@ -181,9 +181,9 @@ pub fn Family.apply(edit self, position: Size, repair: Repair) -> Bool {
 
   claim if old @variants.size > 1 { spares_others(old self, self, position) }
   claim @variants.size == old @variants.size
-  claim result == ((old self).theme(position) == repair.before.theme)
+  claim result == ((old self).theme(position) == repair.draft.before.theme)
   claim if @theme(position) returns now {
-    if result { has_same_colors(now, repair.after.theme) }
+    if result { has_same_colors(now, repair.draft.after.theme) }
   }
 
   claim if not result { identical(self, old self) }
@@ -194,23 +194,26 @@ pub fn Family.apply(edit self, position: Size, repair: Repair) -> Bool {
       if @parts.has(cell.part) {
         @is_own(position, cell)
           == ((old self).is_own(position, cell)
-            or repair.changes.any(change => change.cell == cell))
+            or repair.draft.changes.any(change => change.cell == cell))
       }
     }
   }
 
   var theme = @theme(position)
   if not repair.apply(edit theme) { return false }
-  cells = repair.changes.map(change => change.cell)
+  cells = repair.draft.changes.map(change => change.cell)
   proof repair.only_sets_formulas()
   prove every cell: Address {
-    (old self).cell_in(position, cell) == repair.before.theme.cell(cell)
+    (old self).cell_in(position, cell) == repair.draft.before.theme.cell(cell)
   }
 
   @adopt_formulas(position, cells, theme)
-  prove every cell: Address { @cell_in(position, cell) == repair.after.theme.cell(cell) }
+  prove every cell: Address {
+    @cell_in(position, cell) == repair.draft.after.theme.cell(cell)
+  }
+
   prove every name: Name {
-    @parts.get(name)?.role == repair.after.theme.parts.get(name)?.role
+    @parts.get(name)?.role == repair.draft.after.theme.parts.get(name)?.role
   }
 
   true

@@ -118,10 +118,10 @@ test "a repair's cells become its variant's own, and are shared again once that'
   repair = search.repair_all(Painting(samples.dusk)) else panic("no repair")
   expect not family.apply(1, repair) and family == dark_and_light()
   expect family.apply(0, repair) and owned(family, 0) == "delete accent muted"
-  expect family.themes() == [repair.after.theme, dark_and_light().theme(1)]
+  expect family.themes() == [repair.draft.after.theme, dark_and_light().theme(1)]
 
   family.remove_variant(1)
-  expect family.themes() == [repair.after.theme] and owned(family, 0) == ""
+  expect family.themes() == [repair.draft.after.theme] and owned(family, 0) == ""
 }
 
 test "a shared formula that no variant is using still counts as needing its parts" {

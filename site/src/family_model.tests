@@ -150,15 +150,15 @@ fn take_step(edit family: Family, edit model: Model, edit rng: Rng) {
     }
     :repair => if search.repair_all(Painting(shown)) is some(repair) {
       expect family.apply(position, repair)
-      model.all[position].theme = repair.after.theme
-      for change in repair.changes { model.all[position].owned.add(change.cell) }
+      model.all[position].theme = repair.draft.after.theme
+      for change in repair.draft.changes { model.all[position].owned.add(change.cell) }
     }
     :partial_repair => if search.repair_all(Painting(shown)) is some(offer) {
-      left_out = offer.changes[rng.below(offer.changes.size)].cell
+      left_out = offer.draft.changes[rng.below(offer.draft.changes.size)].cell
       :ready(repair) = plan.without(offer, Set.of([left_out])) else return
       expect family.apply(position, repair)
-      model.all[position].theme = plain.with_formulas(shown, offer.after.theme, [left_out])
-      for change in offer.changes {
+      model.all[position].theme = plain.with_formulas(shown, offer.draft.after.theme, [left_out])
+      for change in offer.draft.changes {
         if change.cell != left_out { model.all[position].owned.add(change.cell) }
       }
     }

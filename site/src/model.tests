@@ -95,7 +95,7 @@ test "by the model, each repair mends its pair and does no harm" (seed: u64) {
   theme = each(any_theme(seed), any_button(seed), any_vivid(seed))
   for repair in repairs_for(Painting(theme)) {
     // This is the theme as it would be after a reload.
-    after = json.decode<Theme>(json.encode(repair.after.theme))
+    after = json.decode<Theme>(json.encode(repair.draft.after.theme))
     expect plain.passes(after, repair.goal)
     for cell in plain.cells(theme) {
       expect plain.own(after, cell)?.alpha() == plain.own(theme, cell)?.alpha()
@@ -112,16 +112,16 @@ test "by the model, a repair's preview has all that it affects, mends and makes 
   before = any_theme(seed)
   used = plain.cells(before).filter(cell => plain.is_in_use(before, cell))
   for repair in repairs_for(Painting(before)) {
-    after = repair.after.theme
-    expect repair.draft().affected() == used.filter(
+    after = repair.draft.after.theme
+    expect repair.draft.affected() == used.filter(
       cell => plain.own(before, cell) != plain.own(after, cell)
         or plain.blended(before, cell) != plain.blended(after, cell)
         or (plain.ratio(before, cell) is not none
           and plain.background(before, cell) != plain.background(after, cell))
     )
-    expect repair.draft().mended()
+    expect repair.draft.mended()
       == used.filter(cell => plain.fails_target(before, cell) and plain.passes(after, cell))
-    expect repair.draft().new_twins().map(twins => (twins.first, twins.second))
+    expect repair.draft.new_twins().map(twins => (twins.first, twins.second))
       == plain.look_alikes(after).filter(pair => not plain.look_alikes(before).has(pair))
   }
 }
@@ -130,9 +130,9 @@ test "Repair all leaves a pair failing only if every offer for it would go too f
   set_time_limit(120s)
   theme = each(any_theme(seed), any_grays(seed), any_vivid(seed))
   repair = search.repair_all(Painting(theme)) else return
-  for goal in Review(repair.after).failing {
-    for offer in search.advise(repair.after, goal).suggestions {
-      further = offer.repair.after.theme
+  for goal in Review(repair.draft.after).failing {
+    for offer in search.advise(repair.draft.after, goal).suggestions {
+      further = offer.repair.draft.after.theme
       expect plain.cells(theme).any(
         cell => plain.lightness_moved(theme, further, cell) > 200.0
           or plain.is_washed_out(theme, further, cell)
@@ -144,7 +144,7 @@ test "Repair all leaves a pair failing only if every offer for it would go too f
 // Each way to leave out some of Repair all's cells, or of its first five.
 fn plans_for(offer: Repair) -> List<(List<Address>, Plan)> {
   var choices: List<List<Address>> = [[]]
-  for cell in offer.draft().changed_cells() {
+  for cell in offer.draft.changed_cells() {
     if choices.size < 32 { choices.extend(choices.map(others => others + [cell])) }
   }
 
@@ -161,7 +161,7 @@ test "by the model, what's left of Repair all can be applied just if it mends an
   cells = plain.cells(before)
   used = cells.filter(cell => plain.is_in_use(before, cell))
   for (left_out, found) in plans_for(offer) {
-    after = plain.with_formulas(before, offer.after.theme, left_out)
+    after = plain.with_formulas(before, offer.draft.after.theme, left_out)
     mends = used.any(cell => plain.fails_target(before, cell) and plain.passes(after, cell))
     expect found.draft().after.theme == after
     expect found.draft().failing() == used.filter(cell => plain.fails_target(after, cell))
@@ -200,13 +200,13 @@ test "an offer goes no further than it has to, and those at a source come first"
   goal = Review(painting).failing.first() else return
   offers = search.advise(painting, goal).suggestions
   for offer in offers {
-    change = offer.repair.changes[0]
+    change = offer.repair.draft.changes[0]
     shorter = Change { ..change, shift: change.shift + if change.shift < 0 { 1 } else { -1 } }
     expect not plain.passes(changed(theme, [shorter]), goal)
     expect offer.is_at_source == (change.lever is :source(_))
   }
 
-  order = offers.map(offer => (not offer.is_at_source, offer.repair.changes[0].shift.abs()))
+  order = offers.map(offer => (not offer.is_at_source, offer.repair.draft.changes[0].shift.abs()))
   expect order == order.sorted()
 }
 
@@ -218,7 +218,7 @@ test "a typed color that could mend a pair is either offered or ruled out, where
   painting = Painting(theme)
   goal = Review(painting).failing.first() else return
   advice = search.advise(painting, goal)
-  found = advice.suggestions.map(offer => offer.repair.changes[0])
+  found = advice.suggestions.map(offer => offer.repair.draft.changes[0])
     + advice.refusals.map(refusal => refusal.change)
   for cell in plain.cells(theme) {
     for position in 0..plain.typed_count(theme, cell) {

@@ -11,10 +11,10 @@ type Known = Map<Address, Color>
 // Every cell keeps its opacity, even one that only derives from what was changed, and none gains or
 // loses a color.
 pub proof fn repair_keeps_opacity(repair: Repair, cell: Address) {
-  claim opacity(repair.after.own.get(cell)) == opacity(repair.before.own.get(cell))
+  claim opacity(repair.draft.after.own.get(cell)) == opacity(repair.draft.before.own.get(cell))
 
-  cell_keeps_opacity(repair.before, repair.after, cell)
-  cell_keeps_opacity(repair.after, repair.before, cell)
+  cell_keeps_opacity(repair.draft.before, repair.draft.after, cell)
+  cell_keeps_opacity(repair.draft.after, repair.draft.before, cell)
 }
 
 spec fn opacity(found: Color?) -> u8? { (try found).alpha() }

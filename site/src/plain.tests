@@ -135,8 +135,7 @@ pub fn fails_target(theme: Theme, cell: Address) -> Bool {
 
 // How many pairs in use fail, and how many neither pass nor fail.
 pub fn not_passing(theme: Theme) -> (Int, Int) {
-  pairs = cells(theme)
-    .filter(cell => is_in_use(theme, cell) and target(theme, cell) is not none)
+  pairs = cells(theme).filter(cell => is_in_use(theme, cell) and target(theme, cell) is not none)
   failing = pairs.count(cell => fails_target(theme, cell))
   (failing, pairs.count(cell => not passes(theme, cell)) - failing)
 }

@@ -74,6 +74,6 @@ test "changes that would move a color too far without the others aren't a repair
     paint("gray | palette | | #666666\nnight | surface | | black\nstar | text | night | gray")
   up = Change { cell: at("star"), lever: :derived, shift: 120 }
   down = Change { cell: at("gray"), lever: :source(0), shift: -100 }
-  offer = Repair(painting, [down, up, up], at("star"))
+  offer = Repair(Draft(painting, [down, up, up]), at("star"))
   expect harm(without(offer, Set.of([at("gray")]))) == :too_far(at("star"))
 }

@@ -1,6 +1,8 @@
 import colors
+import ./change { Change }
 import ./color
 import ./helpers { at, names, paint }
+import ./painting { Painting }
 
 // The button's label fails, and the link passes only while the brand color stays light.
 const shared = """
@@ -15,7 +17,7 @@ fn set_brand(painting: Painting, gray: u8) -> Repair {
   (from, to) = (colors.rgb(0x88, 0x88, 0x88), colors.rgb(gray, gray, gray))
   shift = List.filled_by(100, size => -size).first_where(tried => color.lighten(from, tried) == to)
   change = Change { cell: at("brand"), lever: :source(0), shift: shift else panic("too far") }
-  Repair(painting, [change], at("label"))
+  Repair(Draft(painting, [change]), at("label"))
 }
 
 test "a repair has to mend its pair, and break no other" {
@@ -24,8 +26,8 @@ test "a repair has to mend its pair, and break no other" {
   expect set_brand(paint(shared), 0x74) fails :breaks(Address { part: "link", state: :rest })
 
   repair = set_brand(paint(shared), 0x76)
-  expect names(repair.draft().affected()) == "brand button label link"
-  expect names(repair.draft().mended()) == "label"
+  expect names(repair.draft.affected()) == "brand button label link"
+  expect names(repair.draft.mended()) == "label"
 }
 
 test "a lock holds on the source, and on what derives from it" {
@@ -52,7 +54,7 @@ test "a repair isn't applied to a theme that has changed since" {
 
 test "a repair tells of the states that it would make alike" {
   painting = paint(shared.replace("brand\nlabel", "brand | #737373\nlabel"))
-  expect set_brand(painting, 0x76).draft().new_twins().map(twins => twins.second)
+  expect set_brand(painting, 0x76).draft.new_twins().map(twins => twins.second)
     == [at("button.hover")]
-  expect set_brand(paint(shared), 0x76).draft().new_twins().is_empty()
+  expect set_brand(paint(shared), 0x76).draft.new_twins().is_empty()
 }

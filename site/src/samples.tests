@@ -10,7 +10,7 @@ test "a sample has hundreds of cells, and a few failures that can all be repaire
   expect review.unmeasured.is_empty() and review.loops.is_empty() and review.gaps.is_empty()
 
   repair = search.repair_all(painting) else panic("nothing could be repaired")
-  expect Review(repair.after).failing.is_empty()
+  expect Review(repair.draft.after).failing.is_empty()
 }
 
 test "the plain theme has nothing wrong with it" {

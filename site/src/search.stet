@@ -2,6 +2,7 @@
 // each find goes through `Repair.new`.
 import ./address { Address }
 import ./change { Change, Lever, changed, max_shift, source_count }
+import ./draft { Draft }
 import ./formula { Formula }
 import ./painting { Painting }
 import ./repair { Obstacle, Repair }
@@ -41,7 +42,7 @@ pub fn advise(painting: Painting, goal: Address) -> Advice {
     advice.add_first_safe(painting, goal, lever, nearest.sorted_by(change => change.shift.abs()))
   }
 
-  advice.suggestions.sort_by(found => rank(found.repair.changes[0]))
+  advice.suggestions.sort_by(found => rank(found.repair.draft.changes[0]))
   advice.steps.sort_by(change => rank(change))
   advice.refusals.sort_by(refusal => refusal.change.shift.abs())
   advice
@@ -51,7 +52,9 @@ fn rank(change: Change) -> (Bool, Int) { (change.lever == :derived, change.shift
 
 // One small change, which was checked against this very painting.
 spec fn is_offer_for(repair: Repair, painting: Painting, goal: Address) -> Bool {
-  identical(repair.before, painting) and repair.goal == goal and repair.changes.size == 1
+  identical(repair.draft.before, painting)
+    and repair.goal == goal
+    and repair.draft.changes.size == 1
 }
 
 fn Advice.add_first_safe(
@@ -63,7 +66,7 @@ fn Advice.add_first_safe(
 ) {
   is_at_source = lever is :source(..)
   for change in changes {
-    repair = Repair(painting, [change], goal) catch obstacle {
+    repair = Repair(Draft(painting, [change]), goal) catch obstacle {
       if is_at_source { @refusals.push(Refusal { change, obstacle }) }
       if obstacle is :washes_out(_) { @steps.push(change) }
       continue
@@ -77,7 +80,7 @@ fn Advice.add_first_safe(
 // Mends each failing pair in turn, and offers it all as one repair. One change can bring an earlier
 // pair within reach, so it goes round until a whole round mends nothing.
 pub fn repair_all(painting: Painting) -> Repair? {
-  claim if result is some(repair) { identical(repair.before, painting) }
+  claim if result is some(repair) { identical(repair.draft.before, painting) }
 
   var so_far: Repair? = none
   loop {
@@ -93,11 +96,11 @@ pub fn repair_all(painting: Painting) -> Repair? {
 
 // Adds the first step for this pair with which the whole repair is still a small one.
 fn extended(painting: Painting, so_far: Repair?, goal: Address) -> Repair? {
-  claim if result is some(repair) { identical(repair.before, painting) }
+  claim if result is some(repair) { identical(repair.draft.before, painting) }
 
-  for step in advise(so_far?.after else painting, goal).steps {
-    changes = (so_far?.changes else []) + [step]
-    return Repair(painting, changes, goal) catch obstacle {
+  for step in advise(so_far?.draft.after else painting, goal).steps {
+    changes = (so_far?.draft.changes else []) + [step]
+    return Repair(Draft(painting, changes), goal) catch obstacle {
       if obstacle is :too_far(_) | :washes_out(_) { continue }
       panic("safe repairs added up to a harmful one")
     }

@@ -4,8 +4,8 @@ import ./review { Review }
 import ./theme { Surface }
 
 fn described(repair: Repair) -> List<Text> {
-  repair.changes.map(change => {
-    formula = repair.after.theme.formula(change.cell)
+  repair.draft.changes.map(change => {
+    formula = repair.draft.after.theme.formula(change.cell)
     "{change.cell} = {notation.write(formula, Scope { home: change.cell.part })}"
   })
 }
@@ -88,8 +88,8 @@ test "repairing everything mends each pair that can be, and leaves the rest" {
   painting = paint("{grays}\nnote | text | page | #808080\nghost | text | page | #eeeeee")
   repair = repair_all(painting) else panic("no repair")
   expect described(repair) == ["gray = #767676", "note = #767676"]
-  expect Review(repair.after).failing == [at("ghost")]
-  expect repair_all(repair.after) is none
+  expect Review(repair.draft.after).failing == [at("ghost")]
+  expect repair_all(repair.draft.after) is none
 }
 
 test "repairing everything doesn't add small changes up to a large one" {
@@ -103,7 +103,7 @@ test "repairing everything doesn't add small changes up to a large one" {
     """)
   repair = repair_all(painting) else panic("no repair")
   expect described(repair) == ["gray = #767676"]
-  expect Review(repair.after).failing == [at("note")]
+  expect Review(repair.draft.after).failing == [at("note")]
 }
 
 test "repairing everything comes back to a pair that a later change has brought within reach" {
@@ -115,7 +115,7 @@ test "repairing everything comes back to a pair that a later change has brought 
     """)
   expect advise(painting, at("hint")).suggestions.is_empty()
   repair = repair_all(painting) else panic("no repair")
-  expect names(repair.draft().mended()) == "hint title"
+  expect names(repair.draft.mended()) == "hint title"
 }
 
 test "a small change is ruled out if it would move a cell that derives from it too far" {
@@ -129,7 +129,7 @@ test "a small change is ruled out if it would move a cell that derives from it t
 fn offers_either_way(gray: Str, more_rows: Str = "") -> List<Int> {
   var theme = paint("page | surface | | !#777777\nhint | text | page | {gray}\n{more_rows}").theme
   theme.targets.text = 150
-  advise(Painting(theme), at("hint")).suggestions.map(found => found.repair.changes[0].shift)
+  advise(Painting(theme), at("hint")).suggestions.map(found => found.repair.draft.changes[0].shift)
 }
 
 test "the nearer direction is offered, unless it does harm" {
@@ -158,17 +158,17 @@ test "a state with a formula of its own isn't held by Rest's lock" {
   expect paint(text).pair(at("label.hover"))?.ratio == 380
   expect offers(text, "label.hover") == ["label.hover = darken(rest, 7.2%)"]
   repair = advise(paint(text), at("label.hover")).suggestions[0].repair
-  expect repair.changes[0].shift == -42
-  expect shown(repair.after.own.get(at("label.hover"))) == "#616161"
-  expect repair.after.pair(at("label.hover"))?.ratio == 455
+  expect repair.draft.changes[0].shift == -42
+  expect shown(repair.draft.after.own.get(at("label.hover"))) == "#616161"
+  expect repair.draft.after.pair(at("label.hover"))?.ratio == 455
 }
 
 test "the surface under a held state can still move, if it doesn't show through" {
   text = locked_label.replace("!#ffffff | !#dddddd", "#ffffff | #dddddd")
   expect offers(text, "label.hover") == ["button.hover = #fefefe"]
   repair = advise(paint(text), at("label.hover")).suggestions[0].repair
-  expect repair.changes[0].shift == 98
-  expect repair.draft().new_twins().map(twins => names([twins.first, twins.second]))
+  expect repair.draft.changes[0].shift == 98
+  expect repair.draft.new_twins().map(twins => names([twins.first, twins.second]))
     == ["button button.hover"]
 }
 
@@ -199,8 +199,10 @@ test "a color may lose up to half of its colorfulness, or up to 0.05 of it" {
   expect offers(note_on("#444444", "#ff0000"), "note") == ["note = #ff9383"]
   expect offers(note_on("#757575", "#ffe0e0"), "note") == ["note = #fffcfc"]
   for (panel, note, shift) in [("#444444", "#ff0000", 146), ("#757575", "#ffe0e0", 61)] {
-    expect advise(paint(note_on(panel, note)), at("note")).suggestions[0].repair.changes[0].shift
-      == shift
+    expect advise(
+      paint(note_on(panel, note)),
+      at("note"),
+    ).suggestions[0].repair.draft.changes[0].shift == shift
   }
 }
 
@@ -221,10 +223,10 @@ test "repairing everything passes over a step that would wash a color out in all
     title | text    | light | #b0b0b0
     """)
   repair = repair_all(painting) else panic("no repair")
-  expect names(repair.draft().mended()) == "hint title"
+  expect names(repair.draft.mended()) == "hint title"
 
   // By itself, the step that it passed over is small enough.
-  expect not advise(repair.after, at("note")).suggestions.is_empty()
+  expect not advise(repair.draft.after, at("note")).suggestions.is_empty()
 }
 
 test "repairing everything may take back colorfulness that one of its own steps added" {
@@ -232,6 +234,6 @@ test "repairing everything may take back colorfulness that one of its own steps 
   repair = repair_all(painting) else panic("no repair")
   expect described(repair) == ["gold = #837800", "note = lighten(gold.rest, 42.7%)"]
 
-  halfway = Painting(changed(painting.theme, repair.changes[..1]))
-  expect Repair(halfway, repair.changes[1..], at("note")) fails :washes_out(_)
+  halfway = Painting(changed(painting.theme, repair.draft.changes[..1]))
+  expect Repair(Draft(halfway, repair.draft.changes[1..]), at("note")) fails :washes_out(_)
 }

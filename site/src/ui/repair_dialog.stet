@@ -4,9 +4,9 @@ import widgets/dialog
 import widgets/toasts
 import ../address { Address }
 import ../change { max_shift }
+import ../draft { Draft }
 import ../edits
 import ../plan { Plan }
-import ../repair { Draft, Repair }
 import ../search { Advice, Suggestion }
 import ./repair_preview { RepairPreview }
 import ./studio
@@ -52,9 +52,8 @@ view OneRepair(cell: Address) {
 }
 
 view Choice(suggestion: Suggestion, is_chosen: Bool, on.choose) {
-  repair = suggestion.repair
-  change = repair.changes[0]
-  draft = repair.draft()
+  draft = suggestion.repair.draft
+  change = draft.changes[0]
 
   <label class="choice">
     <input type="radio" name="repair" checked={is_chosen} on.change={on.choose()}/>
@@ -64,17 +63,17 @@ view Choice(suggestion: Suggestion, is_chosen: Bool, on.choose) {
         "{if suggestion.is_at_source { "At the source" } else { "Derived color" }} · "
         "affects {draft.affected().size.with_noun("cell", "cells")} · mends {draft.mended().size}"
       </small>
-      <NewFormula repair={repair} cell={change.cell} color={repair.after.own.get(change.cell)}/>
+      <NewFormula draft={draft} cell={change.cell} color={draft.after.own.get(change.cell)}/>
     </span>
   </label>
 }
 
-view NewFormula(repair: Repair, cell: Address, color: Color?) {
+view NewFormula(draft: Draft, cell: Address, color: Color?) {
   <code>
-    <Dot fill={repair.before.own.get(cell)}/>
+    <Dot fill={draft.before.own.get(cell)}/>
     " → "
     <Dot fill={color}/>
-    " {edits.formula_text(repair.after.theme, cell)}"
+    " {edits.formula_text(draft.after.theme, cell)}"
   </code>
 }
 
@@ -110,9 +109,9 @@ view EveryRepair() {
   <h2 id="repair-title" tabindex="-1" autofocus>"Repair all"</h2>
   <div class="choices">
     if @found is some(offer) and @previewed is some(draft) {
-      for cell in offer.draft().changed_cells() key "{cell}" {
+      for cell in offer.draft.changed_cells() key "{cell}" {
         <Step
-          offer={offer}
+          offer={offer.draft}
           draft={draft}
           cell={cell}
           is_ticked={not @left_out.has(cell)}
@@ -127,7 +126,7 @@ view EveryRepair() {
   <Outcome chosen={@chosen}/>
 }
 
-view Step(offer: Repair, draft: Draft, cell: Address, is_ticked: Bool, on.tick: Bool) {
+view Step(offer: Draft, draft: Draft, cell: Address, is_ticked: Bool, on.tick: Bool) {
   live was = edits.formula_text(offer.before.theme, cell)
 
   // For a change that's left out, this is the color that ticking it again would give.
@@ -140,7 +139,7 @@ view Step(offer: Repair, draft: Draft, cell: Address, is_ticked: Bool, on.tick: 
     <small>
       if @was.is_empty() { "was blank" } else { "was {@was}" }
     </small>
-    <NewFormula repair={offer} cell={cell} color={@color}/>
+    <NewFormula draft={offer} cell={cell} color={@color}/>
     if not is_ticked {
       <span class="moved">"Left out"</span>
     } else if offer.before.own.get(cell) is some(from) and @color is some(to) {
@@ -181,7 +180,7 @@ view Outcome(chosen: Plan?) {
     if @was_stale { return }
     studio.commit(family)
     close()
-    toasts.show("Mended {repair.draft().mended().size.with_noun("pair", "pairs")}.", kind: :success)
+    toasts.show("Mended {repair.draft.mended().size.with_noun("pair", "pairs")}.", kind: :success)
   }
 
   if chosen is some(shown) { <RepairPreview draft={shown.draft()}/> }

@@ -1,8 +1,7 @@
 // Everything that a repair would change, before and after.
 import icons { Icon }
 import ../address { Address }
-import ../repair { Draft }
-
+import ../draft { Draft }
 import ./mock_desktop { MockDesktop }
 import ./studio
 import ./swatch { Swatch }
