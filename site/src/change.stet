@@ -15,6 +15,8 @@ pub type Lever = source(position: Int) | derived
 
 pub data Change { cell: Address, lever: Lever, shift: SmallShift }
 
+pub fn Change.is_at_source(self) -> Bool { @lever is :source(_) }
+
 fn Change.applied_to(self, formula: Formula) -> Formula {
   claim match @lever {
     :source(_) => result == formula or has_one_color_moved(formula, result, @shift)

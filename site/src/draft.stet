@@ -19,7 +19,7 @@ pub fn Draft.new(before: Painting, take changes: List<Change>) -> Draft {
   claim identical(result.before, before) and result.changes == old changes
   claim identical(result.after, Painting(changed(before.theme, old changes)))
 
-  Draft { before, after: Painting(changed(before.theme, changes)), changes }
+  Draft { before: copy before, after: Painting(changed(copy before.theme, changes)), changes }
 }
 
 // The cells whose formulas it changes, each once.

@@ -85,7 +85,7 @@ test "a color is missing only if the review names a loop or a missing part" (see
 // Every offer for the first pair that fails, and Repair all's.
 fn repairs_for(painting: Painting) -> List<Repair> {
   goal = Review(painting).failing.first() else return []
-  var repairs = search.advise(painting, goal).suggestions.map(suggestion => suggestion.repair)
+  var repairs = search.advise(painting, goal).suggestions
   if search.repair_all(painting) is some(repair) { repairs.push(repair) }
   repairs
 }
@@ -132,7 +132,7 @@ test "Repair all leaves a pair failing only if every offer for it would go too f
   repair = search.repair_all(Painting(theme)) else return
   for goal in Review(repair.draft.after).failing {
     for offer in search.advise(repair.draft.after, goal).suggestions {
-      further = offer.repair.draft.after.theme
+      further = offer.draft.after.theme
       expect plain.cells(theme).any(
         cell => plain.lightness_moved(theme, further, cell) > 200.0
           or plain.is_washed_out(theme, further, cell)
@@ -200,13 +200,15 @@ test "an offer goes no further than it has to, and those at a source come first"
   goal = Review(painting).failing.first() else return
   offers = search.advise(painting, goal).suggestions
   for offer in offers {
-    change = offer.repair.draft.changes[0]
+    change = offer.draft.changes[0]
     shorter = Change { ..change, shift: change.shift + if change.shift < 0 { 1 } else { -1 } }
     expect not plain.passes(changed(theme, [shorter]), goal)
-    expect offer.is_at_source == (change.lever is :source(_))
+    expect change.is_at_source() == (change.lever is :source(_))
   }
 
-  order = offers.map(offer => (not offer.is_at_source, offer.repair.draft.changes[0].shift.abs()))
+  order = offers
+    .map(offer => offer.draft.changes[0])
+    .map(change => (not change.is_at_source(), change.shift.abs()))
   expect order == order.sorted()
 }
 
@@ -218,7 +220,7 @@ test "a typed color that could mend a pair is either offered or ruled out, where
   painting = Painting(theme)
   goal = Review(painting).failing.first() else return
   advice = search.advise(painting, goal)
-  found = advice.suggestions.map(offer => offer.repair.draft.changes[0])
+  found = advice.suggestions.map(offer => offer.draft.changes[0])
     + advice.refusals.map(refusal => refusal.change)
   for cell in plain.cells(theme) {
     for position in 0..plain.typed_count(theme, cell) {

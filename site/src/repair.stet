@@ -18,7 +18,7 @@ pub type Obstacle =
 // A draft that mends the pair `goal`, and has passed the check.
 pub type Repair { pub readonly draft: Draft, pub readonly goal: Address }
   claim @draft.after.passes(@goal)
-  // The changes that it lists are all that it does.
+  // The changes that it lists are all that it does, as for any Draft.
   claim is_made_by(@draft.before.theme, @draft.changes, @draft.after.theme)
   claim every cell: Address {
     if not @draft.changes.any(change => change.cell == cell) {

@@ -10,45 +10,35 @@ import ./theme { Theme }
 
 const coarse_step = 10
 
-pub data Suggestion { repair: Repair, is_at_source: Bool }
-
-// A change at a source that would mend the pair, and why it can't be made.
+// A change that would mend the pair, and why it can't be made.
 pub data Refusal { change: Change, obstacle: Obstacle }
 
-// Repairs at a source come first, and then the smaller ones.
-pub data Advice {
-  suggestions: List<Suggestion> = [],
-  refusals: List<Refusal> = [],
-  // What Repair all may try: each suggestion's change, and any whose only harm is to wash out a
-  // color, since that may be colorfulness that an earlier step added.
-  steps: List<Change> = [],
+// What the check made of one change that mends the pair.
+type Attempt = safe(Repair) | refused(Refusal)
+
+fn Attempt.change(self) -> Change {
+  match self {
+    :safe(repair) => repair.draft.changes[0]
+    :refused(refusal) => refusal.change
+  }
 }
+
+// What the artist is told about one pair. The refusals are just those at a source.
+pub data Advice { suggestions: List<Repair> = [], refusals: List<Refusal> = [] }
 
 pub fn advise(painting: Painting, goal: Address) -> Advice {
-  claim every found in result.suggestions { is_offer_for(found.repair, painting, goal) }
+  claim every repair in result.suggestions { is_offer_for(repair, painting, goal) }
 
   var advice = Advice {}
-  if not painting.is_failing(goal) { return advice }
-
-  // Most tries only have to paint the few parts that the pair depends on.
-  cells = upstream(painting, goal)
-  var excerpt = copy painting.theme
-  excerpt.parts.retain((name, _) => cells.any(cell => cell.part == name))
-
-  for (cell, lever) in levers(painting.theme, goal, cells) {
-    invariant every found in advice.suggestions { is_offer_for(found.repair, painting, goal) }
-
-    nearest = [1, -1].filter_map(direction => nearest_change(excerpt, goal, cell, lever, direction))
-    advice.add_first_safe(painting, goal, lever, nearest.sorted_by(change => change.shift.abs()))
+  for attempt in take attempts(painting, goal) {
+    match take attempt {
+      :safe(repair) => advice.suggestions.push(repair)
+      :refused(refusal) => if refusal.change.is_at_source() { advice.refusals.push(refusal) }
+    }
   }
 
-  advice.suggestions.sort_by(found => rank(found.repair.draft.changes[0]))
-  advice.steps.sort_by(change => rank(change))
-  advice.refusals.sort_by(refusal => refusal.change.shift.abs())
   advice
 }
-
-fn rank(change: Change) -> (Bool, Int) { (change.lever == :derived, change.shift.abs()) }
 
 // One small change, which was checked against this very painting.
 spec fn is_offer_for(repair: Repair, painting: Painting, goal: Address) -> Bool {
@@ -57,25 +47,39 @@ spec fn is_offer_for(repair: Repair, painting: Painting, goal: Address) -> Bool 
     and repair.draft.changes.size == 1
 }
 
-fn Advice.add_first_safe(
-  edit self,
-  painting: Painting,
-  goal: Address,
-  lever: Lever,
-  changes: [Change],
-) {
-  is_at_source = lever is :source(..)
-  for change in changes {
-    repair = Repair(Draft(painting, [change]), goal) catch obstacle {
-      if is_at_source { @refusals.push(Refusal { change, obstacle }) }
-      if obstacle is :washes_out(_) { @steps.push(change) }
-      continue
-    }
-
-    @steps.push(change)
-    return @suggestions.push(Suggestion { repair, is_at_source })
+// Each lever is tried in the nearer direction, and in the other only if that's refused. Changes at
+// a source come first, and then the smaller ones.
+fn attempts(painting: Painting, goal: Address) -> List<Attempt> {
+  claim every attempt in result {
+    if attempt is :safe(repair) { is_offer_for(repair, painting, goal) }
   }
+
+  var found = List<Attempt>()
+  if not painting.is_failing(goal) { return found }
+
+  // Most tries only have to paint the few parts that the pair depends on.
+  cells = upstream(painting, goal)
+  var excerpt = copy painting.theme
+  excerpt.parts.retain((name, _) => cells.any(cell => cell.part == name))
+
+  for (cell, lever) in levers(painting.theme, goal, cells) {
+    nearest = [1, -1].filter_map(direction => nearest_change(excerpt, goal, cell, lever, direction))
+    for change in nearest.sorted_by(change => change.shift.abs()) {
+      repair = Repair(Draft(painting, [change]), goal) catch obstacle {
+        found.push(:refused(Refusal { change, obstacle }))
+        continue
+      }
+
+      found.push(:safe(repair))
+      break
+    }
+  }
+
+  found.sort_by(attempt => rank(attempt.change()))
+  found
 }
+
+fn rank(change: Change) -> (Bool, Int) { (not change.is_at_source(), change.shift.abs()) }
 
 // Mends each failing pair in turn, and offers it all as one repair. One change can bring an earlier
 // pair within reach, so it goes round until a whole round mends nothing.
@@ -98,8 +102,9 @@ pub fn repair_all(painting: Painting) -> Repair? {
 fn extended(painting: Painting, so_far: Repair?, goal: Address) -> Repair? {
   claim if result is some(repair) { identical(repair.draft.before, painting) }
 
-  for step in advise(so_far?.draft.after else painting, goal).steps {
-    changes = (so_far?.draft.changes else []) + [step]
+  for attempt in attempts(so_far?.draft.after else painting, goal) {
+    if not attempt.may_be_a_step() { continue }
+    changes = (so_far?.draft.changes else []) + [attempt.change()]
     return Repair(Draft(painting, changes), goal) catch obstacle {
       if obstacle is :too_far(_) | :washes_out(_) { continue }
       panic("safe repairs added up to a harmful one")
@@ -107,6 +112,15 @@ fn extended(painting: Painting, so_far: Repair?, goal: Address) -> Repair? {
   }
 
   none
+}
+
+// A step may wash out a color, since that may be colorfulness that an earlier step added. It must
+// do no other harm, and `Repair.new` claims that it only names this obstacle if there's no other.
+fn Attempt.may_be_a_step(self) -> Bool {
+  match self {
+    :safe(_) => true
+    :refused(refusal) => refusal.obstacle is :washes_out(_)
+  }
 }
 
 // The cell, the layers under it, and all that those derive from.

@@ -11,7 +11,7 @@ fn described(repair: Repair) -> List<Text> {
 }
 
 fn offers(text: Str, goal: Str) -> List<Text> {
-  advise(paint(text), at(goal)).suggestions.flat_map(found => described(found.repair))
+  advise(paint(text), at(goal)).suggestions.flat_map(repair => described(repair))
 }
 
 const grays = """
@@ -129,7 +129,7 @@ test "a small change is ruled out if it would move a cell that derives from it t
 fn offers_either_way(gray: Str, more_rows: Str = "") -> List<Int> {
   var theme = paint("page | surface | | !#777777\nhint | text | page | {gray}\n{more_rows}").theme
   theme.targets.text = 150
-  advise(Painting(theme), at("hint")).suggestions.map(found => found.repair.draft.changes[0].shift)
+  advise(Painting(theme), at("hint")).suggestions.map(repair => repair.draft.changes[0].shift)
 }
 
 test "the nearer direction is offered, unless it does harm" {
@@ -157,7 +157,7 @@ test "a state with a formula of its own isn't held by Rest's lock" {
   text = "{locked_label} | darken(rest, 3%)"
   expect paint(text).pair(at("label.hover"))?.ratio == 380
   expect offers(text, "label.hover") == ["label.hover = darken(rest, 7.2%)"]
-  repair = advise(paint(text), at("label.hover")).suggestions[0].repair
+  repair = advise(paint(text), at("label.hover")).suggestions[0]
   expect repair.draft.changes[0].shift == -42
   expect shown(repair.draft.after.own.get(at("label.hover"))) == "#616161"
   expect repair.draft.after.pair(at("label.hover"))?.ratio == 455
@@ -166,7 +166,7 @@ test "a state with a formula of its own isn't held by Rest's lock" {
 test "the surface under a held state can still move, if it doesn't show through" {
   text = locked_label.replace("!#ffffff | !#dddddd", "#ffffff | #dddddd")
   expect offers(text, "label.hover") == ["button.hover = #fefefe"]
-  repair = advise(paint(text), at("label.hover")).suggestions[0].repair
+  repair = advise(paint(text), at("label.hover")).suggestions[0]
   expect repair.draft.changes[0].shift == 98
   expect repair.draft.new_twins().map(twins => names([twins.first, twins.second]))
     == ["button button.hover"]
@@ -199,10 +199,8 @@ test "a color may lose up to half of its colorfulness, or up to 0.05 of it" {
   expect offers(note_on("#444444", "#ff0000"), "note") == ["note = #ff9383"]
   expect offers(note_on("#757575", "#ffe0e0"), "note") == ["note = #fffcfc"]
   for (panel, note, shift) in [("#444444", "#ff0000", 146), ("#757575", "#ffe0e0", 61)] {
-    expect advise(
-      paint(note_on(panel, note)),
-      at("note"),
-    ).suggestions[0].repair.draft.changes[0].shift == shift
+    expect advise(paint(note_on(panel, note)), at("note")).suggestions[0].draft.changes[0].shift
+      == shift
   }
 }
 

@@ -7,7 +7,7 @@ import ../change { max_shift }
 import ../draft { Draft }
 import ../edits
 import ../plan { Plan }
-import ../search { Advice, Suggestion }
+import ../search { Advice }
 import ./repair_preview { RepairPreview }
 import ./studio
 import ./swatch { Dot }
@@ -38,12 +38,12 @@ view OneRepair(cell: Address) {
   // The search runs again if another tab changes the theme, and may then find fewer repairs.
   live advice = search.advise(studio.painting, cell)
   live position = min(@picked, @advice.suggestions.size - 1)
-  live chosen = @advice.suggestions.get(@position).map(found => Plan.ready(found.repair))
+  live chosen = @advice.suggestions.get(@position).map(repair => Plan.ready(repair))
 
   <h2 id="repair-title">"Repair {cell}"</h2>
   <div class="choices">
-    for i, suggestion in @advice.suggestions key i {
-      <Choice suggestion={suggestion} is_chosen={i == @position} on.choose={@picked = i}/>
+    for i, repair in @advice.suggestions key i {
+      <Choice draft={repair.draft} is_chosen={i == @position} on.choose={@picked = i}/>
     }
     if @advice.suggestions.is_empty() { <NoRepair is_failing={studio.painting.is_failing(cell)}/> }
     <Refusals advice={@advice}/>
@@ -51,8 +51,7 @@ view OneRepair(cell: Address) {
   <Outcome chosen={@chosen}/>
 }
 
-view Choice(suggestion: Suggestion, is_chosen: Bool, on.choose) {
-  draft = suggestion.repair.draft
+view Choice(draft: Draft, is_chosen: Bool, on.choose) {
   change = draft.changes[0]
 
   <label class="choice">
@@ -60,7 +59,7 @@ view Choice(suggestion: Suggestion, is_chosen: Bool, on.choose) {
     <span>
       <b>{words.change(change)}</b>
       <small>
-        "{if suggestion.is_at_source { "At the source" } else { "Derived color" }} · "
+        "{if change.is_at_source() { "At the source" } else { "Derived color" }} · "
         "affects {draft.affected().size.with_noun("cell", "cells")} · mends {draft.mended().size}"
       </small>
       <NewFormula draft={draft} cell={change.cell} color={draft.after.own.get(change.cell)}/>
