@@ -1,7 +1,8 @@
 // The changes that the artist makes by hand.
 import ./address { Address, Name, State }
 import ./formula { Formula }
-import ./notation { Mistake, Scope }
+import ./mistake { Mistake }
+import ./notation { Scope }
 import ./theme { Part, Theme, row_of }
 
 // What's written in a cell, as it would be typed there.

@@ -4,7 +4,7 @@ import json { Json }
 import ./address { Address, Name, State }
 import ./edits
 import ./formula { Formula }
-import ./notation { Mistake }
+import ./mistake { Mistake }
 import ./repair { Repair }
 import ./theme { Cell, Group, Part, Role, Surface, Targets, Theme }
 import ./variant { Variant }

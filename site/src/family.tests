@@ -1,6 +1,6 @@
 import json
 import ./generated { any_theme }
-import ./helpers { at, dark_and_light, names }
+import ./helpers { at, dark_and_light, file_with, names }
 import ./painting { Painting }
 import ./samples
 import ./search
@@ -12,11 +12,6 @@ test "a theme that was saved before there were variants opens as one, named defa
   expect family.names() == ["default"]
   expect family.theme(0) == theme and family.parts.keys() == theme.parts.keys()
   expect json.decode<Family>(json.encode(family)) == family
-}
-
-fn file_with(variants: Str, rest: Str = "\{}") -> Text {
-  parts = `{"a":{"group":"other","role":"text","rest":` + rest + "}}"
-  `{"stet_version":2,"name":"x","parts":` + parts + `,"variants":[` + variants + "]}"
 }
 
 test "a variant's own formula may be blank, which isn't the same as having none" {

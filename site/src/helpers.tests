@@ -47,6 +47,12 @@ pub fn dark_and_light() -> Family {
   family
 }
 
+// A theme file with these variants and one part, `a`, whose Rest is as given.
+pub fn file_with(variants: Str, rest: Str = "\{}") -> Text {
+  parts = `{"a":{"group":"other","role":"surface","rest":` + rest + "}}"
+  `{"stet_version":2,"name":"T","parts":` + parts + `,"variants":[` + variants + "]}"
+}
+
 pub fn shown(color: Color?) -> Text { color.map(found => hex(found)) else "none" }
 
 pub fn names(cells: [Address]) -> Text { cells.map(cell => "{cell}").join(" ") }

@@ -5,11 +5,9 @@ import ./address { Address, Name, State }
 import ./color { Share, Shift }
 import ./formula { Formula }
 import ./hex { hex }
+import ./mistake { Mistake }
 
 pub const max_formula_depth = 12
-
-// What's wrong with a formula, in a sentence for whoever typed it.
-pub data Mistake { message: Text }
 
 // Where a formula is typed. In the row `home`, a state's name means that row's cell, and the name
 // of one of the `parts` means that part even if CSS has a color of the same name.

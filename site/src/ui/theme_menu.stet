@@ -2,15 +2,14 @@
 // but Undo doesn't outlast a reload, so the artist is asked before her own work is replaced.
 import browser
 import icons { Icon }
-import json
 import uploads
 import widgets/dialog
 import widgets/menus
 import widgets/toasts
 import ../export
 import ../family { Family }
-import ../notation { Mistake }
 import ../samples
+import ../theme_file
 import ./studio
 
 pub view ThemeMenu() {
@@ -53,47 +52,15 @@ pub view ThemeMenu() {
 
 fn save_file() {
   name = "{export.file_stem(studio.theme.name)}.theme.json"
-  Files.download(File([json.pretty(json.encode(studio.family))], name))
+  Files.download(File([theme_file.write(studio.family)], name))
 }
 
 action open_file(file: File) {
   queue if running
 
   text = await Files.read_text(file) else ""
-  family = read_theme_file(text) catch mistake { return toasts.show(mistake.message, kind: :error) }
+  family = theme_file.read(text) catch mistake { return toasts.show(mistake.message, kind: :error) }
   replace_with(family)
-}
-
-// A key that the page doesn't know is refused, or what it holds would be lost. Unlike
-// `decode_strict`, this still takes a null for a key that may be left out, and 450.0 for 450.
-pub fn read_theme_file(text: Str) -> Family {
-  json.decode_known<Family>(
-    text,
-    :known,
-    accepts_quoted_numbers: false,
-    accepts_null_as_empty: true,
-  ) catch stop {
-    problem = if stray_cell(text) is some(key) {
-      "\"{key}\" isn't a cell of any part"
-    } else {
-      stop.error.public_message()
-    }
-
-    fail Mistake { message: "That isn't a theme file from this page: {problem}" }
-  }
-}
-
-// The key of an own formula whose part is missing. The reader would only say that a rule is broken.
-fn stray_cell(text: Str) -> Text? {
-  file = json.parse(text) catch _ { return none }
-  _ = try file.at("parts").as_object()
-  for variant in try file.at("variants").as_list() {
-    for own in variant.at("own").as_object() else json.no_members {
-      if file.at("parts").get(own.name.cut('.').0) is none { return own.name }
-    }
-  }
-
-  none
 }
 
 action replace_with(family: Family) {

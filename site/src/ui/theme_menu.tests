@@ -1,7 +1,6 @@
-import json { Tree }
+import json
 import test_tabs { BrowserTab, css, role }
-import ../generated { any_theme }
-import ../helpers { at, dark_and_light }
+import ../helpers { dark_and_light, file_with }
 import ./driving {
   add_from_file, add_variant, enter, in_cell, marked_parts, open_page, open_text, start_over,
   summary, swatch, switch,
@@ -155,91 +154,12 @@ test "the theme that's kept in the browser is read even with a key that the page
   expect swatch(tab, "a") == "#111111"
 }
 
-// A theme's file as the page saved it before there were variants, and as it does with two.
-fn saved_files(seed: u64) -> List<Text> {
-  var family = Family(any_theme(seed))
-  family.add_variant("other", any_theme(seed))
-  for cell in [at("p0"), at("p1.hover")] { family.set_own(1, cell, true) }
-  family.rename_part("p2", "renamed")
-  [json.encode(family.theme(1)), json.encode(family)]
-}
-
-// The way to each key, at any depth.
-fn key_paths(tree: Tree) -> List<List<Text>> {
-  var paths = List<List<Text>>()
-  match tree {
-    :object(fields) => for at, name in fields.names {
-      paths.push([name])
-      paths.append(key_paths(fields.values[at]).map(path => [name] + path))
-    }
-    :list(items) => for at, item in items {
-      paths.append(key_paths(item).map(path => ["{at}"] + path))
-    }
-    else => {}
-  }
-
-  paths
-}
-
-test "whichever key is misspelled, the file is refused and the key is named" (seed: u64) {
-  for text in saved_files(seed) {
-    saved = json.parse(text).tree()
-    for path in key_paths(saved) {
-      if path[..] is ["parts", _] { continue }  // A part may have any name.
-      key = path[path.size - 1]
-      var marked = copy saved
-      value = marked.edit_at(path, it => replace(edit it, :text("?"))) else panic("no such key")
-      file = marked.json().replace("\"{key}\":\"?\"", "\"{key}x\":{value.json()}")
-      expect why_unreadable(file)?.contains("{key}x\"") == true
-    }
-  }
-}
-
-fn why_unreadable(text: Str) -> Text? {
-  _ = read_theme_file(text) catch mistake { return mistake.message }
-  none
-}
-
-test "with any key left out or null, a file opens as it would in the browser's storage" (
-  seed: u64,
-) {
-  for text in saved_files(seed) {
-    expect read_theme_file(text) == json.decode<Family>(text)
-    saved = json.parse(text).tree()
-    for path in key_paths(saved) {
-      if path == ["stet_version"] { continue }  // The variants would be lost.
-      var (without, nulled) = (copy saved, copy saved)
-      expect without.remove_at(path) is not none and nulled.put_at(path, :null)
-      for file in [without.json(), nulled.json()] {
-        expect (some(read_theme_file(file)) catch _ { none }) == json.try_decode<Family>(file)
-      }
-    }
-  }
-}
-
-fn file_with(variants: Str) -> Text {
-  parts = `{"a":{"group":"other","role":"surface"}}`
-  `{"stet_version":2,"name":"T","parts":` + parts + `,"variants":[` + variants + "]}"
-}
-
 test "a file may have null for a list, and 700.0 for 700" {
   tab = open_page()
   tab.click("Theme")
   open_text(tab, "t.json", file_with(`{"name":"x","locks":null,"targets":{"text":700.0}}`))
   tab.click("Targets")
   expect tab.value("Text") == "7.00"
-}
-
-test "a quoted number, a key that's given twice and a cell of no part are each refused by name" {
-  (variants, problem) = each(
-    (`{"name":"x","targets":{"text":"700"}}`, `"variants[0].targets.text": must be a whole number`),
-    (`{"name":"x","locks":["a"],"locks":[]}`, `"variants[0].locks": appears twice`),
-    (
-      `{"name":"x"},{"name":"y","own":{"gone.hover":"#000000"}}`,
-      `"gone.hover" isn't a cell of any part`,
-    ),
-  )
-  expect why_unreadable(file_with(variants)) == "That isn't a theme file from this page: {problem}"
 }
 
 test "a sample is replaced without a question, until it has been changed" {

@@ -6,12 +6,11 @@ import widgets/dialog
 import widgets/toasts
 import ../address { Name }
 import ../edits
-import ../family { Family }
-import ../notation { Mistake }
+import ../mistake { Mistake }
 import ../samples
 import ../theme { Theme }
+import ../theme_file
 import ./studio
-import ./theme_menu { read_theme_file }
 
 pub type Subject = new | existing(Name)
 
@@ -114,17 +113,9 @@ fn theme_from(source: Source, file: ChosenFile?) -> Theme {
     :dusk => samples.dusk
     :linen => samples.linen
     :scratch => samples.plain
-    :file => only_theme(file else fail Mistake { message: "Choose a theme file first." })
+    :file => theme_file.read_lone_variant(file?.text
+      else fail Mistake { message: "Choose a theme file first." })
   }
-}
-
-fn only_theme(file: ChosenFile) -> Theme {
-  family = read_theme_file(file.text)
-  if family.variants.size > 1 {
-    fail Mistake { message: "That file has {family.variants.size} variants, and needs just one." }
-  }
-
-  family.theme(0)
 }
 
 view EditVariant(name: Name, position: Size) {
