@@ -1,4 +1,4 @@
-// The themes that the page offers to start from. The two samples differ only in their palettes, and
+// The themes that the page offers to start from. Dusk and Linen differ only in their palettes, and
 // each has a few faults left in it to find.
 import ./address { Name }
 import ./sketch { sketch }
@@ -42,8 +42,15 @@ const first_parts = """
 
 pub const dusk: Theme = sketch("Dusk", "{parts}\n{dusk_palette}")
 pub const linen: Theme = sketch("Linen", "{parts}\n{linen_palette}")
-pub const plain: Theme = sketch("Untitled", first_parts)
+pub const scratch: Theme = sketch("Untitled", first_parts)
 
-// The mock desktop draws each of the samples' parts, apart from their palettes.
+// The theme's menu and Add variant both list these, in this order.
+pub table Sample | label: Str | theme: Theme {
+  dusk           | "Dusk"     | dusk
+  linen          | "Linen"    | linen
+  scratch        | "Scratch"  | scratch
+}
+
+// The mock desktop draws each of Dusk's parts, apart from its palette.
 pub const drawn_parts: List<Name> =
   dusk.parts.keys().filter(name => dusk.parts[name].role != :palette)

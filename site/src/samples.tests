@@ -13,6 +13,6 @@ test "a sample has hundreds of cells, and a few failures that can all be repaire
   expect Review(repair.draft.after).failing.is_empty()
 }
 
-test "the plain theme has nothing wrong with it" {
-  expect Review(Painting(plain)).problem_count() == 0
+test "the theme to start from scratch with has nothing wrong with it" {
+  expect Review(Painting(scratch)).problem_count() == 0
 }

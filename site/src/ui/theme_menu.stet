@@ -8,7 +8,7 @@ import widgets/menus
 import widgets/toasts
 import ../export
 import ../family { Family }
-import ../samples
+import ../samples { Sample }
 import ../theme_file
 import ./studio
 
@@ -42,9 +42,9 @@ pub view ThemeMenu() {
       </div>
       <div class="buttons" role="group" aria-labelledby="start-over">
         <span id="start-over">"Start over from"</span>
-        <button on.click={replace_with(Family(samples.dusk))}>"Dusk"</button>
-        <button on.click={replace_with(Family(samples.linen))}>"Linen"</button>
-        <button on.click={replace_with(Family(samples.plain))}>"Scratch"</button>
+        for sample in Sample.all {
+          <button on.click={replace_with(Family(sample.theme))}>{sample.label}</button>
+        }
       </div>
     </div>
   </menus.Popover>
@@ -68,8 +68,7 @@ action replace_with(family: Family) {
 
   menus.close_popover()
   if family == studio.family { return }
-  is_her_own =
-    not [samples.dusk, samples.linen, samples.plain].any(sample => Family(sample) == studio.family)
+  is_her_own = not Sample.all.any(sample => Family(sample.theme) == studio.family)
   if is_her_own
       and not await dialog.confirm(
         "Replace your theme?",

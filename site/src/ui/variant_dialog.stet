@@ -7,19 +7,25 @@ import widgets/toasts
 import ../address { Name }
 import ../edits
 import ../mistake { Mistake }
-import ../samples
+import ../samples { Sample }
 import ../theme { Theme }
 import ../theme_file
 import ./studio
 
 pub type Subject = new | existing(Name)
 
-table Source | label: Str {
-  shown      | "The shown variant"
-  dusk       | "Dusk"
-  linen      | "Linen"
-  scratch    | "Scratch"
-  file       | "A theme file"
+// What a new variant is copied from.
+type Source = shown | sample(Sample) | file
+
+const sources: List<Source> =
+  [Source.shown] + Sample.all.map(sample => Source.sample(sample)) + [Source.file]
+
+fn Source.label(self) -> Str {
+  match self {
+    :shown => "The shown variant"
+    :sample(sample) => sample.label
+    :file => "A theme file"
+  }
 }
 
 data ChosenFile { name: Text, text: Text }
@@ -50,9 +56,11 @@ pub view VariantDialog() {
 
 view NewVariant() {
   var typed = ""
-  var source = Source.shown
+  var picked = 0
   var file: ChosenFile? = none
   var mistake: Text? = none
+
+  live source = sources[@picked]
 
   action choose(chosen: File) {
     restart if running
@@ -80,8 +88,8 @@ view NewVariant() {
       <NameField typed={edit @typed}/>
       <label>
         "Copy from"
-        <select aria-label="Copy from" value={edit @source}>
-          for choice in Source.all { <option value={choice.name}>{choice.label}</option> }
+        <select aria-label="Copy from" value={edit @picked}>
+          for at, choice in sources key at { <option value={at}>{choice.label()}</option> }
         </select>
         <small>"It starts with those formulas, locks and targets, and has its own palette."</small>
       </label>
@@ -110,9 +118,7 @@ view NewVariant() {
 fn theme_from(source: Source, file: ChosenFile?) -> Theme {
   match source {
     :shown => studio.theme
-    :dusk => samples.dusk
-    :linen => samples.linen
-    :scratch => samples.plain
+    :sample(sample) => sample.theme
     :file => theme_file.read_lone_variant(file?.text
       else fail Mistake { message: "Choose a theme file first." })
   }
