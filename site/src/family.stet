@@ -29,6 +29,7 @@ pub type Family {
   claim @variants.size > 1 or @variants[0].own.is_empty()
   // Nothing is left of a part that's gone, for a new one of the same name to inherit.
   claim @variants.all(variant => variant.is_within(@parts))
+  // Locks belong to the variants, so no shared cell has one.
   claim @parts.all((_, part) => not has_lock(part))
 
 // Before there were variants, a Theme was saved by itself.
@@ -40,8 +41,24 @@ pub Family is Json {
 
 fn has_lock(part: Part) -> Bool { State.all.any(state => part.cell(state).is_locked) }
 
-// The parts as they are in a variant that has no locks, and no formulas of its own.
-fn unlocked(parts: Map<Name, Part>) -> Map<Name, Part> { Variant { name: "default" }.parts(parts) }
+fn unlocked(parts: Map<Name, Part>) -> Map<Name, Part> {
+  claim result.keys() == parts.keys()
+  claim every name: Name { result.has(name) == parts.has(name) }
+  claim every name, part in parts { result.get(name) == without_locks(part) }
+
+  Map.of(parts.keys(), name => (name, without_locks(parts[name])))
+}
+
+fn without_locks(part: Part) -> Part {
+  Part {
+    ..part,
+    rest: Cell { ..part.rest, is_locked: false },
+    hover: Cell { ..part.hover, is_locked: false },
+    pressed: Cell { ..part.pressed, is_locked: false },
+    selected: Cell { ..part.selected, is_locked: false },
+    disabled: Cell { ..part.disabled, is_locked: false },
+  }
+}
 
 fn locks_in(theme: Theme) -> Set<Address> {
   Set.of(theme.addresses().filter(cell => theme.is_locked(cell)))

@@ -31,6 +31,9 @@ pub table Group | label: Str {
 pub data Surface { part: Name, state: State? = none }
 
 // A cell with no formula or no surface has its part's resting one.
+//
+// `is_locked` only holds the lock in a Theme. In a Family's shared parts it has to stay false,
+// since each variant keeps its own in `Variant.locks`. Set one there with `Family.set_locked`.
 pub data Cell { formula: Formula? = none, surface: Surface? = none, is_locked: Bool = false }
 
 pub data Part {
