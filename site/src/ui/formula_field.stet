@@ -15,7 +15,7 @@ pub view FormulaField(id: HtmlName, cell: Address, text: Str, on.input: Text, on
   live offered = completion.completions(studio.theme, cell, @typing)
   live mistake = mistake_in(cell, text)
 
-  // Enter and Tab pick the active name, so a valid formula has none until the arrows move to one.
+  // The first name starts out active in an unfinished formula, and none does in a valid one.
   live mode: combobox.Mode = if @mistake is none { :suggest } else { :in_text }
   live list = combobox.choices(@offered, mode: @mode, on.pick: insert(value))
 
@@ -26,25 +26,34 @@ pub view FormulaField(id: HtmlName, cell: Address, text: Str, on.input: Text, on
     Window.place_caret(id, next.before)
   }
 
+  // An unfinished formula can't be entered, so the keys go toward finishing it. A valid one has to
+  // be taken as it reads, so no key picks a name for it until Up or Down has moved to one.
   fn press(event: KeyEvent) {
-    if @mistake is none { return press_while_valid(event) }
-    if @list.press(event) { return }
-    if event.key is "Enter" | "Tab" {
-      use_up(event)
-      @list.open()
-    }
-  }
-
-  // As with :in_text, Tab picks too, only typing opens the list, and moving the caret closes it.
-  fn press_while_valid(event: KeyEvent) {
+    is_valid = @mistake is none
     match event.key {
-      "Enter" | "Tab" if @list.is_showing and @list.active is some(moved_to) => {
+      // These pick the active name. With none, they go on to enter a valid formula, but stay in an
+      // unfinished one, and open the list to say what's wrong.
+      "Enter" | "Tab" => if not is_valid {
+        if @list.press(event) { return }
+        use_up(event)
+        @list.open()
+      } else if @list.is_showing and @list.active is some(moved_to) {
         use_up(event)
         @list.pick(moved_to)
+      } else {
+        @list.close()
       }
-      "Enter" | "Tab" | "ArrowLeft" | "ArrowRight" | "Home" | "End" => @list.close()
+
+      // Up and Down move through the names that are showing, and Escape closes them. Otherwise
+      // they aren't given to a valid formula's list, which the arrows would open.
       "ArrowUp" | "ArrowDown" | "Escape" if @list.is_showing => _ = @list.press(event)
-      else => {}
+
+      // Moving the caret closes the names, which were for the word that it's leaving.
+      "ArrowLeft" | "ArrowRight" | "Home" | "End" if is_valid => @list.close()
+
+      // An unfinished formula's list does that by itself. If it's showing a mistake, that stays
+      // while the caret moves, and Escape closes it.
+      else => if not is_valid { _ = @list.press(event) }
     }
   }
 

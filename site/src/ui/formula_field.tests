@@ -260,3 +260,15 @@ test "Escape closes the list over a valid formula, and a second Escape closes th
   expect tab.count(css(".cells input")) == 0
   expect formula_of(tab, "button") == "fade(ink, 10%)" and tab.is_disabled("Undo")
 }
+
+test "moving the caret in an unfinished formula closes a list of names, but not a mistake" {
+  tab = open_sketch(inks)
+  for key in ["left", "home"] {
+    for (text, stays) in [("mix(in", false), ("mix(zz", true)] {
+      _ = begin_formula(tab, false, text)
+      expect tab.is_visible(css(".completions"))
+      tab.press(key)
+      expect tab.is_visible(css(".completions")) == stays
+    }
+  }
+}
