@@ -254,9 +254,9 @@ the variant that it's showing.
 
 **Proved:**
 
-- Each cell in use that has a blended color is exported once, as a hex code that spells it. Nothing
-  else is, apart from layers that were asked for.
-- The cells in use that have no color, as in or after a loop, are listed as left out.
+- In one variant's file, each cell in use that has a blended color is exported once, as a hex code
+  that spells it. Nothing else is, apart from layers that were asked for. The cells in use that have
+  no color are listed as left out.
 
 Naming the colors, laying out the files and drawing the swatches are only tested.
 
@@ -333,8 +333,8 @@ Reviews found these, and they haven't been fixed.
   that theme without asking, and the page has no way to get it back.
 - The Lightness slider stops at 50% though a formula doesn't, so one press of Left takes
   `lighten(base, 70%)` to 49.5%.
-- The search never changes a surface's blank state, so it can say that no safe repair was found where
-  typing `rest` in that cell would let it find one.
+- The search doesn't try the surface under a pair if that cell is blank, so it can say that no safe
+  repair was found where typing `rest` there would let it find one.
 - Where the search misses a repair, as it does past white or black, the page's advice is still to
   unlock a color, change an opacity or lower the target.
 - Repair all holds the page while it searches, which took 12 seconds for 311 failing pairs on a
