@@ -75,7 +75,6 @@ pub fn Draft.failing(self) -> List<Address> {
 }
 
 // The states that could be told apart before, and no longer can.
-// Makes the changes in a copy of the theme.
 pub fn Draft.new_twins(self) -> List<Twins> {
   earlier = review.find_twins(@before).map(twins => (twins.first, twins.second))
   review.find_twins(@after).filter(twins => not earlier.has((twins.first, twins.second)))
