@@ -31,6 +31,8 @@ pub fn tokens(painting: Painting, with_layers: Bool) -> List<Token> {
     == painting.theme.used_cells().filter(cell => painting.blended.has(cell))
 
   claim has_layers_like_rest(result)
+
+  // The proof of `joint_export.sections` needs this.
   claim every token in result {
     exported_cells(painting).has(token.cell)
       and if token.is_layer { needs_layer(painting, token.cell) }
